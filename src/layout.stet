@@ -1,0 +1,99 @@
+// Cuts input into pieces at its separators, and recognizes the rows that are already valid.
+//
+// Each function takes the end of `input` for the end of the file, and looks at most two bytes past
+// its limit.
+import ./schema { Column, Columns }
+
+pub type Separator = u8 where it == '\t' or (' ' <= it <= '~' and it != '"')
+
+// The most bytes that a row may have, with its line ending.
+pub type Window = Int where 1 <= it <= 1 << 30
+
+pub type Layout {
+  pub readonly columns: Columns,
+  pub readonly separator: Separator,
+  pub readonly window: Window,
+  stops: AsciiSet,  // the bytes that can't be in a field without quotes
+}
+
+pub fn Layout.new(take columns: Columns, separator: Separator, window: Window) -> Layout {
+  stops = ascii_set_where(byte => byte == separator or byte is '"' | '\r' | '\n')
+  Layout { columns, separator, window, stops }
+}
+
+pub type Form =
+  | plain
+  | quoted  // a whole field in quotes, which may hold separators
+  | stray   // not quoted, but with a quote or a lone CR in it
+
+// The bytes `start..end`, between two separators. The piece after it begins at `next`.
+pub data Piece { start: Int, end: Int, next: Int, form: Form, ends_line: Bool }
+
+// The offset that a row or a line which begins at `start` can't go past.
+pub inline fn Layout.limit(self, input: [u8], start: Int) -> Int {
+  min(start + @window, input.size)
+}
+
+// Returns where the row at `start` ends, if it needs no repair.
+pub fn Layout.valid_row_end(self, input: [u8], start: Int) -> Int? {
+  limit = @limit(input, start)
+  var at = start
+  for index, column in @columns {
+    piece = @quoted_piece(input, at, limit) else try @bare_piece(input, at, limit)
+    is_last = index == @columns.size - 1
+    if piece.form is :stray or piece.ends_line != is_last or piece.next > limit { return none }
+    if not holds(column, input, piece) { return none }
+    at = piece.next
+  }
+
+  at
+}
+
+inline fn holds(column: Column, input: [u8], piece: Piece) -> Bool {
+  match column {
+    :free_text => true
+    :typed(recognizer) => recognizer.matches(piece.value(input))
+  }
+}
+
+// A quote inside stays doubled, which makes no difference, as no recognizer accepts one.
+pub inline fn Piece.value(self, input: [u8]) -> [u8] {
+  if @form is :quoted { input[@start + 1..@end - 1] } else { input[@start..@end] }
+}
+
+// Returns the quoted field at `start`, if it closes before `limit` and a separator follows it.
+pub inline fn Layout.quoted_piece(self, input: [u8], start: Int, limit: Int) -> Piece? {
+  if start >= limit or input[start] != '"' { return none }
+
+  var end = start + 1
+  loop {
+    if end > limit { return none }
+    end += (try input[end..limit].find('"')) + 1
+    if input.get(end) != '"' { return @piece_ending_at(input, start, end, :quoted) }
+    end += 1
+  }
+}
+
+// Returns the bytes up to the next separator, or none if there's no separator by `limit`.
+pub inline fn Layout.bare_piece(self, input: [u8], start: Int, limit: Int) -> Piece? {
+  var end = start, form = Form.plain
+  while end <= limit {
+    end += input[end..limit].find_in_or_end(@stops)
+    if @piece_ending_at(input, start, end, form) is some(piece) { return piece }
+    form = :stray
+    end += 1
+  }
+
+  none
+}
+
+inline fn Layout.piece_ending_at(self, input: [u8], start: Int, end: Int, form: Form) -> Piece? {
+  byte = input.get(end) else return Piece { start, end, next: end, form, ends_line: true }
+  if byte == @separator or byte == '\n' {
+    Piece { start, end, next: end + 1, form, ends_line: byte == '\n' }
+  } else if byte == '\r' and input.get(end + 1) == '\n' {
+    Piece { start, end, next: end + 2, form, ends_line: true }
+  } else {
+    none
+  }
+}
