@@ -56,13 +56,33 @@ inline fn holds(column: Column, input: [u8], piece: Piece) -> Bool {
   }
 }
 
+// A broken row's quoted fields are honored, unless one would hide a line that's a valid row. Its
+// opening quote is then taken for a stray one.
+pub inline fn Layout.piece_of_broken_row(self, input: [u8], start: Int, limit: Int) -> Piece? {
+  if @quoted_piece(input, start, limit) is some(piece) and not @hides_row(input, piece) {
+    return piece
+  }
+
+  @bare_piece(input, start, limit)
+}
+
+fn Layout.hides_row(self, input: [u8], piece: Piece) -> Bool {
+  var at = piece.start
+  while input[at..piece.end].find('\n') is some(offset) {
+    at += offset + 1
+    if @valid_row_end(input, at) is not none { return true }
+  }
+
+  false
+}
+
 // A quote inside stays doubled, which makes no difference, as no recognizer accepts one.
 pub inline fn Piece.value(self, input: [u8]) -> [u8] {
   if @form is :quoted { input[@start + 1..@end - 1] } else { input[@start..@end] }
 }
 
 // Returns the quoted field at `start`, if it closes before `limit` and a separator follows it.
-pub inline fn Layout.quoted_piece(self, input: [u8], start: Int, limit: Int) -> Piece? {
+inline fn Layout.quoted_piece(self, input: [u8], start: Int, limit: Int) -> Piece? {
   if start >= limit or input[start] != '"' { return none }
 
   var end = start + 1
@@ -75,7 +95,7 @@ pub inline fn Layout.quoted_piece(self, input: [u8], start: Int, limit: Int) -> 
 }
 
 // Returns the bytes up to the next separator, or none if there's no separator by `limit`.
-pub inline fn Layout.bare_piece(self, input: [u8], start: Int, limit: Int) -> Piece? {
+inline fn Layout.bare_piece(self, input: [u8], start: Int, limit: Int) -> Piece? {
   var end = start, form = Form.plain
   while end <= limit {
     end += input[end..limit].find_in_or_end(@stops)

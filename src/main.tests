@@ -9,8 +9,11 @@ fn with_tool(input: Str, scene: fn()) {
 
 test "valid rows are copied, and the others are set aside" with scenarios {
   with_tool("A1,nuts,5\r\nA2,bolts,?\n\"A3\",\"a,\nb\",7", () => {
-    expect run_command("-c columns -u bad -o good in")
-      == CommandResult { exit_code: 1, stderr: "rowmend: 2 valid, 1 no fit, 0 too long\n" }
+    expect run_command("-c columns -u bad -o good in") == CommandResult {
+      exit_code: 1,
+      stderr: "rowmend: 2 valid, 0 repaired, 0 tie, 1 no fit, 0 too long\n",
+    }
+
     expect read_file("good") == "A1,nuts,5\r\n\"A3\",\"a,\nb\",7"
     expect read_file("bad") == "A2,bolts,?\n"
   })

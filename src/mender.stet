@@ -1,8 +1,13 @@
 // Divides a stream of bytes between the mended rows and the unresolved ones. It uses no ports.
 import ./layout { Layout }
+import ./quoting { Span }
+import ./search
+import ./splits { Splits }
 
 pub table Outcome | is_written: Bool {
   valid           | true
+  repaired        | true
+  tie             | false
   no_fit          | false
   too_long        | false
 }
@@ -12,16 +17,19 @@ pub data Output { mended: List<u8> = [], unresolved: List<u8> = [] }
 
 pub type Mender {
   layout: Layout,
+  splits: Splits,
+  fields: List<Span> = [],  // This is kept only so that its memory is reused.
   is_in_long_line: Bool = false,
   counts: List<Int>,  // by Outcome, of rows, or else of lines
 }
 
 pub fn Mender.new(take layout: Layout) -> Mender {
-  Mender { layout, counts: List.filled(Outcome.all.size, 0) }
+  splits = Splits(layout.columns)
+  Mender { layout, splits, counts: List.filled(Outcome.all.size, 0) }
 }
 
 // How many bytes one decision can depend on.
-pub fn Mender.lookahead(self) -> Int { @layout.window + 2 }
+pub fn Mender.lookahead(self) -> Int { 2 * @layout.window + 2 }
 
 // Adds all that can be decided yet to `output`, and returns how many bytes that took. The caller
 // passes the rest again, with more after it. Less than the lookahead is left, and nothing if
@@ -41,15 +49,26 @@ fn Mender.take_next(edit self, input: [u8], edit output: Output) -> Int {
     return end
   }
 
-  end = min(input.find_or_end('\n') + 1, input.size)
-  if end > @layout.window {
-    @counts[Int(Outcome.too_long)] += 1
-    return @set_long_line_aside(input, @layout.window, edit output)
+  match search.decide(@layout, input, edit @splits) {
+    :repair(split, end) => {
+      @splits.list_quoted(split, edit @fields)
+      quoting.write_repaired(edit output.mended, input[..end], @fields)
+      @counts[Int(Outcome.repaired)] += 1
+      end
+    }
+    :tie(end) => @set_aside(:tie, input[..end], edit output)
+    :no_fit(end) => @set_aside(:no_fit, input[..end], edit output)
+    :too_long => {
+      @counts[Int(Outcome.too_long)] += 1
+      @set_long_line_aside(input, @layout.window, edit output)
+    }
   }
+}
 
-  output.unresolved.extend(input[..end])
-  @counts[Int(Outcome.no_fit)] += 1
-  end
+fn Mender.set_aside(edit self, outcome: Outcome, lines: [u8], edit output: Output) -> Int {
+  output.unresolved.extend(lines)
+  @counts[Int(outcome)] += 1
+  lines.size
 }
 
 // The line ends at the first line break at or after `from`, which may not have been read yet.

@@ -1,0 +1,51 @@
+import ./schema
+
+const simple = "id code [A-Z][0-9]\ngoods text\nvalue amount"
+const two_texts = "id code [A-Z][0-9]\ngoods text\norigin code [A-Z]+\nowner text"
+
+// Returns the mended rows and the unresolved ones.
+fn mend(columns: Str, input: Str, window: Int = 100) -> (Text, Text) {
+  var mender = Mender(Layout(schema.parse(columns), ',', window)), output = Output {}
+  expect mender.feed(input, true, edit output) == input.size
+  (output.mended.utf8_lossy(), output.unresolved.utf8_lossy())
+}
+
+fn repaired(columns: Str, input: Str) -> Text {
+  (mended, unresolved) = mend(columns, input)
+  expect unresolved == ""
+  mended
+}
+
+fn is_set_aside(columns: Str, input: Str) -> Bool { mend(columns, input) == ("", input) }
+
+test "separators inside a description are quoted" {
+  expect repaired(simple, "A1,nuts, bolts,5.00\r\n") == "A1,\"nuts, bolts\",5.00\r\n"
+  expect repaired(simple, "A1,,,5") == `A1,",",5`
+  expect repaired(two_texts, "A1,a,b,DE,c,d") == `A1,"a,b",DE,"c,d"`
+}
+
+test "stray quotes are doubled, and quoted fields are left alone" {
+  expect repaired(simple, `A1,3" pipe,5`) == `A1,"3"" pipe",5`
+  expect repaired(simple, `A1,"Best", nuts,5`) == `A1,"""Best"", nuts",5`
+  expect repaired(simple, `"A1",a,b,"1,000"`) == `"A1","a,b","1,000"`
+  expect repaired(two_texts, `A1,"a,FR,b",DE,c,d`) == `A1,"a,FR,b",DE,"c,d"`
+}
+
+test "an amount keeps its own separators" {
+  expect repaired("id code\nvalue amount", "A1,1,234.50") == `A1,"1,234.50"`
+  expect repaired("goods text\nvalue amount point=, places=2", "a,b,12,50") == `"a,b","12,50"`
+}
+
+test "a row with two cheapest repairs is set aside" {
+  expect is_set_aside(two_texts, "A1,a,DE,b,FR,c\n")
+  expect is_set_aside("goods text\nowner text", "a,b,c\n")
+  expect is_set_aside(simple, "A1,bolts,1,234.50\n")
+}
+
+test "a valid row is left alone, even if it could be read another way" {
+  expect repaired("goods text\nmass amount\nvalue amount", "a,1,234\n") == "a,1,234\n"
+}
+
+test "a stray quote doesn't hide a valid row" {
+  expect mend(simple, "A1,\"a\nA2,b,5\nc\",d,6\n") == ("A2,b,5\n", "A1,\"a\nc\",d,6\n")
+}
