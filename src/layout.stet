@@ -56,7 +56,29 @@ inline fn holds(column: Column, input: [u8], piece: Piece) -> Bool {
   }
 }
 
-// A broken row's quoted fields are honored, unless one would hide a line that's a valid row. Its
+// Whether the line at `start` must never be joined to the one above it.
+pub fn Layout.begins_own_row(self, input: [u8], start: Int) -> Bool {
+  if @valid_row_end(input, start) is not none { return true }
+  (line, _) = input[start..@limit(input, start)].cut('\n')
+  @resembles_row(line)
+}
+
+// A row with a bad date has no repair of its own. If it could be a description's last line, its
+// amounts might be given to the row above. So a line counts as a row if it has enough fields for
+// one, and any of those before the first text column holds a value that fits there.
+fn Layout.resembles_row(self, line: [u8]) -> Bool {
+  if line.count(byte => byte == @separator) < @columns.size - 1 { return false }
+
+  for index, field in line.split(@separator) {
+    some(:typed(values)) = @columns.get(index) else return false
+    value = field.trim_chars("\"")
+    if not value.is_empty() and values.matches(value) { return true }
+  }
+
+  false
+}
+
+// A broken row's quoted fields are honored, unless one would hide a line that begins a row. Its
 // opening quote is then taken for a stray one.
 pub inline fn Layout.piece_of_broken_row(self, input: [u8], start: Int, limit: Int) -> Piece? {
   if @quoted_piece(input, start, limit) is some(piece) and not @hides_row(input, piece) {
@@ -70,7 +92,7 @@ fn Layout.hides_row(self, input: [u8], piece: Piece) -> Bool {
   var at = piece.start
   while input[at..piece.end].find('\n') is some(offset) {
     at += offset + 1
-    if @valid_row_end(input, at) is not none { return true }
+    if @begins_own_row(input, at) { return true }
   }
 
   false

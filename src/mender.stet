@@ -29,7 +29,7 @@ pub fn Mender.new(take layout: Layout) -> Mender {
 }
 
 // How many bytes one decision can depend on.
-pub fn Mender.lookahead(self) -> Int { 2 * @layout.window + 2 }
+pub fn Mender.lookahead(self) -> Int { search.lookahead(@layout) }
 
 // Adds all that can be decided yet to `output`, and returns how many bytes that took. The caller
 // passes the rest again, with more after it. Less than the lookahead is left, and nothing if

@@ -49,3 +49,42 @@ test "a valid row is left alone, even if it could be read another way" {
 test "a stray quote doesn't hide a valid row" {
   expect mend(simple, "A1,\"a\nA2,b,5\nc\",d,6\n") == ("A2,b,5\n", "A1,\"a\nc\",d,6\n")
 }
+
+test "line breaks inside a description are quoted" {
+  expect repaired(simple, "A1,a\r\n\r\nb, c,5\r\nA2,d\ne,6")
+    == "A1,\"a\r\n\r\nb, c\",5\r\nA2,\"d\ne\",6"
+}
+
+test "a loose code doesn't make a description's last line the start of a row" {
+  expect repaired("id code\ngoods text\nvalue amount", "A1,a,b,c\nNUTS,5\nA2,d\ne,6\n")
+    == "A1,\"a,b,c\nNUTS\",5\nA2,\"d\ne\",6\n"
+}
+
+test "a row that was cut short doesn't take the next row's amount" {
+  expect mend(simple, "A1,a\nA2,b,5\nc,6\n") == ("A2,b,5\n", "A1,a\nc,6\n")
+  expect mend(simple, "A1,a\nA2,b,c,5\n") == ("A2,\"b,c\",5\n", "A1,a\n")
+  expect mend(simple, "A1,a\nA2,b\nc,5\n") == ("A2,\"b\nc\",5\n", "A1,a\n")
+}
+
+test "two rows that each have a bad value aren't joined" {
+  dated = "id code [A-Z][0-9]\nday date\ngoods text\nvalue amount"
+  second = each("A2,2027-02-30,b,5\n", "?,2027-01-07,b,5\n", "\"A2\",\"\",\"b\",\"5\"\n")
+  expect is_set_aside(dated, "A1,2027-01-07,a,n/a\n" + second)
+}
+
+test "of two repairs that share a line, only a cheaper one is written" {
+  numbers = "id amount\ngoods text\nvalue amount"
+  expect is_set_aside(numbers, "1,a\n2,3\nb,4\n")
+  expect mend(numbers, "1,a\n2,3\nb,c,4\n") == ("1,\"a\n2\",3\n", "b,c,4\n")
+  expect mend(numbers, "1,a,b\n2,3\nc,4\n") == ("2,\"3\nc\",4\n", "1,a,b\n")
+}
+
+test "a line break in the first or last column isn't repaired" {
+  expect mend("id amount\ngoods text", "1,a\nb\n") == ("1,a\n", "b\n")
+  expect mend("goods text\nvalue amount", "a\nb,c,1\n") == ("\"b,c\",1\n", "a\n")
+}
+
+test "a repair has to fit in the window" {
+  expect mend(simple, "A1,a\nb,5\n", window: 9) == ("A1,\"a\nb\",5\n", "")
+  expect mend(simple, "A1,a\nb,5\n", window: 8) == ("", "A1,a\nb,5\n")
+}

@@ -12,12 +12,57 @@ pub type Verdict =
 // Where a line ends, and the cheapest row that ends with it.
 type Line { end: Int, row: Split? }
 
+// How many bytes a verdict can depend on. A row, a rival that begins in its last line, the line at
+// which that rival is dropped and a row that this line's quotes might hide each take up a window.
+pub fn lookahead(layout: Layout) -> Int { 4 * layout.window + 2 }
+
 // A repair's split is one of `splits`, which is only passed in so that its memory is reused.
+//
+// A row may begin at each line, and all of them are followed in one pass. Starting over at each
+// line would take a window's work for every line of a file that doesn't fit its columns.
 pub fn decide(layout: Layout, input: [u8], edit splits: Splits) -> Verdict {
   splits.clear()
-  line = read_line(layout, input, 0, edit splits) else return :too_long
-  row = line.row else return :no_fit(line.end)
-  if row.is_tied { :tie(line.end) } else { :repair(row, line.end) }
+  first = read_line(layout, input, 0, edit splits) else return :too_long
+  var line = first
+  loop {
+    if line.row is some(row) {
+      // Any row that began earlier would have this one inside it, and so cost more.
+      if row.row_start > 0 { return :no_fit(row.row_start) }
+      return weigh_rivals(layout, input, row, line.end, first.end, edit splits)
+    }
+
+    oldest = splits.live.min_by(split => split.row_start)?.row_start else line.end
+    if oldest > 0 { return :no_fit(oldest) }
+    line = read_continuation(layout, input, line.end, edit splits) else return :no_fit(line.end)
+  }
+}
+
+// A rival is a row that begins at one of this row's later lines. Only one of them can be written.
+fn weigh_rivals(
+  layout: Layout,
+  input: [u8],
+  row: Split,
+  end: Int,
+  first_line_end: Int,
+  edit splits: Splits,
+) -> Verdict {
+  var at = end, tie_end = if row.is_tied { some(end) } else { none }
+  while splits.live.any(split => 0 < split.row_start < end and split.cost <= row.cost) {
+    line = read_continuation(layout, input, at, edit splits) else break
+    at = line.end
+    rival = line.row else continue
+    if rival.row_start >= end { break }  // Any rival that's left would have this row inside it.
+    if rival.cost < row.cost { return :no_fit(first_line_end) }
+    if rival.cost == row.cost { tie_end = at }
+  }
+
+  if tie_end is some(last_end) { :tie(last_end) } else { :repair(row, end) }
+}
+
+// Like `read_line`, but also returns none if no line is there that could continue a row.
+fn read_continuation(layout: Layout, input: [u8], start: Int, edit splits: Splits) -> Line? {
+  if start == input.size or layout.begins_own_row(input, start) { return none }
+  read_line(layout, input, start, edit splits)
 }
 
 // Begins a row at `start`, and carries all the splits to the end of that line. Returns none if the
