@@ -1,3 +1,6 @@
+import csv
+import random
+import ./model { Kind, Rules }
 import ./schema
 
 const simple = "id code [A-Z][0-9]\ngoods text\nvalue amount"
@@ -87,4 +90,100 @@ test "a line break in the first or last column isn't repaired" {
 test "a repair has to fit in the window" {
   expect mend(simple, "A1,a\nb,5\n", window: 9) == ("A1,\"a\nb\",5\n", "")
   expect mend(simple, "A1,a\nb,5\n", window: 8) == ("", "A1,a\nb,5\n")
+}
+
+// Offers the mender `step` more bytes in each call.
+fn mend_in_steps(rules: Rules, input: Str, step: Int) -> model.Outcome {
+  columns = schema.parse(rules.kinds.map(kind => "name {kind.description}").join("\n"))
+  var mender = Mender(Layout(columns, ',', rules.window)), output = Output {}, at = 0, read = 0
+  while read < input.size {
+    read = min(read + step, input.size)
+    at += mender.feed(input.bytes[at..read], false, edit output)
+    expect read - at < mender.lookahead()
+  }
+
+  expect at + mender.feed(input.bytes[at..], true, edit output) == input.size
+  model.Outcome {
+    mended: output.mended.utf8_lossy(),
+    unresolved: output.unresolved.utf8_lossy(),
+    repairs: mender.count(:repaired),
+    ties: mender.count(:tie),
+  }
+}
+
+fn pick(edit rng: random.Rng, choices: [Text]) -> Text { choices[rng.below(choices.size)] }
+
+// Rows with so few different values that they can often be split in several ways.
+fn damaged_rows(edit rng: random.Rng, kinds: [Kind]) -> Text {
+  var input = ""
+  for _ in 0..rng.below(12) {
+    for index, kind in kinds {
+      match if rng.below(8) == 0 { Kind.text } else { kind } {
+        :letter => input += pick(edit rng, ["A", "A", "\"B\""])
+        :optional_letter => input += pick(edit rng, ["A", "", "\"\""])
+        :amount => input += pick(edit rng, ["1", "1", "234", "1,234", "\"1,234\""])
+        :text => for _ in 0..rng.below(5) {
+          input += pick(edit rng, [
+            "x", "A", "1", ",", ",", ",1,", ",A,", "\n", "\n", "\n1,", "\r", "\"", "\"x\"",
+          ])
+        }
+      }
+
+      if rng.below(30) == 0 { continue }
+      input += if index < kinds.size - 1 { "," } else { pick(edit rng, ["\n", "\n", "\r\n"]) }
+    }
+  }
+
+  input
+}
+
+test "the mender agrees with the model, however its input arrives" (seed: u32) {
+  var rng = random.new(seed)
+  kinds = List.filled_by(
+    1 + rng.below(5),
+    _ => [Kind.text, :text, :letter, :optional_letter, :amount, :amount][rng.below(6)],
+  )
+  for _ in 0..10 {
+    rules = Rules { kinds, window: 1 + rng.below(40) }
+    input = damaged_rows(edit rng, kinds)
+    expect mend_in_steps(rules, input, 1 + rng.below(3)) == model.mend(rules, input)
+  }
+}
+
+test "the mender agrees with the model on every short input" {
+  set_time_limit(120s)
+  rules = Rules { kinds: [:amount, :text, :amount], window: 9 }
+  words = ["1,", "1\n", "x\n", "\"", ","]
+  for number in 0..words.size.pow(5) {
+    input = List.filled_by(5, place => words[number / words.size.pow(place) % words.size]).join("")
+    expect mend_in_steps(rules, input, 1) == model.mend(rules, input)
+  }
+}
+
+table Scrap          | text: Str {
+  word               | "nuts"
+  number             | " 12"
+  comma              | ","
+  line_break         | "\n"
+  windows_line_break | "\r\n"
+  inches             | "3\" pipe"
+}
+
+data Declaration { goods: List<Scrap>, cents: u32 }
+
+// This asks nothing about costs, and has another reader say what the output means.
+test "an export that lost its quotes reads back as what was declared" (
+  declarations: List<Declaration>,
+) {
+  rows = declarations.map(declaration => {
+    goods = declaration.goods.map(scrap => scrap.text).join("")
+    cents = Int(declaration.cents)
+    fields: List<Text> = ["A1", goods, "{cents / 100}.{(cents % 100).zero_pad(2)}"]
+    fields
+  })
+
+  columns = "id code [A-Z][0-9]\ngoods text\nvalue amount places=2"
+  (mended, unresolved) = mend(columns, rows.map(row => row.join(",") + "\n").join(""), 1 << 20)
+  expect unresolved == ""
+  expect csv.rows(mended, ',') == rows
 }
