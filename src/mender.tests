@@ -187,3 +187,14 @@ test "an export that lost its quotes reads back as what was declared" (
   expect unresolved == ""
   expect csv.rows(mended, ',') == rows
 }
+
+test "a verdict waits for bytes that are over two windows ahead" {
+  rules = Rules { kinds: [:amount, :text, :amount], window: 40 }
+  row = "1,x,{"x".repeat(31)}\n2,3\n"
+
+  // A rival that begins at `2,3` ties with that row, unless its quoted field hides a valid one.
+  rival = "\"{"x".repeat(22)}\n1,\"\nx,4\n"
+  input = row + rival + "{"x".repeat(28)}\",{each("5", "x")}\n"
+  expect mend_in_steps(rules, input, 1) == model.mend(rules, input)
+  expect model.mend(rules, input).ties == Int(input.ends_with("x\n"))
+}
