@@ -3,8 +3,9 @@ import cli
 import io
 import system
 import ./layout { Layout, Separator, Window }
-import ./mender { Mender, Outcome, Output }
+import ./mender { Entry, Mender, Output }
 import ./pattern { Unusable }
+import ./report
 import ./schema
 
 // Repairs delimited rows whose descriptions have bare separators and line breaks.
@@ -13,6 +14,7 @@ data Options {
   columns: cli.File,        // describes each column as a code, date, amount or text
   unresolved: cli.File,     // gets the original bytes of the rows that are set aside
   out: cli.File?,           // gets the mended rows, which are otherwise printed
+  report: cli.File?,        // lists the lines that were repaired or set aside, and why
   separator: Text = ",",    // a punctuation mark, a space, or the word tab
   window: Window = 65_536,  // the most bytes that a row may have
 }
@@ -22,6 +24,7 @@ Options is cli.Cli {
   columns as "-c --columns",
   unresolved as "-u --unresolved",
   out as "-o --out",
+  report as "-r --report",
   separator as "-s --separator CHAR",
   window as "-w --window BYTES"
 }
@@ -37,13 +40,13 @@ fn main() -> u8 {
 
   run(options, separator) catch e {
     match e {
-      Unusable(problem) => report(2, "{options.columns.text()}: {problem.reason}")
-      io.Error(error) => report(2, "{error}")
+      Unusable(problem) => finish(2, "{options.columns.text()}: {problem.reason}")
+      io.Error(error) => finish(2, "{error}")
     }
   }
 }
 
-fn report(exit_code: u8, message: Str) -> u8 {
+fn finish(exit_code: u8, message: Str) -> u8 {
   io.report(exit_code, "rowmend: {system.unquoted_line(message)}")
 }
 
@@ -61,14 +64,28 @@ fn run(options: Options, separator: Separator) -> u8 {
   // The inner file is saved first, so mended rows are never saved without their unresolved ones.
   io.save_or_print(options.out?.path(), add_mended => {
     io.save_or_print(options.unresolved.path(), add_unresolved => {
-      mend_all(edit mender, edit input, output => {
-        add_mended(output.mended)
-        add_unresolved(output.unresolved)
+      with_report(options.report?.path(), add_entries => {
+        mend_all(edit mender, edit input, output => {
+          add_mended(output.mended)
+          add_unresolved(output.unresolved)
+          add_entries(output.entries)
+        })
       })
     })
   })
 
-  report(if mender.has_unresolved() { 1 } else { 0 }, summary(mender))
+  finish(if mender.has_unresolved() { 1 } else { 0 }, report.summary(mender))
+}
+
+fn with_report(path: Path?, fill: fn(fn([Entry]) fails io.Error) fails io.Error) {
+  if path is none {
+    return fill(_ => {})
+  }
+
+  io.save_or_print(path, add => {
+    add(report.heading)
+    fill(entries => add(report.rows(entries)))
+  })
 }
 
 fn mend_all(edit mender: Mender, edit input: io.Reader, write: fn(Output) fails io.Error) {
@@ -81,12 +98,6 @@ fn mend_all(edit mender: Mender, edit input: io.Reader, write: fn(Output) fails 
     input.skip(used)
     write(output)
     if is_last { return }
-    output.mended.clear()
-    output.unresolved.clear()
+    output.clear()
   }
-}
-
-fn summary(mender: Mender) -> Text {
-  counts = Outcome.all.map(outcome => "{mender.count(outcome)} {outcome.name.replace("_", " ")}")
-  counts.join(", ")
 }

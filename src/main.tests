@@ -11,7 +11,8 @@ test "valid rows are copied, and the others are set aside" with scenarios {
   with_tool("A1,nuts,5\r\nA2,bolts,?\n\"A3\",\"a,\nb\",7", () => {
     expect run_command("-c columns -u bad -o good in") == CommandResult {
       exit_code: 1,
-      stderr: "rowmend: 2 valid, 0 repaired, 0 tie, 1 no fit, 0 too long\n",
+      stderr: "rowmend: rows written: 2 valid, 0 repaired; "
+        + "lines set aside: 0 tied, 1 with no fit, 0 too long\n",
     }
 
     expect read_file("good") == "A1,nuts,5\r\n\"A3\",\"a,\nb\",7"
@@ -59,5 +60,27 @@ test "a reader that goes away ends the tool with 141" with scenarios {
     process = start_command("-c columns -u bad in")
     process.close_output()
     expect process.wait_for_exit(1m) == 141
+  })
+}
+
+test "the report gives the lines and the outcome of all that wasn't valid" with scenarios {
+  long_line = "A5,\"a\nb\",{"5".repeat(300_000)}\n"
+  with_tool("A1,\"a\nb\",5\nA2,a,b\nc,5\nA3,a\nb,1,234\nA4,a\n\n{long_line}A6,3\",5", () => {
+    result = run_command("-c columns -u bad -r report -w 20 in")
+    expect result.stdout == "A1,\"a\nb\",5\nA2,\"a,b\nc\",5\nA6,\"3\"\"\",5"
+    expect read_file("bad") == "A3,a\nb,1,234\nA4,a\n\n{long_line}"
+    expect result.stderr.contains(
+      "1 valid, 2 repaired; lines set aside: 2 tied, 2 with no fit, 2 too"
+    )
+    expect read_file("report") == """
+      first_line,last_line,outcome,cost
+      3,4,repaired,2
+      5,6,tie,2
+      7,7,no_fit,
+      8,8,no_fit,
+      9,10,too_long,
+      11,11,repaired,0
+
+      """
   })
 }

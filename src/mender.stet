@@ -12,15 +12,25 @@ pub table Outcome | is_written: Bool {
   too_long        | false
 }
 
+// What became of some lines that weren't valid. Lines are counted from 1.
+pub data Entry { first_line: Int, last_line: Int, outcome: Outcome, cost: Int? }
+
 // What's ready to be written to each file.
-pub data Output { mended: List<u8> = [], unresolved: List<u8> = [] }
+pub data Output { mended: List<u8> = [], unresolved: List<u8> = [], entries: List<Entry> = [] }
+
+pub fn Output.clear(edit self) {
+  @mended.clear()
+  @unresolved.clear()
+  @entries.clear()
+}
 
 pub type Mender {
   layout: Layout,
   splits: Splits,
   fields: List<Span> = [],  // This is kept only so that its memory is reused.
   is_in_long_line: Bool = false,
-  counts: List<Int>,  // by Outcome, of rows, or else of lines
+  line: Int = 1,
+  counts: List<Int>,  // by Outcome: rows if they're written, and otherwise lines
 }
 
 pub fn Mender.new(take layout: Layout) -> Mender {
@@ -37,38 +47,64 @@ pub fn Mender.lookahead(self) -> Int { search.lookahead(@layout) }
 pub fn Mender.feed(edit self, input: [u8], is_last: Bool, edit output: Output) -> Int {
   needed = if is_last { 1 } else { @lookahead() }
   var at = 0
-  while input.size - at >= needed { at += @take_next(input[at..], edit output) }
+  while input.size - at >= needed {
+    rest = input[at..]
+    used = @take_next(rest, needed, edit output)
+    @line += count_line_breaks(rest[..used])
+    at += used
+  }
+
   at
 }
 
-fn Mender.take_next(edit self, input: [u8], edit output: Output) -> Int {
+simd fn count_line_breaks(bytes: [u8]) -> Int { bytes.count(byte => byte == '\n') }
+
+fn Mender.take_next(edit self, input: [u8], needed: Int, edit output: Output) -> Int {
   if @is_in_long_line { return @set_long_line_aside(input, 0, edit output) }
-  if @layout.valid_row_end(input, 0) is some(end) {
-    output.mended.extend(input[..end])
+
+  valid_size = @copy_valid_rows(input, needed, edit output)
+  if valid_size > 0 { valid_size } else { @take_broken_lines(input, edit output) }
+}
+
+fn Mender.copy_valid_rows(edit self, input: [u8], needed: Int, edit output: Output) -> Int {
+  var at = 0
+  while input.size - at >= needed {
+    at = @layout.valid_row_end(input, at) else break
     @counts[Int(Outcome.valid)] += 1
-    return end
   }
 
+  output.mended.extend(input[..at])
+  at
+}
+
+fn Mender.take_broken_lines(edit self, input: [u8], edit output: Output) -> Int {
   match search.decide(@layout, input, edit @splits) {
     :repair(split, end) => {
       @splits.list_quoted(split, edit @fields)
       quoting.write_repaired(edit output.mended, input[..end], @fields)
-      @counts[Int(Outcome.repaired)] += 1
+      @record(:repaired, @line, @last_line_of(input[..end]), split.cost, edit output)
       end
     }
-    :tie(end) => @set_aside(:tie, input[..end], edit output)
-    :no_fit(end) => @set_aside(:no_fit, input[..end], edit output)
+    :tie(cost, end) => {
+      output.unresolved.extend(input[..end])
+      @record(:tie, @line, @last_line_of(input[..end]), cost, edit output)
+      end
+    }
+    :no_fit(end) => {
+      output.unresolved.extend(input[..end])
+
+      // Nothing says which of these lines belong together, so each has its own entry.
+      first_line = @line
+      last_line = @last_line_of(input[..end])
+      for line in first_line..=last_line { @record(:no_fit, line, line, none, edit output) }
+      end
+    }
     :too_long => {
-      @counts[Int(Outcome.too_long)] += 1
-      @set_long_line_aside(input, @layout.window, edit output)
+      end = @set_long_line_aside(input, @layout.window, edit output)
+      @record(:too_long, @line, @last_line_of(input[..end]), none, edit output)
+      end
     }
   }
-}
-
-fn Mender.set_aside(edit self, outcome: Outcome, lines: [u8], edit output: Output) -> Int {
-  output.unresolved.extend(lines)
-  @counts[Int(outcome)] += 1
-  lines.size
 }
 
 // The line ends at the first line break at or after `from`, which may not have been read yet.
@@ -78,6 +114,22 @@ fn Mender.set_long_line_aside(edit self, input: [u8], from: Int, edit output: Ou
   end = if line_break is some(offset) { from + offset + 1 } else { input.size }
   output.unresolved.extend(input[..end])
   end
+}
+
+fn Mender.last_line_of(self, lines: [u8]) -> Int {
+  @line + count_line_breaks(lines[..lines.size - 1])
+}
+
+fn Mender.record(
+  edit self,
+  outcome: Outcome,
+  first_line: Int,
+  last_line: Int,
+  cost: Int?,
+  edit output: Output,
+) {
+  @counts[Int(outcome)] += if outcome.is_written { 1 } else { last_line - first_line + 1 }
+  output.entries.push(Entry { first_line, last_line, outcome, cost })
 }
 
 pub fn Mender.count(self, outcome: Outcome) -> Int { @counts[Int(outcome)] }

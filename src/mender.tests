@@ -107,7 +107,7 @@ fn mend_in_steps(rules: Rules, input: Str, step: Int) -> model.Outcome {
     mended: output.mended.utf8_lossy(),
     unresolved: output.unresolved.utf8_lossy(),
     repairs: mender.count(:repaired),
-    ties: mender.count(:tie),
+    ties: output.entries.count(entry => entry.outcome is :tie),
   }
 }
 

@@ -5,7 +5,7 @@ import ./splits { Split, Splits }
 // Each `end` is where the lines that were decided end.
 pub type Verdict =
   | repair(Split, end: Int)
-  | tie(end: Int)
+  | tie(cost: Int, end: Int)
   | no_fit(end: Int)
   | too_long  // The first line has no end within the window.
 
@@ -56,7 +56,7 @@ fn weigh_rivals(
     if rival.cost == row.cost { tie_end = at }
   }
 
-  if tie_end is some(last_end) { :tie(last_end) } else { :repair(row, end) }
+  if tie_end is some(last_end) { :tie(row.cost, last_end) } else { :repair(row, end) }
 }
 
 // Like `read_line`, but also returns none if no line is there that could continue a row.
