@@ -30,9 +30,7 @@ pub type Form =
 pub data Piece { start: Int, end: Int, next: Int, form: Form, ends_line: Bool }
 
 // The offset that a row or a line which begins at `start` can't go past.
-pub inline fn Layout.limit(self, input: [u8], start: Int) -> Int {
-  min(start + @window, input.size)
-}
+inline fn Layout.limit(self, input: [u8], start: Int) -> Int { min(start + @window, input.size) }
 
 // Returns where the row at `start` ends, if it needs no repair.
 pub fn Layout.valid_row_end(self, input: [u8], start: Int) -> Int? {
@@ -78,9 +76,24 @@ fn Layout.resembles_row(self, line: [u8]) -> Bool {
   false
 }
 
+// Visits the pieces of a line that isn't a valid row, and returns where it ends, or none if it's
+// longer than the window. A line break in a quoted field doesn't end it.
+pub fn Layout.each_piece_of_line(self, input: [u8], start: Int, visit: fn(Piece)) -> Int? {
+  limit = @limit(input, start)
+  var at = start
+  loop {
+    piece = try @piece_of_broken_row(input, at, limit)
+    if piece.next > limit { return none }
+
+    visit(piece)
+    if piece.ends_line { return piece.next }
+    at = piece.next
+  }
+}
+
 // A broken row's quoted fields are honored, unless one would hide a line that begins a row. Its
 // opening quote is then taken for a stray one.
-pub inline fn Layout.piece_of_broken_row(self, input: [u8], start: Int, limit: Int) -> Piece? {
+inline fn Layout.piece_of_broken_row(self, input: [u8], start: Int, limit: Int) -> Piece? {
   if @quoted_piece(input, start, limit) is some(piece) and not @hides_row(input, piece) {
     return piece
   }

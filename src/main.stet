@@ -15,6 +15,7 @@ data Options {
   unresolved: cli.File,     // gets the original bytes of the rows that are set aside
   out: cli.File?,           // gets the mended rows, which are otherwise printed
   report: cli.File?,        // lists the lines that were repaired or set aside, and why
+  header: Bool,             // copy the first line as it is
   separator: Text = ",",    // a punctuation mark, a space, or the word tab
   window: Window = 65_536,  // the most bytes that a row may have
 }
@@ -58,7 +59,7 @@ fn parse_separator(text: Str) -> Separator? {
 
 fn run(options: Options, separator: Separator) -> u8 {
   columns = schema.parse(io.read_text(options.columns.path()))
-  var mender = Mender(Layout(columns, separator, options.window))
+  var mender = Mender(Layout(columns, separator, options.window), options.header)
   var input = io.reader_or_stdin(options.input?.path())
 
   // The inner file is saved first, so mended rows are never saved without their unresolved ones.

@@ -84,3 +84,19 @@ test "the report gives the lines and the outcome of all that wasn't valid" with 
       """
   })
 }
+
+test "a byte-order mark and a header are copied" with scenarios {
+  with_tool("", () => {
+    mark = each("", "\u{feff}")
+    (flag, header) = each(("", ""), ("--header", "id,\"goods\nor services\",value\r\n"))
+    result = run_command("-c columns -u bad {flag}", input: "{mark}{header}A1,a,b,5\n")
+    expect result.exit_code == 0 and result.stdout == "{mark}{header}A1,\"a,b\",5\n"
+  })
+}
+
+test "a header that's longer than the window is set aside" with scenarios {
+  with_tool("id,goods,value\nA1,a,5\n", () => {
+    expect run_command("-c columns -u bad --header -w 10 in").stdout == "A1,a,5\n"
+    expect read_file("bad") == "id,goods,value\n"
+  })
+}

@@ -24,18 +24,24 @@ pub fn Output.clear(edit self) {
   @entries.clear()
 }
 
+const byte_order_mark = "\u{feff}"
+
+// What the next byte belongs to.
+type Stage = start | header | rows | long_line
+
 pub type Mender {
   layout: Layout,
   splits: Splits,
   fields: List<Span> = [],  // This is kept only so that its memory is reused.
-  is_in_long_line: Bool = false,
+  has_header: Bool,
+  stage: Stage = :start,
   line: Int = 1,
   counts: List<Int>,  // by Outcome: rows if they're written, and otherwise lines
 }
 
-pub fn Mender.new(take layout: Layout) -> Mender {
+pub fn Mender.new(take layout: Layout, has_header: Bool = false) -> Mender {
   splits = Splits(layout.columns)
-  Mender { layout, splits, counts: List.filled(Outcome.all.size, 0) }
+  Mender { layout, splits, has_header, counts: List.filled(Outcome.all.size, 0) }
 }
 
 // How many bytes one decision can depend on.
@@ -60,10 +66,26 @@ pub fn Mender.feed(edit self, input: [u8], is_last: Bool, edit output: Output) -
 simd fn count_line_breaks(bytes: [u8]) -> Int { bytes.count(byte => byte == '\n') }
 
 fn Mender.take_next(edit self, input: [u8], needed: Int, edit output: Output) -> Int {
-  if @is_in_long_line { return @set_long_line_aside(input, 0, edit output) }
-
-  valid_size = @copy_valid_rows(input, needed, edit output)
-  if valid_size > 0 { valid_size } else { @take_broken_lines(input, edit output) }
+  match @stage {
+    :start => {
+      @stage = if @has_header { :header } else { :rows }
+      if not input.starts_with(byte_order_mark) { return 0 }
+      output.mended.extend(byte_order_mark)
+      byte_order_mark.size
+    }
+    :header => {
+      @stage = :rows
+      end = @layout.each_piece_of_line(input, 0, _ => {})
+        else return @take_long_line(input, edit output)
+      output.mended.extend(input[..end])
+      end
+    }
+    :rows => {
+      valid_size = @copy_valid_rows(input, needed, edit output)
+      if valid_size > 0 { valid_size } else { @take_broken_lines(input, edit output) }
+    }
+    :long_line => @set_long_line_aside(input, 0, edit output)
+  }
 }
 
 fn Mender.copy_valid_rows(edit self, input: [u8], needed: Int, edit output: Output) -> Int {
@@ -99,18 +121,20 @@ fn Mender.take_broken_lines(edit self, input: [u8], edit output: Output) -> Int 
       for line in first_line..=last_line { @record(:no_fit, line, line, none, edit output) }
       end
     }
-    :too_long => {
-      end = @set_long_line_aside(input, @layout.window, edit output)
-      @record(:too_long, @line, @last_line_of(input[..end]), none, edit output)
-      end
-    }
+    :too_long => @take_long_line(input, edit output)
   }
+}
+
+fn Mender.take_long_line(edit self, input: [u8], edit output: Output) -> Int {
+  end = @set_long_line_aside(input, @layout.window, edit output)
+  @record(:too_long, @line, @last_line_of(input[..end]), none, edit output)
+  end
 }
 
 // The line ends at the first line break at or after `from`, which may not have been read yet.
 fn Mender.set_long_line_aside(edit self, input: [u8], from: Int, edit output: Output) -> Int {
   line_break = input[from..].find('\n')
-  @is_in_long_line = line_break is none
+  @stage = if line_break is none { :long_line } else { :rows }
   end = if line_break is some(offset) { from + offset + 1 } else { input.size }
   output.unresolved.extend(input[..end])
   end

@@ -68,15 +68,12 @@ fn read_continuation(layout: Layout, input: [u8], start: Int, edit splits: Split
 // Begins a row at `start`, and carries all the splits to the end of that line. Returns none if the
 // line is longer than the window.
 fn read_line(layout: Layout, input: [u8], start: Int, edit splits: Splits) -> Line? {
-  limit = layout.limit(input, start)
   splits.begin_row(start)
-  var at = start
-  loop {
-    piece = try layout.piece_of_broken_row(input, at, limit)
-    if piece.next > limit { return none }
-
-    row = splits.advance(layout, input, piece)
-    if piece.ends_line { return Line { end: piece.next, row } }
-    at = piece.next
-  }
+  var row: Split? = none
+  end = try layout.each_piece_of_line(
+    input,
+    start,
+    piece => row = splits.advance(layout, input, piece),
+  )
+  Line { end, row }
 }
