@@ -30,6 +30,8 @@ Options is cli.Cli {
   window as "-w --window BYTES"
 }
 
+data Files { input: Path?, columns: Path, unresolved: Path, out: Path?, report: Path? }
+
 const min_batch_bytes = 1 << 17
 
 fn main() -> u8 {
@@ -57,15 +59,53 @@ fn parse_separator(text: Str) -> Separator? {
   if byte.is_letter() or byte.is_digit() { none } else { Separator.of(byte) }
 }
 
+// Whether an output would replace an input or another output, even through a redirection.
+fn has_shared_file(files: Files) -> Bool {
+  out: Path = files.out else "/dev/stdout"
+  var outputs: List<Path> = [out, files.unresolved]
+  if files.report is some(path) { outputs.push(path) }
+
+  var taken: List<Path> = [files.input else "/dev/stdin", files.columns]
+  for output in outputs {
+    for other in taken {
+      if would_replace(output, other) { return true }
+    }
+
+    taken.push(output)
+  }
+
+  false
+}
+
+// A terminal or /dev/null may be shared, since nothing there is replaced.
+fn would_replace(output: Path, other: Path) -> Bool {
+  match io.stat(output) {
+    some(stat) => stat.kind is :file and io.is_same_file(output, other)
+    none => io.is_within(output, other)
+  }
+}
+
 fn run(options: Options, separator: Separator) -> u8 {
-  columns = schema.parse(io.read_text(options.columns.path()))
+  files = Files {
+    input: options.input?.path(),
+    columns: options.columns.path(),
+    unresolved: options.unresolved.path(),
+    out: options.out?.path(),
+    report: options.report?.path(),
+  }
+
+  if has_shared_file(files) {
+    return finish(2, "each output needs a file of its own, which isn't an input")
+  }
+
+  columns = schema.parse(io.read_text(files.columns))
   var mender = Mender(Layout(columns, separator, options.window), options.header)
-  var input = io.reader_or_stdin(options.input?.path())
+  var input = io.reader_or_stdin(files.input)
 
   // The inner file is saved first, so mended rows are never saved without their unresolved ones.
-  io.save_or_print(options.out?.path(), add_mended => {
-    io.save_or_print(options.unresolved.path(), add_unresolved => {
-      with_report(options.report?.path(), add_entries => {
+  io.save_or_print(files.out, add_mended => {
+    io.save_or_print(files.unresolved, add_unresolved => {
+      with_report(files.report, add_entries => {
         mend_all(edit mender, edit input, output => {
           add_mended(output.mended)
           add_unresolved(output.unresolved)

@@ -1,5 +1,7 @@
 // These tests run the real main on a simulated machine.
-import server/scenarios { CommandResult, read_file, run_command, start_command, write_file }
+import server/scenarios {
+  CommandResult, check_all_or_nothing, read_file, run_command, start_command, write_file,
+}
 
 const columns = "id code [A-Z][0-9]\ngoods text\nvalue amount\n"
 
@@ -98,5 +100,22 @@ test "a header that's longer than the window is set aside" with scenarios {
   with_tool("id,goods,value\nA1,a,5\n", () => {
     expect run_command("-c columns -u bad --header -w 10 in").stdout == "A1,a,5\n"
     expect read_file("bad") == "id,goods,value\n"
+  })
+}
+
+test "an output can't replace an input or another output" with scenarios {
+  with_tool("A1,a,b,5\n", () => {
+    outputs = each("-u in", "-u bad -o ./in", "-u columns", "-u bad -o ./bad", "-u bad -r bad")
+    result = run_command("-c columns {outputs} in")
+    expect result.exit_code == 2 and result.stderr.contains("a file of its own")
+    expect read_file("in") == "A1,a,b,5\n" and read_file("columns") == columns
+    expect read_file("bad") is none
+  })
+}
+
+test "whatever fails, the mended file is the old one or the whole new one" with scenarios {
+  with_tool("A1,a,b,5\n", () => {
+    write_file("good", "old")
+    check_all_or_nothing("-c columns -u bad -o good in", ignored_files: ["bad"])
   })
 }

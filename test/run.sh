@@ -27,5 +27,16 @@ printf 'A2,bolts,?\n' | cmp - bad
 expect_exit 2 "$PROGRAM" -c columns -u bad missing
 expect_text err 'no such file or folder'
 
+# A redirection can't make an output replace an input, or the other output.
+expect_exit 2 "$PROGRAM" -c columns -u bad < bad
+expect_text err 'a file of its own'
+printf 'A2,bolts,?\n' | cmp - bad
+expect_exit 2 "$PROGRAM" -c columns -u out in
+expect_text err 'a file of its own'
+
+expect_exit 1 "$PROGRAM" -c columns -u /dev/null -o /dev/null in
+printf 'A1,a,b,5\n' | "$PROGRAM" -c columns -u bad | cat > piped
+printf 'A1,"a,b",5\n' | cmp - piped
+
 expect_exit 0 "$PROGRAM" --help
 expect_text out usage
