@@ -1,0 +1,75 @@
+#!/usr/bin/env python3
+"""Runs the built program on a large export, and on input that's meant to make the search slow."""
+import csv
+import io
+import os
+import random
+import subprocess
+
+COLUMNS = """
+declaration code [A-Z]{2}[0-9]{8}
+accepted    date
+goods       text
+origin      code [A-Z]{2}
+value       amount places=2
+"""
+
+
+def mend(columns, data, *options):
+    """Pipes the data through the program, and returns the mended rows and the unresolved ones."""
+    with open("columns", "w") as file:
+        file.write(columns)
+    command = [os.environ["PROGRAM"], "-c", "columns", "-u", "unresolved", *options]
+    run = subprocess.run(command, input=data, capture_output=True, timeout=30)
+    with open("unresolved", "rb") as file:
+        unresolved = file.read()
+    assert run.returncode == (1 if unresolved else 0), run.stderr
+    return run.stdout, unresolved
+
+
+def large_export():
+    rng = random.Random(1)
+    words = ["steel", " bolts", " M8", ",", ", ", "\n", "\r\n", '3" pipe', " 12", " Größe"]
+    rows, lines, bad_lines = [], [], []
+    for number in range(20_000):
+        start = [f"DE{number:08}", f"2026-{rng.randint(1, 12):02}-{rng.randint(1, 28):02}"]
+        if rng.random() < 0.02:
+            bad_lines.append(",".join(start) + rng.choice([",cut short\n", ",nuts,CN,n/a\n"]))
+            lines.append(bad_lines[-1])
+            continue
+        goods = "".join(rng.choices(words, k=rng.randint(0, 8)))
+        rows.append(start + [goods, "CN", f"{rng.randrange(10**7) / 100:,.2f}"])
+        lines.append(",".join(rows[-1]) + "\n")
+
+    copies = 100
+    mended, unresolved = mend(COLUMNS, "".join(lines).encode() * copies)
+    first_copy = mended[: len(mended) // copies]
+    assert mended == first_copy * copies
+    assert list(csv.reader(io.StringIO(first_copy.decode(), newline=""), strict=True)) == rows
+    assert unresolved == "".join(bad_lines).encode() * copies
+    assert mend(COLUMNS, mended) == (mended, b""), "mended rows should be valid"
+
+
+def hostile_input():
+    head = b"DE00000001,2026-01-01,"
+    for columns, data in [
+        (COLUMNS, head + b"x" * 50_000_000),
+        (COLUMNS, (head + b"x\n") * 500_000),
+        (COLUMNS, (head + b"\n" * 70_000) * 50),
+        (COLUMNS, (head + b'"x\n') * 500_000),
+        (COLUMNS, b'"' * 10_000_000),
+        ("goods text\nvalue amount", b"x\n" * 2_000_000),
+        ("goods text\nmass amount\n" * 20, (b"1," * 30_000 + b"1\n") * 20),
+    ]:
+        assert mend(columns, data) == (b"", data), data[:40]
+
+
+def largest_window():
+    data = b"DE00000001,2026-01-01," + b"x,\n" * 2_000_000 + b",CN,1.00\n"
+    mended, _ = mend(COLUMNS, data, "--window", str(1 << 30))
+    assert mended == data[:22] + b'"' + data[22:-9] + b'"' + data[-9:]
+
+
+large_export()
+hostile_input()
+largest_window()
