@@ -15,19 +15,24 @@ const max_states = 2048
 const max_nodes = 16_384
 
 pub type Recognizer {
-  next: List<State>,  // 256 entries for each state
+  // By byte and then by state, so that the few bytes that values use share a few cache lines.
+  next: List<State>,
   is_match: List<Bool>,
 }
 
 pub fn Recognizer.state_count(self) -> Size { @is_match.size }
 
 pub inline fn Recognizer.step(self, state: State, byte: u8) -> State {
-  @next[Int(state) * 256 + Int(byte)]
+  @next[Int(byte) * @state_count() + Int(state)]
 }
 
 pub inline fn Recognizer.run(self, from: State, bytes: [u8]) -> State {
   var state = from
-  for byte in bytes { state = @step(state, byte) }
+  for byte in bytes {
+    state = @step(state, byte)
+    if state == dead { break }
+  }
+
   state
 }
 
@@ -43,7 +48,7 @@ pub fn compile(pattern: Pattern) -> Recognizer {
   var states = Map<List<Int>, State>()  // `start` is left out, so that no byte leads to it.
   states[sets[dead]] = dead
 
-  var next = List<State>(), is_match = List<Bool>()
+  var by_byte = List.filled(128, List<State>()), is_match = List<Bool>()
   while is_match.size < sets.size {
     set = copy sets[is_match.size]
     is_match.push(set.has(done_node))
@@ -55,12 +60,12 @@ pub fn compile(pattern: Pattern) -> Recognizer {
         sets.push(target)
       }
 
-      next.push(states[target])
+      by_byte[byte].push(states[target])
     }
-
-    next.grow_by(128, dead)
   }
 
+  var next = by_byte.join([])
+  next.grow_by(128 * sets.size, dead)  // No pattern has a byte outside ASCII.
   Recognizer { next, is_match }
 }
 
