@@ -119,3 +119,11 @@ test "whatever fails, the mended file is the old one or the whole new one" with 
     check_all_or_nothing("-c columns -u bad -o good in", ignored_files: ["bad"])
   })
 }
+
+test "the mended file isn't replaced unless the unresolved rows are saved" with scenarios {
+  with_tool("A1,a,b,5\nA2\n", () => {
+    write_file("good", "old")
+    expect run_command("-c columns -u missing/bad -o good in").exit_code == 2
+    expect read_file("good") == "old"
+  })
+}

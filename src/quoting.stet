@@ -5,8 +5,11 @@ pub data Span { start: Int, end: Int }
 
 spec fn without_quotes(bytes: [u8]) -> [u8] { bytes.filter(byte => byte != '"') }
 
-// Adds the row to `out`, with quotes around each of `fields`, which are in order.
+// Adds the row to `out`, with quotes around each of `fields`.
 pub fn write_repaired(edit out: List<u8>, row: [u8], fields: [Span]) {
+  require every field in fields { 0 <= field.start <= field.end <= row.size }
+  require every index in 1..fields.size { fields[index - 1].end <= fields[index].start }
+
   // Apart from quotes, what's added is the row: no byte is changed, dropped, added or moved.
   claim without_quotes(out) == without_quotes(old out) + without_quotes(row)
 
