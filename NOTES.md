@@ -19,3 +19,34 @@
 5. Nothing is lost or written twice. Every byte of the input goes, in order, to the mended rows or
    to the unresolved ones.
 6. Memory is set by the window and the columns, however large or damaged the input is.
+
+## Other rules
+- A row is valid if it's quoted as in RFC 4180, has a fitting value for each column, and fits in the
+  window. Rows are read from the top, so a line inside a valid row's quotes is part of that row.
+- Lines end with LF or CR LF, and keep their endings. A last line needn't have one.
+- Bytes outside ASCII are text, in any encoding that extends ASCII. A byte-order mark is copied.
+- Spaces around a code, date or amount aren't trimmed, so such a value doesn't fit.
+- A quote or a lone CR in an unquoted description is text, and is quoted at no cost.
+- A broken row's quoted field is never split. If it becomes part of a longer description, its quotes
+  are kept as text. If it would hide a line that's a row of its own, its opening quote is text.
+- A code, date or amount may hold a separator that its type allows, at the usual cost, but never a
+  line break or a quote.
+- An amount is only known by its declared form. Under a plain `amount`, `bolts,12,50` is read as the
+  description `bolts,12` and the amount 50. `places=2` sets that row aside.
+- A line is a row of its own, and is never joined to the one above, if a valid row begins there. So
+  is one that has enough fields for a row, and a fitting value in any column before the first text.
+  Two damaged rows can still be joined if the second has neither that nor a repair of its own.
+- Of two repairs that share a line, the cheaper is written, and both are set aside if they tie. A
+  repair that has a whole other one inside it doesn't count.
+- A blank line is set aside, unless it's inside a description or is a valid row of one column.
+- A line that's longer than the window is set aside up to its next line break, even if it's valid
+  or the header. A repair of several lines that wouldn't fit is reported as `no_fit`.
+- Memory is about 8 windows of input and as much of output, plus what the splits and the report's
+  entries need. Input from a pipe is held until that much, and at least 128 KiB, has come.
+- Each output file is replaced whole or not at all, even if it's empty, and the mended one last. An
+  output that's also an input or another output is refused.
+- Unresolved lines are written one after another, so two that weren't neighbors may become so. Use
+  the report to tell them apart before running that file through again.
+- A pattern is refused if its recognizer would need more than 2,048 states or 16,384 nodes, or if
+  its groups are nested 64 deep.
+- With `YY`, 29 February is accepted in every fourth year, including 00.
