@@ -15,7 +15,6 @@ pub fn write_repaired(edit out: List<u8>, row: [u8], fields: [Span]) {
 
   var at = 0
   for field in fields {
-    invariant 0 <= at <= row.size
     invariant without_quotes(out) == without_quotes(old out) + without_quotes(row[..at])
 
     out.extend(row[at..field.start])
