@@ -1,6 +1,7 @@
 import csv
 import random
-import ./model { Kind, Rules }
+import ./model { Rules }
+import ./samples
 import ./schema
 
 const simple = "id code [A-Z][0-9]\ngoods text\nvalue amount"
@@ -92,61 +93,48 @@ test "a repair has to fit in the window" {
   expect mend(simple, "A1,a\nb,5\n", window: 8) == ("", "A1,a\nb,5\n")
 }
 
-// Offers the mender `step` more bytes in each call.
+// Offers the mender `step` more bytes in each call, and empties its output in between.
 fn mend_in_steps(rules: Rules, input: Str, step: Int) -> model.Outcome {
-  columns = schema.parse(rules.kinds.map(kind => "name {kind.description}").join("\n"))
-  var mender = Mender(Layout(columns, ',', rules.window)), output = Output {}, at = 0, read = 0
-  while read < input.size {
+  layout = Layout(schema.parse(samples.columns(rules)), rules.separator, rules.window)
+  var mender = Mender(layout, rules.has_header), output = Output {}, at = 0, read = 0
+  var mended = List<u8>(), unresolved = List<u8>(), entries = List<Entry>()
+  loop {
+    is_last = read == input.size
     read = min(read + step, input.size)
-    at += mender.feed(input.bytes[at..read], false, edit output)
+    at += mender.feed(input.bytes[at..read], is_last, edit output)
     expect read - at < mender.lookahead()
+
+    mended.extend(output.mended)
+    unresolved.extend(output.unresolved)
+    entries.extend(output.entries)
+    output.clear()
+    if is_last { break }
   }
 
-  expect at + mender.feed(input.bytes[at..], true, edit output) == input.size
+  expect at == input.size
+  expect mender.count(:repaired) == entries.count(entry => entry.outcome is :repaired)
+  expect mender.has_unresolved() == not unresolved.is_empty()
   model.Outcome {
-    mended: output.mended.utf8_lossy(),
-    unresolved: output.unresolved.utf8_lossy(),
-    repairs: mender.count(:repaired),
-    ties: output.entries.count(entry => entry.outcome is :tie),
+    mended: mended.utf8_lossy(),
+    unresolved: unresolved.utf8_lossy(),
+    report: entries.map(entry => model.Note {
+      first_line: entry.first_line,
+      last_line: entry.last_line,
+      outcome: entry.outcome.name,
+      cost: entry.cost,
+    }),
   }
-}
-
-fn pick(edit rng: random.Rng, choices: [Text]) -> Text { choices[rng.below(choices.size)] }
-
-// Rows with so few different values that they can often be split in several ways.
-fn damaged_rows(edit rng: random.Rng, kinds: [Kind]) -> Text {
-  var input = ""
-  for _ in 0..rng.below(12) {
-    for index, kind in kinds {
-      match if rng.below(8) == 0 { Kind.text } else { kind } {
-        :letter => input += pick(edit rng, ["A", "A", "\"B\""])
-        :optional_letter => input += pick(edit rng, ["A", "", "\"\""])
-        :amount => input += pick(edit rng, ["1", "1", "234", "1,234", "\"1,234\""])
-        :text => for _ in 0..rng.below(5) {
-          input += pick(edit rng, [
-            "x", "A", "1", ",", ",", ",1,", ",A,", "\n", "\n", "\n1,", "\r", "\"", "\"x\"",
-          ])
-        }
-      }
-
-      if rng.below(30) == 0 { continue }
-      input += if index < kinds.size - 1 { "," } else { pick(edit rng, ["\n", "\n", "\r\n"]) }
-    }
-  }
-
-  input
 }
 
 test "the mender agrees with the model, however its input arrives" (seed: u32) {
   var rng = random.new(seed)
-  kinds = List.filled_by(
-    1 + rng.below(5),
-    _ => [Kind.text, :text, :letter, :optional_letter, :amount, :amount][rng.below(6)],
-  )
+  kinds = samples.kinds(edit rng)
   for _ in 0..10 {
-    rules = Rules { kinds, window: 1 + rng.below(40) }
-    input = damaged_rows(edit rng, kinds)
-    expect mend_in_steps(rules, input, 1 + rng.below(3)) == model.mend(rules, input)
+    rules = samples.rules(edit rng, kinds)
+    input = samples.file_start(edit rng, rules) + samples.damaged_rows(edit rng, rules)
+    expected = model.mend(rules, input)
+    expect mend_in_steps(rules, input, 1 + rng.below(3)) == expected
+    expect mend_in_steps(rules, input, input.size) == expected
   }
 }
 
@@ -196,5 +184,6 @@ test "a verdict waits for bytes that are over two windows ahead" {
   rival = "\"{"x".repeat(22)}\n1,\"\nx,4\n"
   input = row + rival + "{"x".repeat(28)}\",{each("5", "x")}\n"
   expect mend_in_steps(rules, input, 1) == model.mend(rules, input)
-  expect model.mend(rules, input).ties == Int(input.ends_with("x\n"))
+  ties = model.mend(rules, input).report.count(note => note.outcome == "tie")
+  expect ties == Int(input.ends_with("x\n"))
 }

@@ -1,15 +1,20 @@
 // A slow and plain version of the rules, which tries every split of every run of lines. It must
 // call none of the program's code.
 
-pub table Kind    | description: Str {
-  text            | "text"
-  letter          | "code [A-Z]"
-  optional_letter | "optional code [A-Z]"
-  amount          | "amount places=0"
+pub type Kind = text | letter | optional_letter | amount
+
+pub data Rules {
+  kinds: List<Kind>,
+  window: Int,
+  separator: u8 = ',',
+  group_mark: u8 = ',',  // between an amount's thousands
+  has_header: Bool = false,
 }
 
-pub data Rules { kinds: List<Kind>, window: Int }
-pub data Outcome { mended: Text = "", unresolved: Text = "", repairs: Int = 0, ties: Int = 0 }
+// What the three files should hold, apart from the report's heading.
+pub data Outcome { mended: Text = "", unresolved: Text = "", report: List<Note> = [] }
+
+pub data Note { first_line: Int, last_line: Int, outcome: Text, cost: Int? = none }
 
 // What lies between two separators, and the separator after it, which is empty at the very end.
 data Cell { text: Text, is_quoted: Bool, separator: Text }
@@ -17,39 +22,68 @@ data Cell { text: Text, is_quoted: Bool, separator: Text }
 // The cheapest splits of some lines. Each of `ways` is the row as it would be written.
 data Candidate { end: Int, cost: Int, ways: List<Text> }
 
-pub fn mend(rules: Rules, input: Str) -> Outcome {
-  var outcome = Outcome {}, at = 0
+pub fn mend(rules: Rules, file: Str) -> Outcome {
+  input = file.trim_prefix("\u{feff}")
+  var outcome = Outcome { mended: file[..file.size - input.size] }, at = 0
   while at < input.size {
-    if valid_end(rules, input, at) is some(end) {
+    first_line_end = line_end(rules, input, at)
+    is_too_long = first_line_end - at > rules.window
+    copied_end = if rules.has_header and at == 0 {
+      if is_too_long { none } else { some(first_line_end) }
+    } else {
+      valid_end(rules, input, at)
+    }
+
+    if copied_end is some(end) {
       outcome.mended += input[at..end]
       at = end
       continue
     }
 
-    var aside_end = line_end(rules, input, at)
     if candidate(rules, input, at) is some(row) {
       rivals = line_starts(rules, input, at, row.end)[1..]
         .filter_map(start => candidate(rules, input, start))
       equals = rivals.filter(rival => rival.cost == row.cost)
       if rivals.all(rival => rival.cost >= row.cost) {
+        end = equals.map(rival => rival.end).max() else row.end
         if row.ways.size == 1 and equals.is_empty() {
           outcome.mended += row.ways[0]
-          outcome.repairs += 1
-          at = row.end
-          continue
+          outcome.report.push(note(input, at, end, "repaired", row.cost))
+        } else {
+          outcome.unresolved += input[at..end]
+          outcome.report.push(note(input, at, end, "tie", row.cost))
         }
 
-        outcome.ties += 1
-        aside_end = equals.map(rival => rival.end).max() else row.end
+        at = end
+        continue
       }
     }
 
-    outcome.unresolved += input[at..aside_end]
-    at = aside_end
+    outcome.unresolved += input[at..first_line_end]
+    if is_too_long {
+      outcome.report.push(note(input, at, first_line_end, "too_long", none))
+    } else {
+      for line in line_number(input, at)..=line_number(input, first_line_end - 1) {
+        outcome.report.push(Note { first_line: line, last_line: line, outcome: "no_fit" })
+      }
+    }
+
+    at = first_line_end
   }
 
   outcome
 }
+
+fn note(input: Str, start: Int, end: Int, outcome: Str, cost: Int?) -> Note {
+  Note {
+    first_line: line_number(input, start),
+    last_line: line_number(input, end - 1),
+    outcome,
+    cost,
+  }
+}
+
+fn line_number(input: Str, at: Int) -> Int { 1 + input.bytes[..at].count(byte => byte == '\n') }
 
 // The shortest row that begins here, unless a shorter one lies inside it.
 fn candidate(rules: Rules, input: Str, start: Int) -> Candidate? {
@@ -70,7 +104,7 @@ fn shortest_row(rules: Rules, input: Str, start: Int) -> Candidate? {
     end = start + size_of(cells)
     if end - start > rules.window { return none }
 
-    ways = splits(rules.kinds, cells)
+    ways = splits(rules, rules.kinds, cells)
     if not ways.is_empty() {
       return Candidate { end, cost: cells.size - rules.kinds.size, ways }
     }
@@ -79,7 +113,7 @@ fn shortest_row(rules: Rules, input: Str, start: Int) -> Candidate? {
   }
 }
 
-fn splits(kinds: [Kind], cells: [Cell]) -> List<Text> {
+fn splits(rules: Rules, kinds: [Kind], cells: [Cell]) -> List<Text> {
   if kinds.is_empty() {
     return if cells.is_empty() { [""] } else { [] }
   }
@@ -87,28 +121,33 @@ fn splits(kinds: [Kind], cells: [Cell]) -> List<Text> {
   var ways = List<Text>()
   for count in 1..=cells.size {
     last = cells[count - 1]
-    if kinds.size > 1 and last.separator != "," { continue }
+    if kinds.size > 1 and last.separator.bytes != [rules.separator] { continue }
 
     field = cells[..count - 1].map(cell => cell.text + cell.separator).join("") + last.text
     is_quoted = count == 1 and last.is_quoted
-    if not fits(kinds[0], if is_quoted { field[1..field.size - 1] } else { field }) { continue }
+    value = if is_quoted { field[1..field.size - 1] } else { field[..] }
+    if not fits(rules, kinds[0], value) { continue }
 
-    is_safe = is_quoted or not field.bytes.any(byte => byte is ',' | '"' | '\r' | '\n')
+    is_safe =
+      is_quoted or not field.bytes.any(byte => byte == rules.separator or byte is '"' | '\r' | '\n')
     written = if is_safe { field } else { "\"" + field.replace("\"", "\"\"") + "\"" }
-    for rest in splits(kinds[1..], cells[count..]) { ways.push(written + last.separator + rest) }
+    for rest in splits(rules, kinds[1..], cells[count..]) {
+      ways.push(written + last.separator + rest)
+    }
   }
 
   ways
 }
 
-fn fits(kind: Kind, value: Str) -> Bool {
+fn fits(rules: Rules, kind: Kind, value: Str) -> Bool {
   match kind {
     :text => true
     :letter => value.size == 1 and value[0] is 'A'..='Z'
-    :optional_letter => value.is_empty() or fits(:letter, value)
+    :optional_letter => value.is_empty() or fits(rules, :letter, value)
     :amount => {
-      groups = value.split(',').list()
-      groups.all(group => not group.is_empty() and group.bytes.all(byte => byte.is_digit()))
+      digits = if value.starts_with("-") { value[1..] } else { value }
+      groups = digits.bytes.split(rules.group_mark).list()
+      groups.all(group => not group.is_empty() and group.all(byte => byte.is_digit()))
         and (groups.size == 1
           or (groups[0].size <= 3 and groups[1..].all(group => group.size == 3)))
     }
@@ -120,16 +159,16 @@ fn valid_end(rules: Rules, input: Str, start: Int) -> Int? {
   cells = line_cells(rules, input, start, false)
   end = start + size_of(cells)
   if end - start > rules.window or cells.size != rules.kinds.size { return none }
-  if splits(rules.kinds, cells).any(way => way == input[start..end]) { end } else { none }
+  if splits(rules, rules.kinds, cells).any(way => way == input[start..end]) { end } else { none }
 }
 
 fn is_own_row(rules: Rules, input: Str, start: Int) -> Bool {
-  fields = input[start..].first_bytes(rules.window).cut('\n').0.split(',').list()
+  fields = input.bytes[start..].first_items(rules.window).cut('\n').0.split(rules.separator).list()
   leading = rules.kinds[..rules.kinds.find(:text) else rules.kinds.size]
   if fields.size >= rules.kinds.size {
     for index, kind in leading {
-      value = fields[index].trim_chars("\"")
-      if value != "" and fits(kind, value) { return true }
+      value = fields[index].trim_chars("\"").utf8_lossy()
+      if value != "" and fits(rules, kind, value) { return true }
     }
   }
 
@@ -153,10 +192,12 @@ fn line_cells(rules: Rules, input: Str, start: Int, is_broken: Bool) -> List<Cel
   loop {
     at = start + size_of(cells)
     var end = at, is_quoted = false
-    while separator_at(input, end) is none { end += 1 }
+    while separator_at(rules, input, end) is none { end += 1 }
 
     for close in at + 2..=min(start + rules.window, input.size) {
-      if not is_in_quotes(input[at..close]) or separator_at(input, close) is none { continue }
+      if separator_at(rules, input, close) is none or not is_in_quotes(input[at..close]) {
+        continue
+      }
 
       var hides_row = false
       for inner in at + 1..close {
@@ -168,9 +209,9 @@ fn line_cells(rules: Rules, input: Str, start: Int, is_broken: Bool) -> List<Cel
       if not hides_row { (end, is_quoted) = (close, true) }
     }
 
-    separator = separator_at(input, end) else panic("a cell ends at a separator")
+    separator = separator_at(rules, input, end) else panic("a cell ends at a separator")
     cells.push(Cell { text: input[at..end], is_quoted, separator })
-    if separator != "," { return cells }
+    if separator.bytes != [rules.separator] { return cells }
   }
 }
 
@@ -180,10 +221,10 @@ fn is_in_quotes(field: Str) -> Bool {
     and not field[1..field.size - 1].replace("\"\"", "").has('"')
 }
 
-fn separator_at(input: Str, at: Int) -> Text? {
+fn separator_at(rules: Rules, input: Str, at: Int) -> Text? {
   if at == input.size { return "" }
-  for separator in [",", "\n", "\r\n"] {
-    if input[at..].starts_with(separator) { return separator }
+  for separator in ["{Char(rules.separator)}", "\n", "\r\n"] {
+    if input.bytes[at..].starts_with(separator) { return separator }
   }
 
   none

@@ -1,0 +1,85 @@
+// Makes rules and damaged files, for comparing the program with the model.
+import random { Rng }
+import ./model { Kind, Rules }
+
+pub fn kinds(edit rng: Rng) -> List<Kind> {
+  List.filled_by(
+    1 + rng.below(5),
+    _ => [Kind.text, :text, :letter, :optional_letter, :amount, :amount][rng.below(6)],
+  )
+}
+
+// Some of the separators are also an amount's group mark or its sign.
+pub fn rules(edit rng: Rng, kinds: [Kind]) -> Rules {
+  marks: [(u8, u8)] = [(',', ','), (',', ','), (' ', ' '), (';', ','), ('\t', ' '), ('-', ',')]
+  (separator, group_mark) = marks[rng.below(marks.size)]
+  Rules { kinds, window: 1 + rng.below(40), separator, group_mark, has_header: rng.below(3) == 0 }
+}
+
+// The description of the columns, as a user would write it.
+pub fn columns(rules: Rules) -> Text {
+  group = if rules.group_mark == ' ' { "space" } else { "," }
+  var source = ""
+  for kind in rules.kinds {
+    source.add(match kind {
+      :text => "name text\n"
+      :letter => "name code [A-Z]\n"
+      :optional_letter => "name optional code [A-Z]\n"
+      :amount => "name amount places=0 group={group}\n"
+    })
+  }
+
+  source
+}
+
+// Chooses one, and puts the separator in place of each `|`, and the group mark for each `_`.
+fn pick(edit rng: Rng, rules: Rules, choices: [Text]) -> Text {
+  choices[rng.below(choices.size)]
+    .replace("|", "{Char(rules.separator)}")
+    .replace("_", "{Char(rules.group_mark)}")
+}
+
+// Perhaps a byte-order mark, and perhaps a header. Without one, a row is taken for the header.
+pub fn file_start(edit rng: Rng, rules: Rules) -> Text {
+  mark = pick(edit rng, rules, ["", "", "\u{feff}"])
+  mark + pick(edit rng, rules, ["", "", "", "\n", "x|x\r\n", "x|\"x\nx\"\n", "\"x\n"])
+}
+
+// Rows with so few different values that they can often be split in several ways.
+pub fn damaged_rows(edit rng: Rng, rules: Rules) -> Text {
+  var input = ""
+  for _ in 0..rng.below(12) {
+    for index, kind in rules.kinds {
+      match if rng.below(8) == 0 { Kind.text } else { kind } {
+        :letter => input += pick(edit rng, rules, ["A", "A", "\"B\""])
+        :optional_letter => input += pick(edit rng, rules, ["A", "", "\"\""])
+        :amount => input += pick(edit rng, rules, ["1", "1", "-1", "234", "1_234", "\"1_234\""])
+        :text => for _ in 0..rng.below(5) {
+          input += pick(edit rng, rules, [
+            "x",
+            "A",
+            "1",
+            "|",
+            "|",
+            "|1|",
+            "|A|",
+            "\n",
+            "\n",
+            "\n1|",
+            "\r",
+            "\"",
+            "\"x\"",
+            ",",
+            "\u{feff}",
+          ])
+        }
+      }
+
+      if rng.below(30) == 0 { continue }
+      is_last = index == rules.kinds.size - 1
+      input += pick(edit rng, rules, if is_last { ["\n", "\n", "\r\n"] } else { ["|"] })
+    }
+  }
+
+  input
+}
