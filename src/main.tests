@@ -1,7 +1,10 @@
 // These tests run the real main on a simulated machine.
+import random
 import server/scenarios {
   CommandResult, check_all_or_nothing, read_file, run_command, start_command, write_file,
 }
+import ./model { Note, Rules }
+import ./samples
 
 const columns = "id code [A-Z][0-9]\ngoods text\nvalue amount\n"
 
@@ -46,6 +49,7 @@ test "a run that can't start exits with 2, and writes nothing" with scenarios {
     (arguments, message) = each(
       ("-c columns -u bad missing", "rowmend: \"missing\": no such file or folder"),
       ("-c in -u bad", "rowmend: in: line 1: expected a name"),
+      ("-c columns -u bad -s ';;'", "--separator must be"),
       ("-c columns -u bad -s 5", "--separator must be"),
       ("-c columns -u bad -s '\"'", "--separator must be"),
       ("-c columns -u bad -w 0", "--window"),
@@ -125,5 +129,53 @@ test "the mended file isn't replaced unless the unresolved rows are saved" with 
     write_file("good", "old")
     expect run_command("-c columns -u missing/bad -o good in").exit_code == 2
     expect read_file("good") == "old"
+  })
+}
+
+fn report_lines(notes: [Note], lines_above: Int) -> Text {
+  var text = ""
+  for note in notes {
+    text.add("{lines_above + note.first_line},{lines_above + note.last_line},{note.outcome},")
+    text.add(if note.cost is some(cost) { "{cost}\n" } else { "\n" })
+  }
+
+  text
+}
+
+// The model is too slow for a large file, so this one repeats a block, whose last line is too long
+// for any row to go past it.
+test "the three files agree with the model over several batches" with scenarios {
+  set_time_limit(120s)
+  (seed, separator, option) = each((1, u8(','), ","), (2, u8('\t'), "tab"), (3, u8(' '), "' '"))
+  rules = Rules { kinds: [:amount, :text, :text, :amount], window: 30, separator, group_mark: ' ' }
+  var rng = random.new(seed), block = ""
+  while block.size < 3000 { block += samples.damaged_rows(edit rng, rules) }
+  block += "\n{"x".repeat(rules.window)}\n"
+
+  outcome = model.mend(rules, block)
+  for name in ["repaired", "tie", "no_fit", "too_long"] {
+    expect outcome.report.any(note => note.outcome == name)
+  }
+
+  copies = 3 * min_batch_bytes / block.size
+  header = "\u{feff}\"a\nheader\"\n"
+  input = header + block.repeat(copies)
+  var report = "first_line,last_line,outcome,cost\n"
+  for index in 0..copies {
+    report += report_lines(outcome.report, 2 + index * block.count("\n"))
+  }
+
+  with_tool(input, () => {
+    write_file("columns", samples.columns(rules))
+    arguments = "-c columns -u bad -r report --header -w {rules.window} -s {option}"
+    result = if each(true, false) {
+      run_command(arguments, input: input)
+    } else {
+      run_command("{arguments} in")
+    }
+
+    expect result.exit_code == 1 and result.stdout == header + outcome.mended.repeat(copies)
+    expect read_file("bad") == outcome.unresolved.repeat(copies)
+    expect read_file("report") == report
   })
 }
