@@ -3,7 +3,8 @@ import cli
 import io
 import system
 import ./layout { Layout, Separator, Window }
-import ./mender { Entry, Mender, Output }
+import ./mender { Mender }
+import ./output { Entry, Output }
 import ./pattern { Unusable }
 import ./report
 import ./schema
@@ -132,13 +133,12 @@ fn with_report(path: Path?, fill: fn(fn([Entry]) fails io.Error) fails io.Error)
 fn mend_all(edit mender: Mender, edit input: io.Reader, write: fn(Output) fails io.Error) {
   // The lookahead is carried over to the next batch, so a batch is at least as large.
   wanted = mender.lookahead() + max(mender.lookahead(), min_batch_bytes)
-  var output = Output {}
+  var output = Output()
   loop {
     is_last = input.fill(wanted) < wanted
     used = mender.feed(input.buffered(), is_last, edit output)
     input.skip(used)
     write(output)
     if is_last { return }
-    output.clear()
   }
 }

@@ -1,28 +1,9 @@
 // Divides a stream of bytes between the mended rows and the unresolved ones. It uses no ports.
 import ./layout { Layout }
+import ./output { Entry, Outcome, Output, Part, source }
 import ./quoting { Span }
 import ./search
 import ./splits { Splits }
-
-pub table Outcome | is_written: Bool {
-  valid           | true
-  repaired        | true
-  tie             | false
-  no_fit          | false
-  too_long        | false
-}
-
-// What became of some lines that weren't valid. Lines are counted from 1.
-pub data Entry { first_line: Int, last_line: Int, outcome: Outcome, cost: Int? }
-
-// What's ready to be written to each file.
-pub data Output { mended: List<u8> = [], unresolved: List<u8> = [], entries: List<Entry> = [] }
-
-pub fn Output.clear(edit self) {
-  @mended.clear()
-  @unresolved.clear()
-  @entries.clear()
-}
 
 const byte_order_mark = "\u{feff}"
 
@@ -47,13 +28,21 @@ pub fn Mender.new(take layout: Layout, has_header: Bool = false) -> Mender {
 // How many bytes one decision can depend on.
 pub fn Mender.lookahead(self) -> Int { search.lookahead(@layout) }
 
-// Adds all that can be decided yet to `output`, and returns how many bytes that took. The caller
-// passes the rest again, with more after it. Less than the lookahead is left, and nothing if
+// Replaces `output` with all that can be decided yet, and returns how many bytes that took. The
+// caller passes the rest again, with more after it. Less than the lookahead is left, and nothing if
 // `is_last`. The output doesn't depend on how the input is divided among calls.
 pub fn Mender.feed(edit self, input: [u8], is_last: Bool, edit output: Output) -> Int {
+  // Each byte that's taken goes to one of the two files, once and in order.
+  claim 0 <= result <= input.size and source(output.parts) == input[..result]
+  claim if is_last { result == input.size } else { input.size - result < @lookahead() }
+
+  output.clear()
   needed = if is_last { 1 } else { @lookahead() }
   var at = 0
   while input.size - at >= needed {
+    invariant 0 <= at <= input.size and source(output.parts) == input[..at]
+    invariant @layout.window == old @layout.window
+
     rest = input[at..]
     used = @take_next(rest, needed, edit output)
     @line += count_line_breaks(rest[..used])
@@ -63,57 +52,77 @@ pub fn Mender.feed(edit self, input: [u8], is_last: Bool, edit output: Output) -
   at
 }
 
+// Whether the first `size` bytes of the input were added as one part.
+spec fn adds_part(before: [Part], after: [Part], input: [u8], size: Int) -> Bool {
+  0 <= size <= input.size
+    and after.last() is some(part)
+    and after == before + [part]
+    and part.bytes == input[..size]
+}
+
 simd fn count_line_breaks(bytes: [u8]) -> Int { bytes.count(byte => byte == '\n') }
 
 fn Mender.take_next(edit self, input: [u8], needed: Int, edit output: Output) -> Int {
+  claim adds_part(old output.parts, output.parts, input, result)
+  claim identical(@layout, old @layout)
+
   match @stage {
     :start => {
       @stage = if @has_header { :header } else { :rows }
-      if not input.starts_with(byte_order_mark) { return 0 }
-      output.mended.extend(byte_order_mark)
-      byte_order_mark.size
+      end = if input.starts_with(byte_order_mark) { byte_order_mark.size } else { 0 }
+      output.add_copy(input[..end])
+      end
     }
     :header => {
       @stage = :rows
       end = @layout.each_piece_of_line(input, 0, _ => {})
         else return @take_long_line(input, edit output)
-      output.mended.extend(input[..end])
+      output.add_copy(input[..end])
       end
     }
     :rows => {
-      valid_size = @copy_valid_rows(input, needed, edit output)
-      if valid_size > 0 { valid_size } else { @take_broken_lines(input, edit output) }
+      end = @count_valid_rows(input, needed)
+      if end == 0 { return @take_broken_lines(input, edit output) }
+      output.add_copy(input[..end])
+      end
     }
     :long_line => @set_long_line_aside(input, 0, edit output)
   }
 }
 
-fn Mender.copy_valid_rows(edit self, input: [u8], needed: Int, edit output: Output) -> Int {
+// Returns where the valid rows at the start of the input end.
+fn Mender.count_valid_rows(edit self, input: [u8], needed: Int) -> Int {
   var at = 0
   while input.size - at >= needed {
     at = @layout.valid_row_end(input, at) else break
     @counts[Int(Outcome.valid)] += 1
   }
 
-  output.mended.extend(input[..at])
   at
 }
 
 fn Mender.take_broken_lines(edit self, input: [u8], edit output: Output) -> Int {
+  claim adds_part(old output.parts, output.parts, input, result)
+
+  // Only a repair is written. Any other verdict, such as a tie, leaves the bytes as they were.
+  claim every search.decide(_, _, _) returned verdict {
+    if verdict is not :repair(_, _) { output.parts.last()?.fate == :set_aside }
+  }
+
   match search.decide(@layout, input, edit @splits) {
     :repair(split, end) => {
       @splits.list_quoted(split, edit @fields)
-      quoting.write_repaired(edit output.mended, input[..end], @fields)
+      output.add_repair(input[..end], @fields)
       @record(:repaired, @line, @last_line_of(input[..end]), split.cost, edit output)
       end
     }
     :tie(cost, end) => {
-      output.unresolved.extend(input[..end])
+      output.set_aside(input[..end])
       @record(:tie, @line, @last_line_of(input[..end]), cost, edit output)
       end
     }
     :no_fit(end) => {
-      output.unresolved.extend(input[..end])
+      output.set_aside(input[..end])
 
       // Nothing says which of these lines belong together, so each has its own entry.
       first_line = @line
@@ -136,7 +145,7 @@ fn Mender.set_long_line_aside(edit self, input: [u8], from: Int, edit output: Ou
   line_break = input[from..].find('\n')
   @stage = if line_break is none { :long_line } else { :rows }
   end = if line_break is some(offset) { from + offset + 1 } else { input.size }
-  output.unresolved.extend(input[..end])
+  output.set_aside(input[..end])
   end
 }
 

@@ -9,7 +9,7 @@ const two_texts = "id code [A-Z][0-9]\ngoods text\norigin code [A-Z]+\nowner tex
 
 // Returns the mended rows and the unresolved ones.
 fn mend(columns: Str, input: Str, window: Int = 100) -> (Text, Text) {
-  var mender = Mender(Layout(schema.parse(columns), ',', window)), output = Output {}
+  var mender = Mender(Layout(schema.parse(columns), ',', window)), output = Output()
   expect mender.feed(input, true, edit output) == input.size
   (output.mended.utf8_lossy(), output.unresolved.utf8_lossy())
 }
@@ -93,10 +93,10 @@ test "a repair has to fit in the window" {
   expect mend(simple, "A1,a\nb,5\n", window: 8) == ("", "A1,a\nb,5\n")
 }
 
-// Offers the mender `step` more bytes in each call, and empties its output in between.
+// Offers the mender `step` more bytes in each call.
 fn mend_in_steps(rules: Rules, input: Str, step: Int) -> model.Outcome {
   layout = Layout(schema.parse(samples.columns(rules)), rules.separator, rules.window)
-  var mender = Mender(layout, rules.has_header), output = Output {}, at = 0, read = 0
+  var mender = Mender(layout, rules.has_header), output = Output(), at = 0, read = 0
   var mended = List<u8>(), unresolved = List<u8>(), entries = List<Entry>()
   loop {
     is_last = read == input.size
@@ -107,7 +107,6 @@ fn mend_in_steps(rules: Rules, input: Str, step: Int) -> model.Outcome {
     mended.extend(output.mended)
     unresolved.extend(output.unresolved)
     entries.extend(output.entries)
-    output.clear()
     if is_last { break }
   }
 

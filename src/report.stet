@@ -1,5 +1,6 @@
 // Words the report, which is a CSV file, and the summary.
-import ./mender { Entry, Mender }
+import ./mender { Mender }
+import ./output { Entry }
 
 pub const heading = "first_line,last_line,outcome,cost\n"
 
