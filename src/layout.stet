@@ -2,7 +2,10 @@
 //
 // Each function takes the end of `input` for the end of the file, and looks at most two bytes past
 // its limit.
-import ./schema { Column, Columns }
+part proofs/layout
+
+import ./rfc4180 { field_size, first_row, line_ending_size, needs_quotes, value_of }
+import ./schema { Column, Columns, fits }
 
 pub type Separator = u8 where it == '\t' or (' ' <= it <= '~' and it != '"')
 
@@ -15,6 +18,7 @@ pub type Layout {
   pub readonly window: Window,
   stops: AsciiSet,  // the bytes that can't be in a field without quotes
 }
+  claim every byte: u8 { @stops.has(byte) == needs_quotes(byte, @separator) }
 
 pub fn Layout.new(take columns: Columns, separator: Separator, window: Window) -> Layout {
   stops = ascii_set_where(byte => byte == separator or byte is '"' | '\r' | '\n')
@@ -29,22 +33,82 @@ pub type Form =
 // The bytes `start..end`, between two separators. The piece after it begins at `next`.
 pub data Piece { start: Int, end: Int, next: Int, form: Form, ends_line: Bool }
 
+// The size of the valid row that the bytes begin with, if they do.
+pub spec fn Layout.valid_size(self, bytes: [u8]) -> Int? {
+  row = try first_row(bytes, @separator)
+  if row.size <= @window and all_fit(@columns, row.fields) { row.size } else { none }
+}
+
+pub spec fn all_fit(columns: [Column], fields: [List<u8>]) -> Bool {
+  fields.size == columns.size
+    and every index in 0..columns.size { fits(columns[index], value_of(fields[index])) }
+}
+
+// Whether the piece is what its form says, and has a separator or a line ending after it.
+pub spec fn Layout.is_piece(self, input: [u8], piece: Piece) -> Bool {
+  0 <= piece.start <= piece.end <= piece.next <= input.size
+    and if piece.ends_line {
+      line_ending_size(input[piece.end..]) == piece.next - piece.end
+    } else {
+      piece.next == piece.end + 1 and input[piece.end] == @separator
+    }
+    and match piece.form {
+      :plain => every at in piece.start..piece.end { not needs_quotes(input[at], @separator) }
+      :quoted => input.get(piece.start) == '"'
+        and field_size(input[piece.start..], @separator) == piece.end - piece.start
+      :stray => (every at in piece.start..piece.end { not @ends_piece(input, at) })
+        and any at in piece.start..piece.end { needs_quotes(input[at], @separator) }
+    }
+}
+
+pub spec fn Layout.ends_piece(self, input: [u8], at: Int) -> Bool {
+  at >= input.size
+    or input.get(at) == @separator
+    or input.get(at) == '\n'
+    or (input.get(at) == '\r' and input.get(at + 1) == '\n')
+}
+
 // The offset that a row or a line which begins at `start` can't go past.
 inline fn Layout.limit(self, input: [u8], start: Int) -> Int { min(start + @window, input.size) }
 
 // Returns where the row at `start` ends, if it needs no repair.
 pub fn Layout.valid_row_end(self, input: [u8], start: Int) -> Int? {
+  proved require 0 <= start <= input.size
+
+  claim result == if @valid_size(input[start..]) is some(size) { some(start + size) } else { none }
+
   limit = @limit(input, start)
   var at = start
+  proof fitting_row_is_valid(self, input, start)
   for index, column in @columns {
-    piece = @quoted_piece(input, at, limit) else try @bare_piece(input, at, limit)
+    invariant start <= at <= limit
+    invariant @fitting_end(0, input, start, limit)
+      == if index == @columns.size { some(at) } else { @fitting_end(index, input, at, limit) }
+
+    piece = try @piece_of_valid_row(input, at, limit)
+    proof reads_field(self, index, input, piece, limit)
     is_last = index == @columns.size - 1
-    if piece.form is :stray or piece.ends_line != is_last or piece.next > limit { return none }
+    if piece.ends_line != is_last or piece.next > limit { return none }
     if not holds(column, input, piece) { return none }
     at = piece.next
   }
 
   at
+}
+
+inline fn Layout.piece_of_valid_row(self, input: [u8], start: Int, limit: Int) -> Piece? {
+  proved require 0 <= start <= limit <= input.size
+
+  claim if result is some(piece) {
+    piece.start == start and piece.form is not :stray and @is_piece(input, piece)
+  }
+
+  claim if field_size(input[start..], @separator) is some(size) and start + size <= limit {
+    if @ends_piece(input, start + size) { result is not none }
+  }
+
+  piece = @quoted_piece(input, start, limit) else try @bare_piece(input, start, limit)
+  if piece.form is :stray { none } else { piece }
 }
 
 inline fn holds(column: Column, input: [u8], piece: Piece) -> Bool {
@@ -56,6 +120,8 @@ inline fn holds(column: Column, input: [u8], piece: Piece) -> Bool {
 
 // Whether the line at `start` must never be joined to the one above it.
 pub fn Layout.begins_own_row(self, input: [u8], start: Int) -> Bool {
+  require 0 <= start <= input.size
+
   if @valid_row_end(input, start) is not none { return true }
   (line, _) = input[start..@limit(input, start)].cut('\n')
   @resembles_row(line)
@@ -79,6 +145,8 @@ fn Layout.resembles_row(self, line: [u8]) -> Bool {
 // Visits the pieces of a line that isn't a valid row, and returns where it ends, or none if it's
 // longer than the window. A line break in a quoted field doesn't end it.
 pub fn Layout.each_piece_of_line(self, input: [u8], start: Int, visit: fn(Piece)) -> Int? {
+  require 0 <= start <= input.size
+
   limit = @limit(input, start)
   var at = start
   loop {
@@ -94,6 +162,10 @@ pub fn Layout.each_piece_of_line(self, input: [u8], start: Int, visit: fn(Piece)
 // A broken row's quoted fields are honored, unless one would hide a line that begins a row. Its
 // opening quote is then taken for a stray one.
 inline fn Layout.piece_of_broken_row(self, input: [u8], start: Int, limit: Int) -> Piece? {
+  proved require 0 <= start <= limit <= input.size
+
+  claim if result is some(piece) { piece.start == start and @is_piece(input, piece) }
+
   if @quoted_piece(input, start, limit) is some(piece) and not @hides_row(input, piece) {
     return piece
   }
@@ -102,6 +174,8 @@ inline fn Layout.piece_of_broken_row(self, input: [u8], start: Int, limit: Int) 
 }
 
 fn Layout.hides_row(self, input: [u8], piece: Piece) -> Bool {
+  proved require @is_piece(input, piece)
+
   var at = piece.start
   while input[at..piece.end].find('\n') is some(offset) {
     at += offset + 1
@@ -111,6 +185,12 @@ fn Layout.hides_row(self, input: [u8], piece: Piece) -> Bool {
   false
 }
 
+// The piece without the quotes around it.
+pub spec fn Piece.inside(self, input: [u8]) -> [u8] {
+  margin = if @form is :quoted { 1 } else { 0 }
+  input.slice(@start + margin, @end - margin) else []
+}
+
 // A quote inside stays doubled, which makes no difference, as no recognizer accepts one.
 pub inline fn Piece.value(self, input: [u8]) -> [u8] {
   if @form is :quoted { input[@start + 1..@end - 1] } else { input[@start..@end] }
@@ -118,12 +198,31 @@ pub inline fn Piece.value(self, input: [u8]) -> [u8] {
 
 // Returns the quoted field at `start`, if it closes before `limit` and a separator follows it.
 inline fn Layout.quoted_piece(self, input: [u8], start: Int, limit: Int) -> Piece? {
+  proved require 0 <= start <= limit <= input.size
+
+  claim if result is some(piece) {
+    piece.start == start
+      and piece.end <= limit
+      and piece.form is :quoted
+      and @is_piece(input, piece)
+  }
+
+  claim if input.get(start) == '"' and field_size(input[start..], @separator) is some(size) {
+    if start + size <= limit and @ends_piece(input, start + size) { result is not none }
+  }
+
   if start >= limit or input[start] != '"' { return none }
 
+  prove input[start..][1..] == input[start + 1..]
   var end = start + 1
   loop {
+    invariant start < end <= input.size
+    invariant quote_end(input, end) == quote_end(input, start + 1)
+
     if end > limit { return none }
+    proof passes_text(input, end, end + (input[end..limit].find('"') else (limit - end)))
     end += (try input[end..limit].find('"')) + 1
+    proof reads_quote(input, end - 1)
     if input.get(end) != '"' { return @piece_ending_at(input, start, end, :quoted) }
     end += 1
   }
@@ -131,8 +230,26 @@ inline fn Layout.quoted_piece(self, input: [u8], start: Int, limit: Int) -> Piec
 
 // Returns the bytes up to the next separator, or none if there's no separator by `limit`.
 inline fn Layout.bare_piece(self, input: [u8], start: Int, limit: Int) -> Piece? {
+  proved require 0 <= start <= limit <= input.size
+
+  claim if result is some(piece) {
+    piece.start == start and piece.form is not :quoted and @is_piece(input, piece)
+  }
+
+  claim if result is none {
+    every at in start..limit + 1 { not @ends_piece(input, at) }
+  }
+
   var end = start, form = Form.plain
   while end <= limit {
+    invariant start <= end and every at in start..end { not @ends_piece(input, at) }
+    invariant if form is :plain {
+      end == start
+    } else {
+      form is :stray
+        and (end > limit or any at in start..end { needs_quotes(input[at], @separator) })
+    }
+
     end += input[end..limit].find_in_or_end(@stops)
     if @piece_ending_at(input, start, end, form) is some(piece) { return piece }
     form = :stray

@@ -19,6 +19,41 @@ pub type Recognizer {
   next: List<State>,
   is_match: List<Bool>,
 }
+  // The search relies on these. They're checked once, when the recognizer is built.
+  where start < is_match.size
+    and next.size == 256 * is_match.size
+    and not is_match[dead]
+    and next.all(state => state != start and state < is_match.size)
+    and (every byte in 0..256 { next[byte * is_match.size + dead] == dead })
+    and (every state in 0..is_match.size { next[Int('"') * is_match.size + state] == dead })
+
+// The state that the table gives after these bytes.
+pub spec fn Recognizer.state_after(self, from: State, bytes: [u8]) -> State {
+  claim if from < @state_count() { result < @state_count() }
+  claim if from == dead { result == dead }
+  claim if from < @state_count() and bytes.size > 0 { result != start }
+  claim if from < @state_count() and bytes.has('"') { result == dead }
+
+  last = bytes.last() else return from
+  state = @state_after(from, bytes[..bytes.size - 1])
+  @next.get(Int(last) * @state_count() + Int(state)) else dead
+}
+
+pub spec fn Recognizer.recognizes(self, value: [u8]) -> Bool {
+  @is_match[@state_after(start, value)]
+}
+
+// A value can be read in two parts.
+pub proof fn reads_in_parts(values: Recognizer, from: State, first: [u8], second: [u8]) {
+  claim values.state_after(from, first + second)
+    == values.state_after(values.state_after(from, first), second)
+  decreases second.size
+
+  if second.size > 0 {
+    reads_in_parts(values, from, first, second[..second.size - 1])
+    prove (first + second)[..first.size + second.size - 1] == first + second[..second.size - 1]
+  }
+}
 
 pub fn Recognizer.state_count(self) -> Size { @is_match.size }
 
@@ -27,10 +62,19 @@ pub inline fn Recognizer.step(self, state: State, byte: u8) -> State {
 }
 
 pub inline fn Recognizer.run(self, from: State, bytes: [u8]) -> State {
+  claim result == @state_after(from, bytes)
+
   var state = from
-  for byte in bytes {
+  for at, byte in bytes {
+    invariant state == @state_after(from, bytes[..at])
+
     state = @step(state, byte)
-    if state == dead { break }
+    prove bytes[..at + 1][..at] == bytes[..at]
+    if state == dead {
+      proof reads_in_parts(self, from, bytes[..at + 1], bytes[at + 1..])
+      prove bytes[..at + 1] + bytes[at + 1..] == bytes
+      break
+    }
   }
 
   state
@@ -38,7 +82,11 @@ pub inline fn Recognizer.run(self, from: State, bytes: [u8]) -> State {
 
 pub inline fn Recognizer.accepts(self, state: State) -> Bool { @is_match[Int(state)] }
 
-pub inline fn Recognizer.matches(self, value: [u8]) -> Bool { @accepts(@run(start, value)) }
+pub inline fn Recognizer.matches(self, value: [u8]) -> Bool {
+  claim result == @recognizes(value)
+
+  @accepts(@run(start, value))
+}
 
 // Each state stands for the set of nodes that the bytes so far could have led to.
 pub fn compile(pattern: Pattern) -> Recognizer {

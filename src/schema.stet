@@ -11,6 +11,13 @@ import ./recognizer { Recognizer }
 pub type Column = free_text | typed(Recognizer)
 pub type Columns = List<Column> where it.size > 0
 
+pub spec fn fits(column: Column, value: [u8]) -> Bool {
+  match column {
+    :free_text => true
+    :typed(values) => values.recognizes(value)
+  }
+}
+
 pub fn parse(source: Str) -> Columns {
   var columns = List<Column>()
   for index, line in source.trim_prefix("\u{feff}").lines() {

@@ -1,9 +1,9 @@
-fn fits(description: Str, value: Str) -> Bool {
+fn is_accepted(description: Str, value: Str) -> Bool {
   :typed(column) = parse("name {description}")[0] else panic("the column isn't typed")
   column.matches(value)
 }
 
-test fits {
+test is_accepted {
   "code", "Ab12"                        => true
   "code", "A 1"                         => false
   "code", ""                            => false
