@@ -39,6 +39,13 @@ pub spec fn Layout.valid_size(self, bytes: [u8]) -> Int? {
   if row.size <= @window and all_fit(@columns, row.fields) { row.size } else { none }
 }
 
+// Whether no valid row begins at an offset in `from..to` that follows a line break.
+pub spec fn Layout.has_no_valid_row(self, input: [u8], from: Int, to: Int) -> Bool {
+  every at in from..to {
+    if input.get(at - 1) == '\n' { @valid_size(input[at..]) is none }
+  }
+}
+
 pub spec fn all_fit(columns: [Column], fields: [List<u8>]) -> Bool {
   fields.size == columns.size
     and every index in 0..columns.size { fits(columns[index], value_of(fields[index])) }
@@ -120,7 +127,9 @@ inline fn holds(column: Column, input: [u8], piece: Piece) -> Bool {
 
 // Whether the line at `start` must never be joined to the one above it.
 pub fn Layout.begins_own_row(self, input: [u8], start: Int) -> Bool {
-  require 0 <= start <= input.size
+  proved require 0 <= start <= input.size
+
+  claim result or @valid_size(input[start..]) is none
 
   if @valid_row_end(input, start) is not none { return true }
   (line, _) = input[start..@limit(input, start)].cut('\n')
@@ -142,21 +151,43 @@ fn Layout.resembles_row(self, line: [u8]) -> Bool {
   false
 }
 
-// Visits the pieces of a line that isn't a valid row, and returns where it ends, or none if it's
-// longer than the window. A line break in a quoted field doesn't end it.
-pub fn Layout.each_piece_of_line(self, input: [u8], start: Int, visit: fn(Piece)) -> Int? {
-  require 0 <= start <= input.size
+// Returns where a line that isn't a valid row ends, or none if it's longer than the window.
+pub fn Layout.first_line_end(self, input: [u8]) -> Int? {
+  claim if result is some(end) { 0 <= end <= min(@window, input.size) }
+  claim if result is none { @is_too_long(input, 0) }
 
-  limit = @limit(input, start)
-  var at = start
+  var at = 0
   loop {
-    piece = try @piece_of_broken_row(input, at, limit)
-    if piece.next > limit { return none }
+    invariant 0 <= at <= min(@window, input.size) and @has_no_valid_row(input, 1, at + 1)
 
-    visit(piece)
+    piece = try @piece_of_line(input, 0, at)
     if piece.ends_line { return piece.next }
     at = piece.next
   }
+}
+
+// The line goes on past the window, and no valid row begins in the part that's inside it.
+pub spec fn Layout.is_too_long(self, input: [u8], start: Int) -> Bool {
+  start + @window < input.size and @has_no_valid_row(input, start + 1, start + @window + 1)
+}
+
+// Returns the piece at `at` of a line that isn't a valid row, or none if the line is longer than
+// the window. A line break in a quoted field doesn't end it.
+pub inline fn Layout.piece_of_line(self, input: [u8], line_start: Int, at: Int) -> Piece? {
+  proved require 0 <= line_start <= at <= min(line_start + @window, input.size)
+
+  claim if result is some(piece) {
+    piece.start == at
+      and @is_piece(input, piece)
+      and piece.next <= line_start + @window
+      and @has_no_valid_row(input, at + 1, piece.next + if piece.ends_line { 0 } else { 1 })
+  } else {
+    line_start + @window < input.size and @has_no_valid_row(input, at + 1, line_start + @window + 1)
+  }
+
+  limit = @limit(input, line_start)
+  piece = try @piece_of_broken_row(input, at, limit)
+  if piece.next > limit { none } else { piece }
 }
 
 // A broken row's quoted fields are honored, unless one would hide a line that begins a row. Its
@@ -165,6 +196,10 @@ inline fn Layout.piece_of_broken_row(self, input: [u8], start: Int, limit: Int) 
   proved require 0 <= start <= limit <= input.size
 
   claim if result is some(piece) { piece.start == start and @is_piece(input, piece) }
+  claim if result is some(piece) { @has_no_valid_row(input, start + 1, piece.end + 1) }
+  claim if result is none {
+    every at in start..limit + 1 { not @ends_piece(input, at) }
+  }
 
   if @quoted_piece(input, start, limit) is some(piece) and not @hides_row(input, piece) {
     return piece
@@ -176,8 +211,12 @@ inline fn Layout.piece_of_broken_row(self, input: [u8], start: Int, limit: Int) 
 fn Layout.hides_row(self, input: [u8], piece: Piece) -> Bool {
   proved require @is_piece(input, piece)
 
+  claim result or @has_no_valid_row(input, piece.start + 1, piece.end + 1)
+
   var at = piece.start
   while input[at..piece.end].find('\n') is some(offset) {
+    invariant piece.start <= at <= piece.end and @has_no_valid_row(input, piece.start + 1, at + 1)
+
     at += offset + 1
     if @begins_own_row(input, at) { return true }
   }

@@ -2,6 +2,7 @@
 import ./layout { Layout }
 import ./output { Entry, Outcome, Output, Part, source }
 import ./quoting { Span }
+import ./rules
 import ./search
 import ./splits { Splits }
 
@@ -25,6 +26,19 @@ pub fn Mender.new(take layout: Layout, has_header: Bool = false) -> Mender {
   Mender { layout, splits, has_header, counts: List.filled(Outcome.all.size, 0) }
 }
 
+// Where the first row begins, if that's in this input and not after one of its line breaks.
+pub spec fn Mender.first_row(self, input: [u8]) -> Int? {
+  match @stage {
+    :start if not @has_header => if input.starts_with(byte_order_mark) {
+      byte_order_mark.size
+    } else {
+      0
+    }
+    :rows => 0
+    else => none
+  }
+}
+
 // How many bytes one decision can depend on.
 pub fn Mender.lookahead(self) -> Int { search.lookahead(@layout) }
 
@@ -36,15 +50,45 @@ pub fn Mender.feed(edit self, input: [u8], is_last: Bool, edit output: Output) -
   claim 0 <= result <= input.size and source(output.parts) == input[..result]
   claim if is_last { result == input.size } else { input.size - result < @lookahead() }
 
+  // Valid rows are copied, and none is made part of a repair or set aside.
+  spec first_row = (old self).first_row(input)
+  claim rules.are_kept(@layout, input, first_row, output.parts)
+
+  // Those rules carry over to the next call. Each row was judged with more than a window in view,
+  // so later input can't change whether it's valid (`layout.validity_is_local`).
+  claim identical(@layout, old @layout) and @has_header == old @has_header
+  claim if @stage is :start {
+    old @stage is :start and result == 0
+  } else if rules.may_begin_row(input, first_row, result) {
+    @stage is :rows
+  }
+
+  claim is_last or every at in 0..result {
+    if rules.may_begin_row(input, first_row, at) { input.size - at > @layout.window }
+  }
+
   output.clear()
   needed = if is_last { 1 } else { @lookahead() }
   var at = 0
   while input.size - at >= needed {
     invariant 0 <= at <= input.size and source(output.parts) == input[..at]
-    invariant @layout.window == old @layout.window
+    invariant identical(@layout, old @layout) and @has_header == old @has_header
+    invariant rules.are_kept(@layout, input, first_row, output.parts)
+    invariant if @stage is :start {
+      old @stage is :start and at == 0
+    } else {
+      (if rules.may_begin_row(input, first_row, at) { @stage is :rows })
+        and if first_row is some(first) { first <= at }
+    }
+
+    invariant is_last or every start in 0..at {
+      if rules.may_begin_row(input, first_row, start) { input.size - start > @layout.window }
+    }
 
     rest = input[at..]
+    spec earlier = output.parts
     used = @take_next(rest, needed, edit output)
+    prove output.parts[..output.parts.size - 1] == earlier
     @line += count_line_breaks(rest[..used])
     at += used
   }
@@ -63,8 +107,20 @@ spec fn adds_part(before: [Part], after: [Part], input: [u8], size: Int) -> Bool
 simd fn count_line_breaks(bytes: [u8]) -> Int { bytes.count(byte => byte == '\n') }
 
 fn Mender.take_next(edit self, input: [u8], needed: Int, edit output: Output) -> Int {
+  proved require 1 <= needed <= input.size
+
   claim adds_part(old output.parts, output.parts, input, result)
-  claim identical(@layout, old @layout)
+  claim identical(@layout, old @layout) and @has_header == old @has_header
+  claim if output.parts.last() is some(part) {
+    rules.is_allowed(@layout, input, (old self).first_row(input) == 0, part)
+  }
+
+  claim @stage is not :start
+  claim if (old self).first_row(input) is some(first) { first <= result }
+  claim if rules.may_begin_row(input, (old self).first_row(input), result) { @stage is :rows }
+  claim every at in 1..result {
+    if input[at - 1] == '\n' { at <= input.size - needed + 2 * @layout.window }
+  }
 
   match @stage {
     :start => {
@@ -75,8 +131,7 @@ fn Mender.take_next(edit self, input: [u8], needed: Int, edit output: Output) ->
     }
     :header => {
       @stage = :rows
-      end = @layout.each_piece_of_line(input, 0, _ => {})
-        else return @take_long_line(input, edit output)
+      end = @layout.first_line_end(input) else return @take_long_line(input, edit output)
       output.add_copy(input[..end])
       end
     }
@@ -92,9 +147,21 @@ fn Mender.take_next(edit self, input: [u8], needed: Int, edit output: Output) ->
 
 // Returns where the valid rows at the start of the input end.
 fn Mender.count_valid_rows(edit self, input: [u8], needed: Int) -> Int {
+  proved require 1 <= needed <= input.size
+
+  claim 0 <= result <= min(input.size - needed + @layout.window, input.size)
+  claim rules.are_valid_rows(@layout, input, result)
+  claim if result == 0 { @layout.valid_size(input) is none }
+  claim identical(self, Mender { ..old self, counts: @counts })
+
   var at = 0
   while input.size - at >= needed {
-    at = @layout.valid_row_end(input, at) else break
+    invariant 0 <= at <= min(input.size - needed + @layout.window, input.size)
+    invariant rules.are_valid_rows(@layout, input, at)
+
+    end = @layout.valid_row_end(input, at) else break
+    proof rules.one_more_valid_row(@layout, input, at, end - at)
+    at = end
     @counts[Int(Outcome.valid)] += 1
   }
 
@@ -102,7 +169,15 @@ fn Mender.count_valid_rows(edit self, input: [u8], needed: Int) -> Int {
 }
 
 fn Mender.take_broken_lines(edit self, input: [u8], edit output: Output) -> Int {
+  proved require @stage is :rows and @layout.valid_size(input) is none
+
   claim adds_part(old output.parts, output.parts, input, result)
+  claim identical(@layout, old @layout) and @has_header == old @has_header
+  claim if output.parts.last() is some(part) { rules.is_allowed(@layout, input, true, part) }
+  claim @stage is :rows or (@stage is :long_line and result > 0 and input[result - 1] != '\n')
+  claim every at in 1..result {
+    if input[at - 1] == '\n' { at <= 2 * @layout.window }
+  }
 
   // Only a repair is written. Any other verdict, such as a tie, leaves the bytes as they were.
   claim every search.decide(_, _, _) returned verdict {

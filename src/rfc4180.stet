@@ -9,6 +9,7 @@ pub spec data Row { fields: List<List<u8>>, size: Int }
 // The row that the bytes begin with, unless its quoting is wrong.
 pub spec fn first_row(bytes: [u8], separator: u8) -> Row? {
   claim if result is some(row) { 0 <= row.size <= bytes.size and row.fields.size > 0 }
+  claim if result is some(row) { row.size > 0 or bytes.size == 0 }
   decreases bytes.size
 
   size = try field_size(bytes, separator)

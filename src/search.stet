@@ -9,6 +9,15 @@ pub type Verdict =
   | no_fit(end: Int)
   | too_long  // The first line has no end within the window.
 
+// The lines that were decided have no valid row inside them, and are at most two windows long.
+pub spec fn Verdict.spares_valid_rows(self, layout: Layout, input: [u8]) -> Bool {
+  match self {
+    :repair(_, end) | :tie(_, end) | :no_fit(end) =>
+      0 <= end <= min(2 * layout.window, input.size) and layout.has_no_valid_row(input, 1, end)
+    :too_long => layout.is_too_long(input, 0)
+  }
+}
+
 // Where a line ends, and the cheapest row that ends with it.
 type Line { end: Int, row: Split? }
 
@@ -21,10 +30,15 @@ pub fn lookahead(layout: Layout) -> Int { 4 * layout.window + 2 }
 // A row may begin at each line, and all of them are followed in one pass. Starting over at each
 // line would take a window's work for every line of a file that doesn't fit its columns.
 pub fn decide(layout: Layout, input: [u8], edit splits: Splits) -> Verdict {
+  claim result.spares_valid_rows(layout, input)
+
   splits.clear()
   first = read_line(layout, input, 0, edit splits) else return :too_long
   var line = first
   loop {
+    invariant first.end <= line.end <= min(2 * layout.window, input.size)
+    invariant layout.has_no_valid_row(input, 1, line.end) and line.is_reached(layout, splits)
+
     if line.row is some(row) {
       // Any row that began earlier would have this one inside it, and so cost more.
       if row.row_start > 0 { return :no_fit(row.row_start) }
@@ -46,8 +60,17 @@ fn weigh_rivals(
   first_line_end: Int,
   edit splits: Splits,
 ) -> Verdict {
+  proved require 0 <= first_line_end <= end <= min(layout.window, input.size)
+  proved require layout.has_no_valid_row(input, 1, end) and splits.are_open(layout, end)
+
+  claim result.spares_valid_rows(layout, input)
+
   var at = end, tie_end = if row.is_tied { some(end) } else { none }
   while splits.live.any(split => 0 < split.row_start < end and split.cost <= row.cost) {
+    invariant end <= at <= input.size and splits.are_open(layout, at)
+    invariant layout.has_no_valid_row(input, 1, at)
+    invariant if tie_end is some(last_end) { end <= last_end <= min(2 * layout.window, at) }
+
     line = read_continuation(layout, input, at, edit splits) else break
     at = line.end
     rival = line.row else continue
@@ -61,6 +84,14 @@ fn weigh_rivals(
 
 // Like `read_line`, but also returns none if no line is there that could continue a row.
 fn read_continuation(layout: Layout, input: [u8], start: Int, edit splits: Splits) -> Line? {
+  proved require 0 <= start <= input.size and splits.are_open(layout, start)
+
+  claim if result is some(line) {
+    start <= line.end <= min(start + layout.window, input.size)
+      and layout.has_no_valid_row(input, start, line.end)
+      and line.is_reached(layout, splits)
+  }
+
   if start == input.size or layout.begins_own_row(input, start) { return none }
   read_line(layout, input, start, edit splits)
 }
@@ -68,12 +99,29 @@ fn read_continuation(layout: Layout, input: [u8], start: Int, edit splits: Split
 // Begins a row at `start`, and carries all the splits to the end of that line. Returns none if the
 // line is longer than the window.
 fn read_line(layout: Layout, input: [u8], start: Int, edit splits: Splits) -> Line? {
+  proved require 0 <= start <= input.size and splits.are_open(layout, start)
+
+  claim if result is some(line) {
+    start <= line.end <= min(start + layout.window, input.size)
+      and layout.has_no_valid_row(input, start + 1, line.end)
+      and line.is_reached(layout, splits)
+  } else {
+    layout.is_too_long(input, start)
+  }
+
   splits.begin_row(start)
-  var row: Split? = none
-  end = try layout.each_piece_of_line(
-    input,
-    start,
-    piece => row = splits.advance(layout, input, piece),
-  )
-  Line { end, row }
+  var at = start
+  loop {
+    invariant start <= at <= min(start + layout.window, input.size)
+    invariant layout.has_no_valid_row(input, start + 1, at + 1) and splits.are_open(layout, at)
+
+    piece = try layout.piece_of_line(input, start, at)
+    row = splits.advance(layout, input, piece)
+    if piece.ends_line { return Line { end: piece.next, row } }
+    at = piece.next
+  }
+}
+
+spec fn Line.is_reached(self, layout: Layout, splits: Splits) -> Bool {
+  splits.are_open(layout, @end) and if @row is some(row) { row.is_open(layout, @end) }
 }

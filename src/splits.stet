@@ -17,6 +17,14 @@ pub data Split {
   last_quoted: Int? = none,  // a position in the trail
 }
 
+// Whether a row that has got as far as `at` is still within the window.
+pub spec fn Split.is_open(self, layout: Layout, at: Int) -> Bool {
+  0 <= @row_start <= at <= @row_start + layout.window
+}
+
+// Whether two splits are the same, but for knowing of a tie.
+spec fn Split.is_like(self, other: Split) -> Bool { self == Split { ..other, is_tied: @is_tied } }
+
 // A field that needs quotes, and the one before it in its row.
 type Link { field: Span, previous: Int? }
 
@@ -26,6 +34,10 @@ pub type Splits {
   first_slots: List<Int>,  // by column. Each of its states has a slot.
   positions: List<Int>,    // by slot, where in `live` its split was last put, which may be stale
   trail: List<Link> = [],
+}
+
+pub spec fn Splits.are_open(self, layout: Layout, at: Int) -> Bool {
+  every split in @live { split.is_open(layout, at) }
 }
 
 pub fn Splits.new(columns: [Column]) -> Splits {
@@ -47,11 +59,19 @@ pub fn Splits.begin_row(edit self, at: Int) { @keep(Split { row_start: at, field
 
 // Extends each split over the piece. Returns the cheapest one that's now a whole row, if any is.
 pub fn Splits.advance(edit self, layout: Layout, input: [u8], piece: Piece) -> Split? {
+  proved require @are_open(layout, piece.start) and layout.is_piece(input, piece)
+
+  claim @are_open(layout, piece.next)
+  claim if result is some(row) { row.is_open(layout, piece.next) }
+
   swap(edit @live, edit @spare)
   @live.clear()
 
   var finished: Split? = none
   for index in 0..@spare.size {
+    invariant @spare == old @live and @are_open(layout, piece.next)
+    invariant if finished is some(row) { row.is_open(layout, piece.next) }
+
     split = @spare[index]
     if piece.next - split.row_start > layout.window { continue }
 
@@ -99,6 +119,10 @@ inline fn Splits.end_field(edit self, split: Split, piece: Piece) -> Split {
 }
 
 inline fn Splits.keep(edit self, split: Split) {
+  claim every index, kept in @live {
+    kept.is_like(split) or (index < old @live.size and kept.is_like((old @live)[index]))
+  }
+
   edit position = @positions[@first_slots[split.column] + Int(split.state)]
   if edit @live.get(position) is some(other)
       and other.column == split.column
@@ -114,7 +138,12 @@ inline fn Splits.keep(edit self, split: Split) {
 // one that's kept also stays in the window longer, and two that tie began together.
 inline fn cheaper(first: Split, second: Split) -> Split {
   claim result.cost == min(first.cost, second.cost)
+  claim result.is_like(first) or result.is_like(second)
+
+  // A tie is marked, and is only forgotten along with the split that has it.
   claim if first.cost == second.cost { result.is_tied }
+  claim if first.cost < second.cost { result == first }
+  claim if second.cost < first.cost { result == second }
 
   if first.cost == second.cost { return Split { ..first, is_tied: true } }
   if first.cost < second.cost { first } else { second }

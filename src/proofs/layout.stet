@@ -98,3 +98,11 @@ proof fn reads_field(layout: Layout, column: Int, input: [u8], piece: Piece, lim
     }
   }
 }
+
+// Only the window and one more byte decide whether a row is valid.
+pub proof fn validity_is_local(layout: Layout, bytes: [u8], more: [u8]) {
+  require bytes.size > layout.window
+  claim layout.valid_size(bytes + more) == layout.valid_size(bytes)
+
+  rfc4180.row_is_local(bytes, more, layout.separator)
+}

@@ -1,0 +1,52 @@
+// What may become of each part of the input, which is what `Mender.feed` is proved to keep to.
+import ./layout { Layout }
+import ./output { Part, source }
+
+// A row may begin after any line break, and at `first_row`.
+pub spec fn may_begin_row(input: [u8], first_row: Int?, at: Int) -> Bool {
+  at == first_row or input.get(at - 1) == '\n'
+}
+
+pub spec fn are_kept(layout: Layout, input: [u8], first_row: Int?, parts: [Part]) -> Bool {
+  last = parts.last() else return true
+  earlier = parts[..parts.size - 1]
+  at = source(earlier).size
+  are_kept(layout, input, first_row, earlier)
+    and at <= input.size
+    and is_allowed(layout, input[at..], may_begin_row(input, first_row, at), last)
+}
+
+// Whether this may be done with the first bytes of `rest`.
+pub spec fn is_allowed(layout: Layout, rest: [u8], begins_row: Bool, part: Part) -> Bool {
+  if part.fate is :copied {
+    // Where no row begins, it's the header or the byte-order mark.
+    return not begins_row or are_valid_rows(layout, rest, part.bytes.size)
+  }
+
+  // No valid row begins in what's repaired or set aside, at its first line or at any other.
+  (not begins_row or layout.valid_size(rest) is none)
+    and layout.has_no_valid_row(rest, 1, part.bytes.size)
+}
+
+// Whether the first `size` bytes are whole valid rows.
+pub spec fn are_valid_rows(layout: Layout, bytes: [u8], size: Int) -> Bool {
+  decreases bytes.size
+
+  if size == 0 { return true }
+  first = layout.valid_size(bytes) else return false
+  0 < first <= size and are_valid_rows(layout, bytes[first..], size - first)
+}
+
+pub proof fn one_more_valid_row(layout: Layout, bytes: [u8], size: Int, next: Int) {
+  require 0 <= size <= bytes.size and are_valid_rows(layout, bytes, size)
+  require layout.valid_size(bytes[size..]) == next and next > 0
+  claim are_valid_rows(layout, bytes, size + next)
+  decreases bytes.size
+
+  if size == 0 {
+    prove bytes[size..] == bytes
+  } else if layout.valid_size(bytes) is some(first) {
+    prove bytes[first..][size - first..] == bytes[size..]
+    one_more_valid_row(layout, bytes[first..], size - first, next)
+  }
+}
