@@ -36,7 +36,7 @@ pub data Piece { start: Int, end: Int, next: Int, form: Form, ends_line: Bool }
 // The size of the valid row that the bytes begin with, if they do.
 pub spec fn Layout.valid_size(self, bytes: [u8]) -> Int? {
   row = try first_row(bytes, @separator)
-  if row.size <= @window and all_fit(@columns, row.fields) { row.size } else { none }
+  if row.size <= @window and all_fit(@columns, row.values) { row.size } else { none }
 }
 
 // Whether no valid row begins at an offset in `from..to` that follows a line break.
@@ -46,9 +46,9 @@ pub spec fn Layout.has_no_valid_row(self, input: [u8], from: Int, to: Int) -> Bo
   }
 }
 
-pub spec fn all_fit(columns: [Column], fields: [List<u8>]) -> Bool {
-  fields.size == columns.size
-    and every index in 0..columns.size { fits(columns[index], value_of(fields[index])) }
+pub spec fn all_fit(columns: [Column], values: [List<u8>]) -> Bool {
+  values.size == columns.size
+    and every index in 0..columns.size { fits(columns[index], values[index]) }
 }
 
 // Whether the piece is what its form says, and has a separator or a line ending after it.

@@ -3,22 +3,23 @@
 // built.
 part proofs/rfc4180
 
-// The fields are as they're written, with any quotes. The size counts the line ending.
-pub spec data Row { fields: List<List<u8>>, size: Int }
+// The size counts the line ending.
+pub spec data Row { values: List<List<u8>>, size: Int }
 
 // The row that the bytes begin with, unless its quoting is wrong.
 pub spec fn first_row(bytes: [u8], separator: u8) -> Row? {
-  claim if result is some(row) { 0 <= row.size <= bytes.size and row.fields.size > 0 }
+  claim if result is some(row) { 0 <= row.size <= bytes.size and row.values.size > 0 }
   claim if result is some(row) { row.size > 0 or bytes.size == 0 }
   decreases bytes.size
 
   size = try field_size(bytes, separator)
+  value = value_of(bytes[..size])
   if bytes.get(size) != separator {
-    return Row { fields: [bytes[..size]], size: size + (try line_ending_size(bytes[size..])) }
+    return Row { values: [value], size: size + (try line_ending_size(bytes[size..])) }
   }
 
   rest = try first_row(bytes[size + 1..], separator)
-  Row { fields: [bytes[..size]] + rest.fields, size: size + 1 + rest.size }
+  Row { values: [value] + rest.values, size: size + 1 + rest.size }
 }
 
 // The last line needn't have an ending.
@@ -51,10 +52,6 @@ pub spec fn size_to_closing_quote(bytes: [u8]) -> Int? {
   first = try bytes.first()
   if first != '"' { return 1 + (try size_to_closing_quote(bytes[1..])) }
   if bytes.get(1) == '"' { 2 + (try size_to_closing_quote(bytes[2..])) } else { 1 }
-}
-
-pub spec fn is_field(bytes: [u8], separator: u8) -> Bool {
-  field_size(bytes, separator) == bytes.size
 }
 
 // What a field stands for.

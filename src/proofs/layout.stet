@@ -33,7 +33,7 @@ proof fn reads_quote(input: [u8], at: Int) {
 spec fn Layout.fitting_end(self, column: Int, input: [u8], at: Int, limit: Int) -> Int? {
   if not (0 <= column <= @columns.size and 0 <= at <= input.size) { return none }
   row = try first_row(input[at..], @separator)
-  if at + row.size <= limit and all_fit(@columns[column..], row.fields) {
+  if at + row.size <= limit and all_fit(@columns[column..], row.values) {
     at + row.size
   } else {
     none
@@ -49,7 +49,7 @@ proof fn fitting_row_is_valid(layout: Layout, input: [u8], start: Int) {
 }
 
 // A piece that isn't stray is a field, whose value fits if the piece's does.
-proof fn piece_is_field(layout: Layout, input: [u8], piece: Piece, column: Column) {
+pub proof fn piece_is_field(layout: Layout, input: [u8], piece: Piece, column: Column) {
   require layout.is_piece(input, piece) and piece.form is not :stray
   claim field_size(input[piece.start..], layout.separator) == piece.end - piece.start
   claim fits(column, value_of(input[piece.start..piece.end])) == fits(column, piece.inside(input))
@@ -60,13 +60,13 @@ proof fn piece_is_field(layout: Layout, input: [u8], piece: Piece, column: Colum
   }
 }
 
-proof fn first_fits(columns: [Column], field: List<u8>, rest: [List<u8>]) {
+proof fn first_fits(columns: [Column], value: List<u8>, rest: [List<u8>]) {
   require columns.size > 0
-  claim all_fit(columns, [field] + rest)
-    == (fits(columns[0], value_of(field)) and all_fit(columns[1..], rest))
+  claim all_fit(columns, [value] + rest)
+    == (fits(columns[0], value) and all_fit(columns[1..], rest))
 
-  prove ([field] + rest)[0] == field
-  prove every index in 0..rest.size { ([field] + rest)[index + 1] == rest[index] }
+  prove ([value] + rest)[0] == value
+  prove every index in 0..rest.size { ([value] + rest)[index + 1] == rest[index] }
 }
 
 proof fn reads_field(layout: Layout, column: Int, input: [u8], piece: Piece, limit: Int) {
@@ -90,11 +90,11 @@ proof fn reads_field(layout: Layout, column: Int, input: [u8], piece: Piece, lim
   prove input[piece.start..][size..] == input[piece.end..]
   prove layout.columns[column..][1..] == layout.columns[column + 1..]
   if piece.ends_line {
-    first_fits(layout.columns[column..], field, [])
+    first_fits(layout.columns[column..], value_of(field), [])
   } else {
     prove input[piece.start..][size + 1..] == input[piece.next..]
     if first_row(input[piece.next..], layout.separator) is some(rest) {
-      first_fits(layout.columns[column..], field, rest.fields)
+      first_fits(layout.columns[column..], value_of(field), rest.values)
     }
   }
 }

@@ -1,25 +1,25 @@
 part of rfc4180
 
 // A field is read the same whatever comes after its separator.
-pub proof fn field_stands_anywhere(field: [u8], rest: [u8], separator: u8) {
-  require is_field(field, separator) and ends_field(rest, separator)
-  claim field_size(field + rest, separator) == field.size
+pub proof fn field_stands_anywhere(bytes: [u8], size: Int, rest: [u8], separator: u8) {
+  require field_size(bytes, separator) == size and ends_field(rest, separator)
+  claim field_size(bytes[..size] + rest, separator) == size
 
-  if field.first() == '"' {
-    closing_quote_stays(field[1..], rest)
-    prove (field + rest)[1..] == field[1..] + rest
+  if bytes.first() == '"' {
+    closing_quote_stays(bytes[1..], size - 1, rest)
+    prove (bytes[..size] + rest)[1..] == bytes[1..][..size - 1] + rest
   }
 }
 
-proof fn closing_quote_stays(bytes: [u8], rest: [u8]) {
-  require size_to_closing_quote(bytes) == bytes.size and rest.first() != '"'
-  claim size_to_closing_quote(bytes + rest) == bytes.size
+proof fn closing_quote_stays(bytes: [u8], size: Int, rest: [u8]) {
+  require size_to_closing_quote(bytes) == size and rest.first() != '"'
+  claim size_to_closing_quote(bytes[..size] + rest) == size
   decreases bytes.size
 
   step = if bytes[0] == '"' { 2 } else { 1 }
-  if step < bytes.size {
-    closing_quote_stays(bytes[step..], rest)
-    prove (bytes + rest)[step..] == bytes[step..] + rest
+  if size > 1 {
+    closing_quote_stays(bytes[step..], size - step, rest)
+    prove (bytes[..size] + rest)[step..] == bytes[step..][..size - step] + rest
   }
 }
 

@@ -1,0 +1,75 @@
+// What a repair is, in the claims' terms: a way to share a row's pieces among the columns. It knows
+// nothing of the search, and none of it is built.
+part proofs/readings
+
+import ./layout { Layout, Piece, all_fit, piece_is_field }
+import ./quoting { Span, with_quotes }
+import ./rfc4180 { first_row, value_of }
+import ./schema { fits }
+
+// A piece, and whether a field ends with it. If none does, the separator after it is text.
+pub spec data Step { piece: Piece, ends_field: Bool }
+
+pub spec data Reading {
+  values: List<List<u8>>,  // of the fields that have ended
+  spans: List<Span>,       // those of them that need quotes
+  field_start: Int,
+  end: Int,
+}
+
+// What some steps make of the start of the input, or none if the columns don't allow them.
+pub spec fn read(layout: Layout, input: [u8], steps: [Step]) -> Reading? {
+  claim if result is some(reading) {
+    0 <= reading.field_start <= reading.end <= input.size
+      and reading.values.size <= layout.columns.size
+      and if reading.spans.last() is some(span) {
+        0 <= span.start <= span.end <= reading.field_start
+      }
+  }
+
+  Step { piece, ends_field } = steps.last()
+    else return Reading { values: [], spans: [], field_start: 0, end: 0 }
+  before = try read(layout, input, steps[..steps.size - 1])
+  column = try layout.columns.get(before.values.size)
+  if piece.start != before.end or not layout.is_piece(input, piece) { return none }
+  if not ends_field {
+    if piece.ends_line and column is :typed(_) { return none }
+    return Reading { ..before, end: piece.next }
+  }
+
+  // A field that's well formed is left alone. Any other one's value is all of its bytes.
+  field = input[before.field_start..piece.end]
+  is_well_formed = before.field_start == piece.start and piece.form is not :stray
+  value = if is_well_formed { value_of(field) } else { field }
+  is_last = before.values.size == layout.columns.size - 1
+  if not fits(column, value) or piece.ends_line != is_last { return none }
+
+  span = Span { start: before.field_start, end: piece.end }
+  Reading {
+    values: before.values + [value],
+    spans: if is_well_formed { before.spans } else { before.spans + [span] },
+    field_start: piece.next,
+    end: piece.next,
+  }
+}
+
+// Whether the steps make a whole row, within the window.
+pub spec fn is_row(layout: Layout, input: [u8], steps: [Step]) -> Bool {
+  read(layout, input, steps) is some(reading)
+    and reading.values.size == layout.columns.size
+    and reading.end <= layout.window
+}
+
+// A reader finds one row in what a repair writes, with just the values that were meant, and each of
+// them fits its column.
+pub proof fn repair_reads_back(layout: Layout, input: [u8], steps: [Step], reading: Reading) {
+  require is_row(layout, input, steps) and read(layout, input, steps) == reading
+
+  spec written = with_quotes(input[..reading.end], reading.spans)
+  claim first_row(written, layout.separator)
+    == rfc4180.Row { values: reading.values, size: written.size }
+  claim all_fit(layout.columns, reading.values)
+
+  values_fit(layout, input, steps, reading)
+  last_field_reads_back(layout, input, steps, reading)
+}
