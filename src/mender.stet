@@ -2,6 +2,7 @@
 import ./layout { Layout }
 import ./output { Entry, Outcome, Output, Part, source }
 import ./quoting { Span }
+import ./readings
 import ./rules
 import ./search
 import ./splits { Splits }
@@ -169,7 +170,7 @@ fn Mender.count_valid_rows(edit self, input: [u8], needed: Int) -> Int {
 }
 
 fn Mender.take_broken_lines(edit self, input: [u8], edit output: Output) -> Int {
-  proved require @stage is :rows and @layout.valid_size(input) is none
+  proved require input.size > 0 and @stage is :rows and @layout.valid_size(input) is none
 
   claim adds_part(old output.parts, output.parts, input, result)
   claim identical(@layout, old @layout) and @has_header == old @has_header
@@ -187,6 +188,8 @@ fn Mender.take_broken_lines(edit self, input: [u8], edit output: Output) -> Int 
   match search.decide(@layout, input, edit @splits) {
     :repair(split, end) => {
       @splits.list_quoted(split, edit @fields)
+      spec way = readings.Way { steps: split.steps }
+      prove readings.is_repair(@layout, input, way.steps, end, @fields)
       output.add_repair(input[..end], @fields)
       @record(:repaired, @line, @last_line_of(input[..end]), split.cost, edit output)
       end

@@ -10,6 +10,9 @@ import ./schema { fits }
 // A piece, and whether a field ends with it. If none does, the separator after it is text.
 pub spec data Step { piece: Piece, ends_field: Bool }
 
+// This lets a claim range over lists of steps of any length.
+pub spec data Way { steps: List<Step> }
+
 pub spec data Reading {
   values: List<List<u8>>,  // of the fields that have ended
   spans: List<Span>,       // those of them that need quotes
@@ -58,6 +61,22 @@ pub spec fn is_row(layout: Layout, input: [u8], steps: [Step]) -> Bool {
   read(layout, input, steps) is some(reading)
     and reading.values.size == layout.columns.size
     and reading.end <= layout.window
+}
+
+pub spec fn pieces_of(steps: [Step]) -> [Piece] { steps.map(step => step.piece) }
+
+// Whether quoting these spans of the input's first `size` bytes makes a row of them.
+pub spec fn is_repair(
+  layout: Layout,
+  input: [u8],
+  steps: [Step],
+  size: Int,
+  spans: [Span],
+) -> Bool {
+  is_row(layout, input, steps)
+    and read(layout, input, steps) is some(reading)
+    and reading.end == size
+    and reading.spans == spans
 }
 
 // A reader finds one row in what a repair writes, with just the values that were meant, and each of

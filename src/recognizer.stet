@@ -40,8 +40,10 @@ pub spec fn Recognizer.state_after(self, from: State, bytes: [u8]) -> State {
 }
 
 pub spec fn Recognizer.recognizes(self, value: [u8]) -> Bool {
-  @is_match[@state_after(start, value)]
+  @is_final(@state_after(start, value))
 }
+
+pub spec fn Recognizer.is_final(self, state: State) -> Bool { @is_match.get(Int(state)) == true }
 
 // A value can be read in two parts.
 pub proof fn reads_in_parts(values: Recognizer, from: State, first: [u8], second: [u8]) {

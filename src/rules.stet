@@ -1,6 +1,7 @@
 // What may become of each part of the input, which is what `Mender.feed` is proved to keep to.
 import ./layout { Layout }
 import ./output { Part, source }
+import ./readings { Way }
 
 // A row may begin after any line break, and at `first_row`.
 pub spec fn may_begin_row(input: [u8], first_row: Int?, at: Int) -> Bool {
@@ -21,6 +22,12 @@ pub spec fn is_allowed(layout: Layout, rest: [u8], begins_row: Bool, part: Part)
   if part.fate is :copied {
     // Where no row begins, it's the header or the byte-order mark.
     return not begins_row or are_valid_rows(layout, rest, part.bytes.size)
+  }
+
+  if part.fate is :repaired(spans) and not any way: Way {
+    readings.is_repair(layout, rest, way.steps, part.bytes.size, spans)
+  } {
+    return false
   }
 
   // No valid row begins in what's repaired or set aside, at its first line or at any other.

@@ -1,5 +1,6 @@
 // Decides what becomes of the first lines of some input that doesn't begin with a valid row.
 import ./layout { Layout }
+import ./readings
 import ./splits { Split, Splits }
 
 // Each `end` is where the lines that were decided end.
@@ -30,14 +31,20 @@ pub fn lookahead(layout: Layout) -> Int { 4 * layout.window + 2 }
 // A row may begin at each line, and all of them are followed in one pass. Starting over at each
 // line would take a window's work for every line of a file that doesn't fit its columns.
 pub fn decide(layout: Layout, input: [u8], edit splits: Splits) -> Verdict {
+  proved require input.size > 0
+
   claim result.spares_valid_rows(layout, input)
+  claim if result is :repair(split, end) {
+    readings.is_repair(layout, input, split.steps, end, splits.quoted_fields(split))
+      and split.cost == split.steps.size - layout.columns.size
+  }
 
   splits.clear()
   first = read_line(layout, input, 0, edit splits) else return :too_long
   var line = first
   loop {
     invariant first.end <= line.end <= min(2 * layout.window, input.size)
-    invariant layout.has_no_valid_row(input, 1, line.end) and line.is_reached(layout, splits)
+    invariant layout.has_no_valid_row(input, 1, line.end) and line.is_reached(layout, input, splits)
 
     if line.row is some(row) {
       // Any row that began earlier would have this one inside it, and so cost more.
@@ -61,14 +68,15 @@ fn weigh_rivals(
   edit splits: Splits,
 ) -> Verdict {
   proved require 0 <= first_line_end <= end <= min(layout.window, input.size)
-  proved require layout.has_no_valid_row(input, 1, end) and splits.are_open(layout, end)
+  proved require layout.has_no_valid_row(input, 1, end) and splits.are_current(layout, input, end)
 
-  claim result.spares_valid_rows(layout, input)
+  claim result.spares_valid_rows(layout, input) and splits.extends(old splits)
+  claim if result is :repair(split, split_end) { split == row and split_end == end }
 
   var at = end, tie_end = if row.is_tied { some(end) } else { none }
   while splits.live.any(split => 0 < split.row_start < end and split.cost <= row.cost) {
-    invariant end <= at <= input.size and splits.are_open(layout, at)
-    invariant layout.has_no_valid_row(input, 1, at)
+    invariant end <= at <= input.size and splits.are_current(layout, input, at)
+    invariant layout.has_no_valid_row(input, 1, at) and splits.extends(old splits)
     invariant if tie_end is some(last_end) { end <= last_end <= min(2 * layout.window, at) }
 
     line = read_continuation(layout, input, at, edit splits) else break
@@ -84,12 +92,13 @@ fn weigh_rivals(
 
 // Like `read_line`, but also returns none if no line is there that could continue a row.
 fn read_continuation(layout: Layout, input: [u8], start: Int, edit splits: Splits) -> Line? {
-  proved require 0 <= start <= input.size and splits.are_open(layout, start)
+  proved require 0 <= start <= input.size and splits.are_current(layout, input, start)
 
+  claim splits.extends(old splits)
   claim if result is some(line) {
-    start <= line.end <= min(start + layout.window, input.size)
+    start < line.end <= min(start + layout.window, input.size)
       and layout.has_no_valid_row(input, start, line.end)
-      and line.is_reached(layout, splits)
+      and line.is_reached(layout, input, splits)
   }
 
   if start == input.size or layout.begins_own_row(input, start) { return none }
@@ -99,12 +108,13 @@ fn read_continuation(layout: Layout, input: [u8], start: Int, edit splits: Split
 // Begins a row at `start`, and carries all the splits to the end of that line. Returns none if the
 // line is longer than the window.
 fn read_line(layout: Layout, input: [u8], start: Int, edit splits: Splits) -> Line? {
-  proved require 0 <= start <= input.size and splits.are_open(layout, start)
+  proved require 0 <= start < input.size and splits.are_current(layout, input, start)
 
+  claim splits.extends(old splits)
   claim if result is some(line) {
-    start <= line.end <= min(start + layout.window, input.size)
+    start < line.end <= min(start + layout.window, input.size)
       and layout.has_no_valid_row(input, start + 1, line.end)
-      and line.is_reached(layout, splits)
+      and line.is_reached(layout, input, splits)
   } else {
     layout.is_too_long(input, start)
   }
@@ -112,8 +122,9 @@ fn read_line(layout: Layout, input: [u8], start: Int, edit splits: Splits) -> Li
   splits.begin_row(start)
   var at = start
   loop {
-    invariant start <= at <= min(start + layout.window, input.size)
-    invariant layout.has_no_valid_row(input, start + 1, at + 1) and splits.are_open(layout, at)
+    invariant start <= at <= min(start + layout.window, input.size) and splits.extends(old splits)
+    invariant layout.has_no_valid_row(input, start + 1, at + 1)
+      and splits.are_current(layout, input, at)
 
     piece = try layout.piece_of_line(input, start, at)
     row = splits.advance(layout, input, piece)
@@ -122,6 +133,9 @@ fn read_line(layout: Layout, input: [u8], start: Int, edit splits: Splits) -> Li
   }
 }
 
-spec fn Line.is_reached(self, layout: Layout, splits: Splits) -> Bool {
-  splits.are_open(layout, @end) and if @row is some(row) { row.is_open(layout, @end) }
+spec fn Line.is_reached(self, layout: Layout, input: [u8], splits: Splits) -> Bool {
+  splits.are_current(layout, input, @end)
+    and if @row is some(row) {
+      row.column == layout.columns.size and splits.is_current(layout, input, row, @end)
+    }
 }

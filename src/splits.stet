@@ -2,9 +2,13 @@
 //
 // Splits that have reached the same state of the same column have the same future, so only the
 // cheapest of them is kept. There's thus at most one split for each state of the recognizers.
-import ./layout { Layout, Piece }
+part proofs/splits
+
+import ./layout { Layout, Piece, piece_is_field }
 import ./quoting { Span }
+import ./readings { Step, pieces_of, read }
 import ./recognizer { State }
+import ./rfc4180
 import ./schema { Column }
 
 pub data Split {
@@ -15,6 +19,7 @@ pub data Split {
   state: State = recognizer.start,  // Free text never leaves this state.
   field_start: Int,
   last_quoted: Int? = none,  // a position in the trail
+  steps: ProofOnly<List<Step>> = proof_only([]),
 }
 
 // Whether a row that has got as far as `at` is still within the window.
@@ -26,7 +31,7 @@ pub spec fn Split.is_open(self, layout: Layout, at: Int) -> Bool {
 spec fn Split.is_like(self, other: Split) -> Bool { self == Split { ..other, is_tied: @is_tied } }
 
 // A field that needs quotes, and the one before it in its row.
-type Link { field: Span, previous: Int? }
+type Link { field: Span, previous: Int?, all_fields: ProofOnly<List<Span>> }
 
 pub type Splits {
   pub readonly live: List<Split> = [],
@@ -34,10 +39,44 @@ pub type Splits {
   first_slots: List<Int>,  // by column. Each of its states has a slot.
   positions: List<Int>,    // by slot, where in `live` its split was last put, which may be stale
   trail: List<Link> = [],
+  pub readonly pieces: ProofOnly<List<Piece>> = proof_only([]),  // all since it was cleared
+}
+  claim every index, link in @trail {
+    (if link.previous is some(previous) { 0 <= previous < index })
+      and link.all_fields == fields_at(@trail, link.previous) + [link.field]
+  }
+
+// Whether a split of the row at offset 0 has the column, state, cost and quotes that its steps
+// give.
+pub spec fn Splits.is_sound(self, layout: Layout, input: [u8], split: Split) -> Bool {
+  if split.last_quoted is some(position) and not (0 <= position < @trail.size) { return false }
+  split.row_start > 0
+    or (read(layout, input, split.steps) is some(reading)
+      and standing(layout, input, split.steps) == Standing { ..split.standing(), is_tied: false }
+      and reading.field_start == split.field_start
+      and reading.spans == fields_at(@trail, split.last_quoted))
 }
 
-pub spec fn Splits.are_open(self, layout: Layout, at: Int) -> Bool {
-  every split in @live { split.is_open(layout, at) }
+// Whether the split is sound, and has been carried over all the pieces, which end at `at`.
+pub spec fn Splits.is_current(self, layout: Layout, input: [u8], split: Split, at: Int) -> Bool {
+  split.is_open(layout, at)
+    and @is_sound(layout, input, split)
+    and if split.row_start == 0 {
+      pieces_of(split.steps) == @pieces and end_of(split.steps) == at
+    }
+}
+
+// The fields that a finished split would have quoted.
+pub spec fn Splits.quoted_fields(self, split: Split) -> [Span] {
+  fields_at(@trail, split.last_quoted)
+}
+
+// Whether nothing in the trail was changed or removed.
+pub spec fn Splits.extends(self, earlier: Splits) -> Bool { earlier.trail.is_prefix_of(@trail) }
+
+pub spec fn Splits.are_current(self, layout: Layout, input: [u8], at: Int) -> Bool {
+  (at == 0) == (@pieces.size == 0)
+    and every split in @live { @is_current(layout, input, split, at) }
 }
 
 pub fn Splits.new(columns: [Column]) -> Splits {
@@ -51,39 +90,72 @@ pub fn Splits.new(columns: [Column]) -> Splits {
 }
 
 pub fn Splits.clear(edit self) {
+  claim @live == [] and @pieces == []
+
   @live.clear()
   @trail.clear()
+  @pieces = proof_only([])
 }
 
-pub fn Splits.begin_row(edit self, at: Int) { @keep(Split { row_start: at, field_start: at }) }
+pub fn Splits.begin_row(edit self, at: Int) {
+  claim @trail == old @trail and @pieces == old @pieces
+  claim has_kept(old @live, @live, Split { row_start: at, field_start: at })
+
+  @keep(Split { row_start: at, field_start: at })
+}
 
 // Extends each split over the piece. Returns the cheapest one that's now a whole row, if any is.
 pub fn Splits.advance(edit self, layout: Layout, input: [u8], piece: Piece) -> Split? {
-  proved require @are_open(layout, piece.start) and layout.is_piece(input, piece)
+  proved require @are_current(layout, input, piece.start) and layout.is_piece(input, piece)
+  proved require piece.next > 0
 
-  claim @are_open(layout, piece.next)
-  claim if result is some(row) { row.is_open(layout, piece.next) }
+  claim @pieces == old @pieces + [piece] and @extends(old self)
+  claim @are_current(layout, input, piece.next)
+  claim if result is some(row) {
+    row.column == layout.columns.size
+      and piece.ends_line
+      and @is_current(layout, input, row, piece.next)
+  }
 
   swap(edit @live, edit @spare)
   @live.clear()
+  @pieces = proof_only(@pieces + [piece])
 
   var finished: Split? = none
   for index in 0..@spare.size {
-    invariant @spare == old @live and @are_open(layout, piece.next)
-    invariant if finished is some(row) { row.is_open(layout, piece.next) }
+    invariant @spare == old @live and @pieces == old @pieces + [piece] and @extends(old self)
+    invariant @are_current(layout, input, piece.next)
+    invariant if finished is some(row) {
+      row.column == layout.columns.size
+        and piece.ends_line
+        and @is_current(layout, input, row, piece.next)
+    }
 
     split = @spare[index]
     if piece.next - split.row_start > layout.window { continue }
 
+    prove (old self).is_current(layout, input, split, piece.start)
+    proof takes_step(layout, input, split.steps, Step { piece, ends_field: false })
+    proof takes_step(layout, input, split.steps, Step { piece, ends_field: true })
     (can_end, state_if_continued) = read_piece(layout, input, piece, split)
     if state_if_continued != recognizer.dead {
-      @keep(Split { ..split, cost: split.cost + 1, state: state_if_continued })
+      spec steps = split.steps + [Step { piece, ends_field: false }]
+      continued = Split {
+        ..split,
+        cost: split.cost + 1,
+        state: state_if_continued,
+        steps: proof_only(steps),
+      }
+
+      prove @is_current(layout, input, continued, piece.next)
+      @keep(continued)
     }
 
     is_last_column = split.column == layout.columns.size - 1
     if not can_end or piece.ends_line != is_last_column { continue }
 
     ended = @end_field(split, piece)
+    prove @is_current(layout, input, ended, piece.next)
     if is_last_column {
       finished = if finished is some(other) { cheaper(other, ended) } else { ended }
     } else {
@@ -96,6 +168,12 @@ pub fn Splits.advance(edit self, layout: Layout, input: [u8], piece: Piece) -> S
 
 // Returns whether the split's field can end after the piece, and its state if it goes on instead.
 inline fn read_piece(layout: Layout, input: [u8], piece: Piece, split: Split) -> (Bool, State) {
+  proved require layout.is_piece(input, piece)
+
+  claim 0 <= split.column < layout.columns.size
+  claim result.0 == can_end_in(layout.columns[split.column], split.state, input, piece)
+  claim result.1 == continued_state(layout.columns[split.column], split.state, input, piece)
+
   :typed(values) = layout.columns[split.column] else return (true, split.state)
   if piece.form is :quoted {
     return (split.state == recognizer.start and values.matches(piece.value(input)), recognizer.dead)
@@ -107,21 +185,31 @@ inline fn read_piece(layout: Layout, input: [u8], piece: Piece, split: Split) ->
 }
 
 inline fn Splits.end_field(edit self, split: Split, piece: Piece) -> Split {
+  proved require if split.last_quoted is some(position) { 0 <= position < @trail.size }
+
   var last_quoted = split.last_quoted
   if split.field_start < piece.start or piece.form is :stray {
     field = Span { start: split.field_start, end: piece.end }
-    @trail.push(Link { field, previous: last_quoted })
+    spec all_fields = fields_at(@trail, last_quoted) + [field]
+    @trail.push(Link { field, previous: last_quoted, all_fields: proof_only(all_fields) })
     last_quoted = @trail.size - 1
   }
 
   column = split.column + 1
-  Split { ..split, column, state: recognizer.start, field_start: piece.next, last_quoted }
+  spec steps = split.steps + [Step { piece, ends_field: true }]
+  Split {
+    ..split,
+    column,
+    state: recognizer.start,
+    field_start: piece.next,
+    last_quoted,
+    steps: proof_only(steps),
+  }
 }
 
 inline fn Splits.keep(edit self, split: Split) {
-  claim every index, kept in @live {
-    kept.is_like(split) or (index < old @live.size and kept.is_like((old @live)[index]))
-  }
+  claim has_kept(old @live, @live, split)
+  claim identical(self, Splits { ..old self, live: @live, positions: @positions })
 
   edit position = @positions[@first_slots[split.column] + Int(split.state)]
   if edit @live.get(position) is some(other)
@@ -151,9 +239,13 @@ inline fn cheaper(first: Split, second: Split) -> Split {
 
 // Replaces `fields` with those of a finished split that need quotes, in order.
 pub fn Splits.list_quoted(self, split: Split, edit fields: List<Span>) {
+  claim fields == @quoted_fields(split)
+
   fields.clear()
   var link = split.last_quoted
   while link is some(position) {
+    invariant fields_at(@trail, link) + fields.reversed() == @quoted_fields(split)
+
     fields.push(@trail[position].field)
     link = @trail[position].previous
   }
