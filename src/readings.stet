@@ -79,6 +79,17 @@ pub spec fn is_repair(
     and reading.spans == spans
 }
 
+// Whether these pieces make a row in no other way, and fewer of them make none. A row's cost is the
+// number of its pieces less the number of columns, so any other would tie or be cheaper.
+pub spec fn is_only_row(layout: Layout, input: [u8], steps: [Step]) -> Bool {
+  every other: Way {
+    if pieces_of(other.steps).is_prefix_of(pieces_of(steps))
+        and is_row(layout, input, other.steps) {
+      other.steps == steps
+    }
+  }
+}
+
 // A reader finds one row in what a repair writes, with just the values that were meant, and each of
 // them fits its column.
 pub proof fn repair_reads_back(layout: Layout, input: [u8], steps: [Step], reading: Reading) {

@@ -26,6 +26,7 @@ pub spec fn is_allowed(layout: Layout, rest: [u8], begins_row: Bool, part: Part)
 
   if part.fate is :repaired(spans) and not any way: Way {
     readings.is_repair(layout, rest, way.steps, part.bytes.size, spans)
+      and readings.is_only_row(layout, rest, way.steps)
   } {
     return false
   }

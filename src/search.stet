@@ -1,7 +1,7 @@
 // Decides what becomes of the first lines of some input that doesn't begin with a valid row.
 import ./layout { Layout }
 import ./readings
-import ./splits { Split, Splits }
+import ./splits { Split, Splits, is_best, untied_is_only_row }
 
 // Each `end` is where the lines that were decided end.
 pub type Verdict =
@@ -39,16 +39,21 @@ pub fn decide(layout: Layout, input: [u8], edit splits: Splits) -> Verdict {
       and split.cost == split.steps.size - layout.columns.size
   }
 
+  // A row that could be repaired in another way, at the same cost or less, is never repaired.
+  claim if result is :repair(split, _) { readings.is_only_row(layout, input, split.steps) }
+
   splits.clear()
   first = read_line(layout, input, 0, edit splits) else return :too_long
   var line = first
   loop {
     invariant first.end <= line.end <= min(2 * layout.window, input.size)
     invariant layout.has_no_valid_row(input, 1, line.end) and line.is_reached(layout, input, splits)
+    invariant is_best(line.row, layout, input, splits.pieces)
 
     if line.row is some(row) {
       // Any row that began earlier would have this one inside it, and so cost more.
       if row.row_start > 0 { return :no_fit(row.row_start) }
+      proof untied_is_only_row(splits, layout, input, row, line.end)
       return weigh_rivals(layout, input, row, line.end, first.end, edit splits)
     }
 
@@ -69,14 +74,25 @@ fn weigh_rivals(
 ) -> Verdict {
   proved require 0 <= first_line_end <= end <= min(layout.window, input.size)
   proved require layout.has_no_valid_row(input, 1, end) and splits.are_current(layout, input, end)
+  proved require splits.miss_nothing(layout, input)
 
   claim result.spares_valid_rows(layout, input) and splits.extends(old splits)
-  claim if result is :repair(split, split_end) { split == row and split_end == end }
+  claim if result is :repair(split, split_end) {
+    split == row and split_end == end and not row.is_tied
+  }
+
+  // Nor is it repaired if a rival was found that costs the same or less.
+  claim if result is :repair(_, _) {
+    every read_continuation(_, _, _, _) returned line {
+      if line?.row is some(rival) and rival.row_start < end { rival.cost > row.cost }
+    }
+  }
 
   var at = end, tie_end = if row.is_tied { some(end) } else { none }
   while splits.live.any(split => 0 < split.row_start < end and split.cost <= row.cost) {
     invariant end <= at <= input.size and splits.are_current(layout, input, at)
     invariant layout.has_no_valid_row(input, 1, at) and splits.extends(old splits)
+    invariant splits.miss_nothing(layout, input) and (tie_end is not none or not row.is_tied)
     invariant if tie_end is some(last_end) { end <= last_end <= min(2 * layout.window, at) }
 
     line = read_continuation(layout, input, at, edit splits) else break
@@ -93,8 +109,13 @@ fn weigh_rivals(
 // Like `read_line`, but also returns none if no line is there that could continue a row.
 fn read_continuation(layout: Layout, input: [u8], start: Int, edit splits: Splits) -> Line? {
   proved require 0 <= start <= input.size and splits.are_current(layout, input, start)
+  proved require splits.miss_nothing(layout, input)
 
   claim splits.extends(old splits)
+  claim if result is some(line) and is_best(none, layout, input, old splits.pieces) {
+    is_best(line.row, layout, input, splits.pieces)
+  }
+
   claim if result is some(line) {
     start < line.end <= min(start + layout.window, input.size)
       and layout.has_no_valid_row(input, start, line.end)
@@ -109,8 +130,13 @@ fn read_continuation(layout: Layout, input: [u8], start: Int, edit splits: Split
 // line is longer than the window.
 fn read_line(layout: Layout, input: [u8], start: Int, edit splits: Splits) -> Line? {
   proved require 0 <= start < input.size and splits.are_current(layout, input, start)
+  proved require start == 0 or splits.miss_nothing(layout, input)
 
   claim splits.extends(old splits)
+  claim if result is some(line) and is_best(none, layout, input, old splits.pieces) {
+    is_best(line.row, layout, input, splits.pieces)
+  }
+
   claim if result is some(line) {
     start < line.end <= min(start + layout.window, input.size)
       and layout.has_no_valid_row(input, start + 1, line.end)
@@ -125,6 +151,10 @@ fn read_line(layout: Layout, input: [u8], start: Int, edit splits: Splits) -> Li
     invariant start <= at <= min(start + layout.window, input.size) and splits.extends(old splits)
     invariant layout.has_no_valid_row(input, start + 1, at + 1)
       and splits.are_current(layout, input, at)
+    invariant splits.miss_nothing(layout, input)
+    invariant if is_best(none, layout, input, old splits.pieces) {
+      is_best(none, layout, input, splits.pieces)
+    }
 
     piece = try layout.piece_of_line(input, start, at)
     row = splits.advance(layout, input, piece)
@@ -135,7 +165,6 @@ fn read_line(layout: Layout, input: [u8], start: Int, edit splits: Splits) -> Li
 
 spec fn Line.is_reached(self, layout: Layout, input: [u8], splits: Splits) -> Bool {
   splits.are_current(layout, input, @end)
-    and if @row is some(row) {
-      row.column == layout.columns.size and splits.is_current(layout, input, row, @end)
-    }
+    and splits.miss_nothing(layout, input)
+    and if @row is some(row) { splits.is_finished(layout, input, row, @end) }
 }

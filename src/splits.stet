@@ -6,7 +6,7 @@ part proofs/splits
 
 import ./layout { Layout, Piece, piece_is_field }
 import ./quoting { Span }
-import ./readings { Step, pieces_of, read }
+import ./readings { Step, Way, is_row, pieces_of, read }
 import ./recognizer { State }
 import ./rfc4180
 import ./schema { Column }
@@ -18,20 +18,16 @@ pub data Split {
   column: Int = 0,
   state: State = recognizer.start,  // Free text never leaves this state.
   field_start: Int,
-  last_quoted: Int? = none,  // a position in the trail
-  steps: ProofOnly<List<Step>> = proof_only([]),
+  last_quoted: Int? = none,                       // a position in the trail
+  steps: ProofOnly<List<Step>> = proof_only([]),  // how it got here
 }
-
-// Whether a row that has got as far as `at` is still within the window.
-pub spec fn Split.is_open(self, layout: Layout, at: Int) -> Bool {
-  0 <= @row_start <= at <= @row_start + layout.window
-}
-
-// Whether two splits are the same, but for knowing of a tie.
-spec fn Split.is_like(self, other: Split) -> Bool { self == Split { ..other, is_tied: @is_tied } }
 
 // A field that needs quotes, and the one before it in its row.
-type Link { field: Span, previous: Int?, all_fields: ProofOnly<List<Span>> }
+type Link {
+  field: Span,
+  previous: Int?,
+  all_fields: ProofOnly<List<Span>>,  // of its row, up to this one
+}
 
 pub type Splits {
   pub readonly live: List<Split> = [],
@@ -45,39 +41,6 @@ pub type Splits {
     (if link.previous is some(previous) { 0 <= previous < index })
       and link.all_fields == fields_at(@trail, link.previous) + [link.field]
   }
-
-// Whether a split of the row at offset 0 has the column, state, cost and quotes that its steps
-// give.
-pub spec fn Splits.is_sound(self, layout: Layout, input: [u8], split: Split) -> Bool {
-  if split.last_quoted is some(position) and not (0 <= position < @trail.size) { return false }
-  split.row_start > 0
-    or (read(layout, input, split.steps) is some(reading)
-      and standing(layout, input, split.steps) == Standing { ..split.standing(), is_tied: false }
-      and reading.field_start == split.field_start
-      and reading.spans == fields_at(@trail, split.last_quoted))
-}
-
-// Whether the split is sound, and has been carried over all the pieces, which end at `at`.
-pub spec fn Splits.is_current(self, layout: Layout, input: [u8], split: Split, at: Int) -> Bool {
-  split.is_open(layout, at)
-    and @is_sound(layout, input, split)
-    and if split.row_start == 0 {
-      pieces_of(split.steps) == @pieces and end_of(split.steps) == at
-    }
-}
-
-// The fields that a finished split would have quoted.
-pub spec fn Splits.quoted_fields(self, split: Split) -> [Span] {
-  fields_at(@trail, split.last_quoted)
-}
-
-// Whether nothing in the trail was changed or removed.
-pub spec fn Splits.extends(self, earlier: Splits) -> Bool { earlier.trail.is_prefix_of(@trail) }
-
-pub spec fn Splits.are_current(self, layout: Layout, input: [u8], at: Int) -> Bool {
-  (at == 0) == (@pieces.size == 0)
-    and every split in @live { @is_current(layout, input, split, at) }
-}
 
 pub fn Splits.new(columns: [Column]) -> Splits {
   var first_slots = List<Int>(), slot_count = 0
@@ -107,15 +70,17 @@ pub fn Splits.begin_row(edit self, at: Int) {
 // Extends each split over the piece. Returns the cheapest one that's now a whole row, if any is.
 pub fn Splits.advance(edit self, layout: Layout, input: [u8], piece: Piece) -> Split? {
   proved require @are_current(layout, input, piece.start) and layout.is_piece(input, piece)
-  proved require piece.next > 0
+  proved require piece.next > 0 and @miss_nothing(layout, input)
 
   claim @pieces == old @pieces + [piece] and @extends(old self)
   claim @are_current(layout, input, piece.next)
   claim if result is some(row) {
-    row.column == layout.columns.size
-      and piece.ends_line
-      and @is_current(layout, input, row, piece.next)
+    piece.ends_line and @is_finished(layout, input, row, piece.next)
   }
+
+  // No split is lost, unless another is cheaper or is marked as tied with it.
+  claim @miss_nothing(layout, input)
+  claim if is_best(none, layout, input, old @pieces) { is_best(result, layout, input, @pieces) }
 
   swap(edit @live, edit @spare)
   @live.clear()
@@ -126,9 +91,11 @@ pub fn Splits.advance(edit self, layout: Layout, input: [u8], piece: Piece) -> S
     invariant @spare == old @live and @pieces == old @pieces + [piece] and @extends(old self)
     invariant @are_current(layout, input, piece.next)
     invariant if finished is some(row) {
-      row.column == layout.columns.size
-        and piece.ends_line
-        and @is_current(layout, input, row, piece.next)
+      piece.ends_line and @is_finished(layout, input, row, piece.next)
+    }
+
+    invariant every done in @spare[..index] {
+      is_carried(done, layout, input, piece, @live, finished)
     }
 
     split = @spare[index]
@@ -163,6 +130,7 @@ pub fn Splits.advance(edit self, layout: Layout, input: [u8], piece: Piece) -> S
     }
   }
 
+  proof carries_every_way(layout, input, old @pieces, piece, old @live, @live, finished)
   finished
 }
 
@@ -226,6 +194,10 @@ inline fn Splits.keep(edit self, split: Split) {
 // one that's kept also stays in the window longer, and two that tie began together.
 inline fn cheaper(first: Split, second: Split) -> Split {
   claim result.cost == min(first.cost, second.cost)
+  claim if first.column == second.column and first.state == second.state {
+    result.standing().outdoes(first.standing()) and result.standing().outdoes(second.standing())
+  }
+
   claim result.is_like(first) or result.is_like(second)
 
   // A tie is marked, and is only forgotten along with the split that has it.

@@ -1,5 +1,70 @@
 part of splits
 
+// ## What holds of the splits between pieces
+
+// Whether a row that has got as far as `at` is still within the window.
+pub spec fn Split.is_open(self, layout: Layout, at: Int) -> Bool {
+  0 <= @row_start <= at <= @row_start + layout.window
+}
+
+// Whether two splits are the same, but for knowing of a tie.
+spec fn Split.is_like(self, other: Split) -> Bool { self == Split { ..other, is_tied: @is_tied } }
+
+// Whether a split of the row at offset 0 has the place, cost and quotes that its steps give.
+pub spec fn Splits.is_sound(self, layout: Layout, input: [u8], split: Split) -> Bool {
+  if split.last_quoted is some(position) and not (0 <= position < @trail.size) { return false }
+  split.row_start > 0
+    or (read(layout, input, split.steps) is some(reading)
+      and standing(layout, input, split.steps) == Standing { ..split.standing(), is_tied: false }
+      and reading.field_start == split.field_start
+      and reading.spans == fields_at(@trail, split.last_quoted))
+}
+
+// Whether the split is sound, and has been carried over all the pieces, which end at `at`.
+pub spec fn Splits.is_current(self, layout: Layout, input: [u8], split: Split, at: Int) -> Bool {
+  split.is_open(layout, at)
+    and @is_sound(layout, input, split)
+    and if split.row_start == 0 {
+      pieces_of(split.steps) == @pieces and end_of(split.steps) == at
+    }
+}
+
+pub spec fn Splits.is_finished(self, layout: Layout, input: [u8], split: Split, at: Int) -> Bool {
+  split.column == layout.columns.size
+    and split.state == recognizer.start
+    and @is_current(layout, input, split, at)
+}
+
+// The fields that a finished split would have quoted.
+pub spec fn Splits.quoted_fields(self, split: Split) -> [Span] {
+  fields_at(@trail, split.last_quoted)
+}
+
+// Whether nothing in the trail was changed or removed.
+pub spec fn Splits.extends(self, earlier: Splits) -> Bool { earlier.trail.is_prefix_of(@trail) }
+
+pub spec fn Splits.are_current(self, layout: Layout, input: [u8], at: Int) -> Bool {
+  (at == 0) == (@pieces.size == 0)
+    and every split in @live { @is_current(layout, input, split, at) }
+}
+
+// Whether each way to begin a row with the pieces so far is outdone by a live split.
+pub spec fn Splits.miss_nothing(self, layout: Layout, input: [u8]) -> Bool {
+  covers_every_way(@live, layout, input, @pieces)
+}
+
+// Whether the row outdoes every way to make one of the pieces. If it's none, there's no such way.
+pub spec fn is_best(row: Split?, layout: Layout, input: [u8], pieces: [Piece]) -> Bool {
+  every way: Way {
+    if pieces_of(way.steps).is_prefix_of(pieces) and is_row(layout, input, way.steps) {
+      way.steps.size == pieces.size
+        and row is some(best)
+        and standing(layout, input, way.steps) is some(other)
+        and best.standing().outdoes(other)
+    }
+  }
+}
+
 // The fields that a link stands for, with those before it.
 spec fn fields_at(trail: [Link], link: Int?) -> [Span] {
   if link is some(position) and 0 <= position < trail.size {
@@ -9,11 +74,15 @@ spec fn fields_at(trail: [Link], link: Int?) -> [Span] {
   }
 }
 
-// Whether `after` has only the splits of `before` and the new one.
+// Whether `after` has only the splits of `before` and the new one, and covers all that they did.
 spec fn has_kept(before: [Split], after: [Split], split: Split) -> Bool {
-  every index, kept in after {
+  (every index, kept in after {
     kept.is_like(split) or (index < before.size and kept.is_like(before[index]))
-  }
+  })
+    and covers(after, split.standing())
+    and every other: Standing {
+      if covers(before, other) { covers(after, other) }
+    }
 }
 
 // ## What the search keeps of some steps
@@ -132,4 +201,128 @@ proof fn takes_step(layout: Layout, input: [u8], steps: [Step], step: Step) {
       state_stands_for_field(layout, input, values, reading.field_start, step.piece)
     }
   }
+}
+
+// ## No way is missed
+
+// Whether `other` can be dropped for this one, which is cheaper, or is marked as tied, or is it.
+spec fn Standing.outdoes(self, other: Standing) -> Bool {
+  @column == other.column
+    and @state == other.state
+    and (@cost < other.cost or (@cost == other.cost and (@is_tied or self == other)))
+}
+
+spec fn covers(live: [Split], other: Standing) -> Bool {
+  any split in live { split.standing().outdoes(other) }
+}
+
+spec fn covers_every_way(live: [Split], layout: Layout, input: [u8], pieces: [Piece]) -> Bool {
+  every way: Way {
+    if pieces_of(way.steps) == pieces
+        and end_of(way.steps) <= layout.window
+        and standing(layout, input, way.steps) is some(other)
+        and other.column < layout.columns.size {
+      covers(live, other)
+    }
+  }
+}
+
+spec fn is_placed(next: Standing?, layout: Layout, live: [Split], finished: Split?) -> Bool {
+  other = next else return true
+  if other.column < layout.columns.size { return covers(live, other) }
+  finished is some(row) and row.standing().outdoes(other)
+}
+
+// Whether both of the split's steps over the piece have been taken into account.
+spec fn is_carried(
+  split: Split,
+  layout: Layout,
+  input: [u8],
+  piece: Piece,
+  live: [Split],
+  finished: Split?,
+) -> Bool {
+  continued = split.standing().after(layout, input, Step { piece, ends_field: false })
+  ended = split.standing().after(layout, input, Step { piece, ends_field: true })
+  piece.next > layout.window
+    or (is_placed(continued, layout, live, finished) and is_placed(ended, layout, live, finished))
+}
+
+proof fn carries_way(
+  layout: Layout,
+  input: [u8],
+  pieces: [Piece],
+  piece: Piece,
+  before: [Split],
+  after: [Split],
+  finished: Split?,
+  steps: [Step],
+) {
+  require covers_every_way(before, layout, input, pieces)
+  require every split in before { is_carried(split, layout, input, piece, after, finished) }
+  require pieces_of(steps) == pieces + [piece] and end_of(steps) <= layout.window
+  claim is_placed(standing(layout, input, steps), layout, after, finished)
+
+  earlier = Way { steps: steps[..steps.size - 1] }
+  step = steps[steps.size - 1]
+  prove earlier.steps + [step] == steps
+  takes_step(layout, input, earlier.steps, step)
+  prove pieces_of(steps)[pieces.size] == step.piece and step.piece == piece
+  prove pieces_of(earlier.steps) == pieces
+  if standing(layout, input, steps) is some(now)
+      and standing(layout, input, earlier.steps) is some(was) {
+    prove covers(before, was)
+    if before.first_where(split => split.standing().outdoes(was)) is some(split) {
+      prove split.standing().after(layout, input, step) is some(next) and next.outdoes(now)
+      prove is_carried(split, layout, input, piece, after, finished)
+      prove is_placed(split.standing().after(layout, input, step), layout, after, finished)
+    }
+  }
+}
+
+proof fn carries_every_way(
+  layout: Layout,
+  input: [u8],
+  pieces: [Piece],
+  piece: Piece,
+  before: [Split],
+  after: [Split],
+  finished: Split?,
+) {
+  require covers_every_way(before, layout, input, pieces)
+  require every split in before { is_carried(split, layout, input, piece, after, finished) }
+
+  claim covers_every_way(after, layout, input, pieces + [piece])
+  claim if is_best(none, layout, input, pieces) {
+    is_best(finished, layout, input, pieces + [piece])
+  }
+
+  prove every way: Way {
+    if pieces_of(way.steps) == pieces + [piece] and end_of(way.steps) <= layout.window {
+      is_placed(standing(layout, input, way.steps), layout, after, finished)
+    }
+  } by {
+    carries_way(layout, input, pieces, piece, before, after, finished, way.steps)
+  }
+
+  prove every way: Way {
+    if pieces_of(way.steps).is_prefix_of(pieces + [piece]) {
+      pieces_of(way.steps).is_prefix_of(pieces) or pieces_of(way.steps) == pieces + [piece]
+    }
+  }
+
+  prove every way: Way {
+    if is_row(layout, input, way.steps) {
+      end_of(way.steps) <= layout.window
+        and standing(layout, input, way.steps) is some(other)
+        and other.column == layout.columns.size
+    }
+  }
+}
+
+// A best row that isn't marked as tied is the only one.
+pub proof fn untied_is_only_row(splits: Splits, layout: Layout, input: [u8], row: Split, at: Int) {
+  require splits.is_current(layout, input, row, at) and is_best(row, layout, input, splits.pieces)
+  require row.row_start == 0
+  claim row.is_tied or readings.is_only_row(layout, input, row.steps)
 }
