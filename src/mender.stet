@@ -21,6 +21,7 @@ pub type Mender {
   line: Int = 1,
   counts: List<Int>,  // by Outcome: rows if they're written, and otherwise lines
 }
+  claim @splits.is_for(@layout.columns)
 
 pub fn Mender.new(take layout: Layout, has_header: Bool = false) -> Mender {
   splits = Splits(layout.columns)

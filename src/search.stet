@@ -31,8 +31,9 @@ pub fn lookahead(layout: Layout) -> Int { 4 * layout.window + 2 }
 // A row may begin at each line, and all of them are followed in one pass. Starting over at each
 // line would take a window's work for every line of a file that doesn't fit its columns.
 pub fn decide(layout: Layout, input: [u8], edit splits: Splits) -> Verdict {
-  proved require input.size > 0
+  proved require input.size > 0 and splits.is_for(layout.columns)
 
+  claim splits.is_for(layout.columns)
   claim result.spares_valid_rows(layout, input)
   claim if result is :repair(split, end) {
     readings.is_repair(layout, input, split.steps, end, splits.quoted_fields(split))

@@ -36,24 +36,35 @@ pub type Splits {
   positions: List<Int>,    // by slot, where in `live` its split was last put, which may be stale
   trail: List<Link> = [],
   pub readonly pieces: ProofOnly<List<Piece>> = proof_only([]),  // all since it was cleared
+  widths: ProofOnly<List<Int>>,                                  // by column, how many slots it has
 }
+  claim are_slots(@first_slots, @widths, @positions.size) and @positions.size == @widths.sum()
+  claim every index, split in @live {
+    has_slot(split, @widths) and @positions.get(slot_of(split, @first_slots)) == index
+  }
   claim every index, link in @trail {
     (if link.previous is some(previous) { 0 <= previous < index })
       and link.all_fields == fields_at(@trail, link.previous) + [link.field]
   }
 
 pub fn Splits.new(columns: [Column]) -> Splits {
+  claim result.is_for(columns)
+
+  spec widths = columns.map(slot_count_of)
   var first_slots = List<Int>(), slot_count = 0
-  for column in columns {
+  for index, column in columns {
+    invariant slot_count == widths[..index].sum() and slot_count >= 0
+    invariant are_slots(first_slots, widths[..index], slot_count)
+
     first_slots.push(slot_count)
     slot_count += if column is :typed(values) { values.state_count() } else { recognizer.start + 1 }
   }
 
-  Splits { first_slots, positions: List.filled(slot_count, 0) }
+  Splits { first_slots, positions: List.filled(slot_count, 0), widths: proof_only(widths) }
 }
 
 pub fn Splits.clear(edit self) {
-  claim @live == [] and @pieces == []
+  claim @live == [] and @pieces == [] and @widths == old @widths
 
   @live.clear()
   @trail.clear()
@@ -61,7 +72,9 @@ pub fn Splits.clear(edit self) {
 }
 
 pub fn Splits.begin_row(edit self, at: Int) {
-  claim @trail == old @trail and @pieces == old @pieces
+  proved require @widths.first() is some(width) and width > recognizer.start
+
+  claim @trail == old @trail and @pieces == old @pieces and @widths == old @widths
   claim has_kept(old @live, @live, Split { row_start: at, field_start: at })
 
   @keep(Split { row_start: at, field_start: at })
@@ -176,6 +189,8 @@ inline fn Splits.end_field(edit self, split: Split, piece: Piece) -> Split {
 }
 
 inline fn Splits.keep(edit self, split: Split) {
+  proved require has_slot(split, @widths)
+
   claim has_kept(old @live, @live, split)
   claim identical(self, Splits { ..old self, live: @live, positions: @positions })
 

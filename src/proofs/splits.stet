@@ -40,11 +40,14 @@ pub spec fn Splits.quoted_fields(self, split: Split) -> [Span] {
   fields_at(@trail, split.last_quoted)
 }
 
-// Whether nothing in the trail was changed or removed.
-pub spec fn Splits.extends(self, earlier: Splits) -> Bool { earlier.trail.is_prefix_of(@trail) }
+// Whether it has the same slots, and nothing in the trail was changed or removed.
+pub spec fn Splits.extends(self, earlier: Splits) -> Bool {
+  earlier.trail.is_prefix_of(@trail) and @widths == earlier.widths
+}
 
 pub spec fn Splits.are_current(self, layout: Layout, input: [u8], at: Int) -> Bool {
-  (at == 0) == (@pieces.size == 0)
+  @is_for(layout.columns)
+    and (at == 0) == (@pieces.size == 0)
     and every split in @live { @is_current(layout, input, split, at) }
 }
 
@@ -325,4 +328,47 @@ pub proof fn untied_is_only_row(splits: Splits, layout: Layout, input: [u8], row
   require splits.is_current(layout, input, row, at) and is_best(row, layout, input, splits.pieces)
   require row.row_start == 0
   claim row.is_tied or readings.is_only_row(layout, input, row.steps)
+}
+
+// ## There's at most one split for each slot
+
+spec fn slot_count_of(column: Column) -> Int {
+  if column is :typed(values) { values.state_count() } else { recognizer.start + 1 }
+}
+
+// Whether each column has its own run of slots, with one for each of its states.
+spec fn are_slots(first_slots: [Int], widths: [Int], count: Int) -> Bool {
+  first_slots.size == widths.size
+    and (every column, first in first_slots { 0 <= first and first + widths[column] <= count })
+    and every later, first in first_slots {
+      every column in 0..later { first_slots[column] + widths[column] <= first }
+    }
+}
+
+spec fn has_slot(split: Split, widths: [Int]) -> Bool {
+  0 <= split.column < widths.size and split.state < widths[split.column]
+}
+
+spec fn slot_of(split: Split, first_slots: [Int]) -> Int {
+  (first_slots.get(split.column) else 0) + Int(split.state)
+}
+
+pub spec fn Splits.is_for(self, columns: [Column]) -> Bool {
+  @widths.size == columns.size
+    and every index, column in columns { @widths[index] == slot_count_of(column) }
+}
+
+// The set of splits is bounded by the columns alone.
+pub proof fn splits_are_bounded(splits: Splits, columns: [Column]) {
+  require splits.is_for(columns)
+  claim splits.live.size <= columns.sum(slot_count_of)
+
+  prove splits.widths == columns.map(slot_count_of)
+
+  pigeonhole_in_range(
+    splits.live,
+    split => slot_of(split, splits.first_slots),
+    0,
+    splits.positions.size,
+  )
 }
