@@ -32,12 +32,16 @@ test refusal {
   "a.b"            => `write \. to match .`
   `\d`             => `\d isn't supported, so write a class such as [0-9]`
   `a{3,1}`         => `write a count as {3} or {1,3}`
+  `a{}`            => `write a count as {3} or {1,3}`
+  `a"b`            => "a pattern can only have printable ASCII, and no double quote"
+  `[\"]`           => "a pattern can only have printable ASCII, and no double quote"
   "é"              => "a pattern can only have printable ASCII, and no double quote"
   `a{9999999999}`  => "the pattern is too large"
   `(){9999999999}` => "the pattern is too large"
   `[ab]*a[ab]{11}` => "the pattern is too large"
 }
 
+expect refusal("a\{{Int.max_value()}}") == `write a count as {3} or {1,3}`
 expect refusal("(".repeat(100)) == "the pattern is nested too deeply"
 
 test "no byte leads back to the start" {
