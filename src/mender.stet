@@ -52,7 +52,8 @@ pub fn Mender.feed(edit self, input: [u8], is_last: Bool, edit output: Output) -
   claim 0 <= result <= input.size and source(output.parts) == input[..result]
   claim if is_last { result == input.size } else { input.size - result < @lookahead() }
 
-  // Valid rows are copied, and none is made part of a repair or set aside.
+  // Valid rows are copied, and none is made part of a repair or set aside. A row is only repaired
+  // if it has no other repair that's as cheap.
   spec first_row = (old self).first_row(input)
   claim rules.are_kept(@layout, input, first_row, output.parts)
 

@@ -53,6 +53,8 @@ pub fn write_repaired(edit out: List<u8>, row: [u8], fields: [Span]) {
     prove fields[..index + 1][..index] == fields[..index]
     out.extend(row[at..field.start])
     write_quoted(edit out, row[field.start..field.end])
+    proof adds_without_quotes(row, at, field.start)
+    proof adds_without_quotes(row, field.start, field.end)
     at = field.end
   }
 
@@ -115,4 +117,11 @@ pub proof fn rest_is_kept(row: [u8], spans: [Span], rest: [u8]) {
     prove (row + rest)[last.start..last.end] == row[last.start..last.end]
     prove (row + rest)[last.end..] == row[last.end..] + rest
   }
+}
+
+proof fn adds_without_quotes(row: [u8], from: Int, to: Int) {
+  require 0 <= from <= to <= row.size
+  claim without_quotes(row[..to]) == without_quotes(row[..from]) + without_quotes(row[from..to])
+
+  prove row[..to] == row[..from] + row[from..to]
 }

@@ -1,6 +1,7 @@
 // What may become of each part of the input, which is what `Mender.feed` is proved to keep to.
 import ./layout { Layout }
 import ./output { Part, source }
+import ./quoting { Span }
 import ./readings { Way }
 
 // A row may begin after any line break, and at `first_row`.
@@ -8,6 +9,7 @@ pub spec fn may_begin_row(input: [u8], first_row: Int?, at: Int) -> Bool {
   at == first_row or input.get(at - 1) == '\n'
 }
 
+// Whether each of the parts, which follow one another from the start of the input, is allowed.
 pub spec fn are_kept(layout: Layout, input: [u8], first_row: Int?, parts: [Part]) -> Bool {
   last = parts.last() else return true
   earlier = parts[..parts.size - 1]
@@ -19,21 +21,27 @@ pub spec fn are_kept(layout: Layout, input: [u8], first_row: Int?, parts: [Part]
 
 // Whether this may be done with the first bytes of `rest`.
 pub spec fn is_allowed(layout: Layout, rest: [u8], begins_row: Bool, part: Part) -> Bool {
-  if part.fate is :copied {
+  size = part.bytes.size
+  match part.fate {
     // Where no row begins, it's the header or the byte-order mark.
-    return not begins_row or are_valid_rows(layout, rest, part.bytes.size)
+    :copied => not begins_row or are_valid_rows(layout, rest, size)
+    :repaired(spans) => spares_valid_rows(layout, rest, begins_row, size)
+      and is_only_repair(layout, rest, size, spans)
+    :set_aside => spares_valid_rows(layout, rest, begins_row, size)
   }
+}
 
-  if part.fate is :repaired(spans) and not any way: Way {
-    readings.is_repair(layout, rest, way.steps, part.bytes.size, spans)
-      and readings.is_only_row(layout, rest, way.steps)
-  } {
-    return false
+// Whether no valid row begins in the first `size` bytes, at their first line or at any other.
+pub spec fn spares_valid_rows(layout: Layout, bytes: [u8], begins_row: Bool, size: Int) -> Bool {
+  (not begins_row or layout.valid_size(bytes) is none) and layout.has_no_valid_row(bytes, 1, size)
+}
+
+// Whether quoting these spans repairs the first `size` bytes, and no other repair is as cheap.
+pub spec fn is_only_repair(layout: Layout, bytes: [u8], size: Int, spans: [Span]) -> Bool {
+  any way: Way {
+    readings.is_repair(layout, bytes, way.steps, size, spans)
+      and readings.is_only_row(layout, bytes, way.steps)
   }
-
-  // No valid row begins in what's repaired or set aside, at its first line or at any other.
-  (not begins_row or layout.valid_size(rest) is none)
-    and layout.has_no_valid_row(rest, 1, part.bytes.size)
 }
 
 // Whether the first `size` bytes are whole valid rows.
