@@ -86,14 +86,12 @@ pub fn Layout.valid_row_end(self, input: [u8], start: Int) -> Int? {
 
   limit = @limit(input, start)
   var at = start
-  proof fitting_row_is_valid(self, input, start)
   for index, column in @columns {
     invariant start <= at <= limit
     invariant @fitting_end(0, input, start, limit)
       == if index == @columns.size { some(at) } else { @fitting_end(index, input, at, limit) }
 
     piece = try @piece_of_valid_row(input, at, limit)
-    proof reads_field(self, index, input, piece, limit)
     is_last = index == @columns.size - 1
     if piece.ends_line != is_last or piece.next > limit { return none }
     if not holds(column, input, piece) { return none }
@@ -252,10 +250,8 @@ inline fn Layout.quoted_piece(self, input: [u8], start: Int, limit: Int) -> Piec
 
   if start >= limit or input[start] != '"' { return none }
 
-  prove input[start..][1..] == input[start + 1..]
   var end = start + 1
   loop {
-    invariant start < end <= input.size
     invariant quote_end(input, end) == quote_end(input, start + 1)
 
     if end > limit { return none }

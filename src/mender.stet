@@ -2,7 +2,6 @@
 import ./layout { Layout }
 import ./output { Entry, Outcome, Output, Part, source }
 import ./quoting { Span }
-import ./readings
 import ./rules
 import ./search
 import ./splits { Splits }
@@ -74,9 +73,9 @@ pub fn Mender.feed(edit self, input: [u8], is_last: Bool, edit output: Output) -
   needed = if is_last { 1 } else { @lookahead() }
   var at = 0
   while input.size - at >= needed {
-    invariant 0 <= at <= input.size and source(output.parts) == input[..at]
-    invariant identical(@layout, old @layout) and @has_header == old @has_header
+    // Each pass adds one part, which keeps to the rules.
     invariant rules.are_kept(@layout, input, first_row, output.parts)
+    invariant 0 <= at <= input.size and source(output.parts) == input[..at]
     invariant if @stage is :start {
       old @stage is :start and at == 0
     } else {
@@ -84,14 +83,8 @@ pub fn Mender.feed(edit self, input: [u8], is_last: Bool, edit output: Output) -
         and if first_row is some(first) { first <= at }
     }
 
-    invariant is_last or every start in 0..at {
-      if rules.may_begin_row(input, first_row, start) { input.size - start > @layout.window }
-    }
-
     rest = input[at..]
-    spec earlier = output.parts
     used = @take_next(rest, needed, edit output)
-    prove output.parts[..output.parts.size - 1] == earlier
     @line += count_line_breaks(rest[..used])
     at += used
   }
@@ -159,9 +152,6 @@ fn Mender.count_valid_rows(edit self, input: [u8], needed: Int) -> Int {
 
   var at = 0
   while input.size - at >= needed {
-    invariant 0 <= at <= min(input.size - needed + @layout.window, input.size)
-    invariant rules.are_valid_rows(@layout, input, at)
-
     end = @layout.valid_row_end(input, at) else break
     proof rules.one_more_valid_row(@layout, input, at, end - at)
     at = end
@@ -190,8 +180,6 @@ fn Mender.take_broken_lines(edit self, input: [u8], edit output: Output) -> Int 
   match search.decide(@layout, input, edit @splits) {
     :repair(split, end) => {
       @splits.list_quoted(split, edit @fields)
-      spec way = readings.Way { steps: split.steps }
-      prove readings.is_repair(@layout, input, way.steps, end, @fields)
       output.add_repair(input[..end], @fields)
       @record(:repaired, @line, @last_line_of(input[..end]), split.cost, edit output)
       end

@@ -28,8 +28,6 @@ pub proof fn quoted_reads_back(value: [u8], rest: [u8], separator: u8) {
 
   doubled_reads_back(value, ['"'] + rest)
   doubled_reads_back(value, [])
-  prove (quoted(value) + rest)[1..] == doubled(value) + (['"'] + rest)
-  prove quoted(value)[1..quoted(value).size - 1] == doubled(value) + []
 }
 
 // Adds the row to `out`, with quotes around each of `fields`.
@@ -48,12 +46,9 @@ pub fn write_repaired(edit out: List<u8>, row: [u8], fields: [Span]) {
     invariant out == old out + with_quotes(row[..at], fields[..index])
     invariant without_quotes(out) == without_quotes(old out) + without_quotes(row[..at])
 
-    proof rest_is_kept(row[..at], fields[..index], row[at..field.start])
     prove row[..at] + row[at..field.start] == row[..field.end][..field.start]
-    prove fields[..index + 1][..index] == fields[..index]
     out.extend(row[at..field.start])
     write_quoted(edit out, row[field.start..field.end])
-    proof adds_without_quotes(row, at, field.start)
     proof adds_without_quotes(row, field.start, field.end)
     at = field.end
   }
@@ -111,17 +106,9 @@ proof fn doubled_reads_back(value: [u8], rest: [u8]) {
 pub proof fn rest_is_kept(row: [u8], spans: [Span], rest: [u8]) {
   require if spans.last() is some(last) { 0 <= last.start <= last.end <= row.size }
   claim with_quotes(row + rest, spans) == with_quotes(row, spans) + rest
-
-  if spans.last() is some(last) {
-    prove (row + rest)[..last.start] == row[..last.start]
-    prove (row + rest)[last.start..last.end] == row[last.start..last.end]
-    prove (row + rest)[last.end..] == row[last.end..] + rest
-  }
 }
 
 proof fn adds_without_quotes(row: [u8], from: Int, to: Int) {
   require 0 <= from <= to <= row.size
   claim without_quotes(row[..to]) == without_quotes(row[..from]) + without_quotes(row[from..to])
-
-  prove row[..to] == row[..from] + row[from..to]
 }

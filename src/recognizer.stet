@@ -53,7 +53,6 @@ pub proof fn reads_in_parts(values: Recognizer, from: State, first: [u8], second
 
   if second.size > 0 {
     reads_in_parts(values, from, first, second[..second.size - 1])
-    prove (first + second)[..first.size + second.size - 1] == first + second[..second.size - 1]
   }
 }
 
@@ -71,12 +70,7 @@ pub inline fn Recognizer.run(self, from: State, bytes: [u8]) -> State {
     invariant state == @state_after(from, bytes[..at])
 
     state = @step(state, byte)
-    prove bytes[..at + 1][..at] == bytes[..at]
-    if state == dead {
-      proof reads_in_parts(self, from, bytes[..at + 1], bytes[at + 1..])
-      prove bytes[..at + 1] + bytes[at + 1..] == bytes
-      break
-    }
+    if state == dead { break }
   }
 
   state

@@ -59,10 +59,7 @@ pub proof fn one_more_valid_row(layout: Layout, bytes: [u8], size: Int, next: In
   claim are_valid_rows(layout, bytes, size + next)
   decreases bytes.size
 
-  if size == 0 {
-    prove bytes[size..] == bytes
-  } else if layout.valid_size(bytes) is some(first) {
-    prove bytes[first..][size - first..] == bytes[size..]
+  if size > 0 and layout.valid_size(bytes) is some(first) {
     one_more_valid_row(layout, bytes[first..], size - first, next)
   }
 }

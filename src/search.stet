@@ -54,6 +54,8 @@ pub fn decide(layout: Layout, input: [u8], edit splits: Splits) -> Verdict {
     if line.row is some(row) {
       // Any row that began earlier would have this one inside it, and so cost more.
       if row.row_start > 0 { return :no_fit(row.row_start) }
+
+      // The row outdoes every other way to split these lines, so any other would have tied it.
       proof untied_is_only_row(splits, layout, input, row, line.end)
       return weigh_rivals(layout, input, row, line.end, first.end, edit splits)
     }
@@ -91,10 +93,7 @@ fn weigh_rivals(
 
   var at = end, tie_end = if row.is_tied { some(end) } else { none }
   while splits.live.any(split => 0 < split.row_start < end and split.cost <= row.cost) {
-    invariant end <= at <= input.size and splits.are_current(layout, input, at)
     invariant layout.has_no_valid_row(input, 1, at) and splits.extends(old splits)
-    invariant splits.miss_nothing(layout, input) and (tie_end is not none or not row.is_tied)
-    invariant if tie_end is some(last_end) { end <= last_end <= min(2 * layout.window, at) }
 
     line = read_continuation(layout, input, at, edit splits) else break
     at = line.end
@@ -149,13 +148,8 @@ fn read_line(layout: Layout, input: [u8], start: Int, edit splits: Splits) -> Li
   splits.begin_row(start)
   var at = start
   loop {
-    invariant start <= at <= min(start + layout.window, input.size) and splits.extends(old splits)
     invariant layout.has_no_valid_row(input, start + 1, at + 1)
       and splits.are_current(layout, input, at)
-    invariant splits.miss_nothing(layout, input)
-    invariant if is_best(none, layout, input, old splits.pieces) {
-      is_best(none, layout, input, splits.pieces)
-    }
 
     piece = try layout.piece_of_line(input, start, at)
     row = splits.advance(layout, input, piece)

@@ -4,7 +4,7 @@
 // cheapest of them is kept. There's thus at most one split for each state of the recognizers.
 part proofs/splits
 
-import ./layout { Layout, Piece, piece_is_field }
+import ./layout { Layout, Piece }
 import ./quoting { Span }
 import ./readings { Step, Way, is_row, pieces_of, read }
 import ./recognizer { State }
@@ -52,10 +52,7 @@ pub fn Splits.new(columns: [Column]) -> Splits {
 
   spec widths = columns.map(slot_count_of)
   var first_slots = List<Int>(), slot_count = 0
-  for index, column in columns {
-    invariant slot_count == widths[..index].sum() and slot_count >= 0
-    invariant are_slots(first_slots, widths[..index], slot_count)
-
+  for column in columns {
     first_slots.push(slot_count)
     slot_count += if column is :typed(values) { values.state_count() } else { recognizer.start + 1 }
   }

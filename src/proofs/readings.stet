@@ -95,13 +95,9 @@ proof fn fields_read_back(
       }
 
       fields_read_back(layout, input, earlier, before, field + tail, longer)
-      prove written + rest == written_so_far(input, before) + (field + tail)
-      prove reading.values + row.values == before.values + longer.values
     } else {
       fields_read_back(layout, input, earlier, before, rest, row)
     }
-  } else {
-    prove written + rest == rest
   }
 }
 
@@ -120,6 +116,5 @@ proof fn last_field_reads_back(layout: Layout, input: [u8], steps: [Step], readi
     prove (field + ending)[..field.size] == field and (field + ending)[field.size..] == ending
     row = rfc4180.Row { values: [value_of(field)], size: field.size + ending.size }
     fields_read_back(layout, input, steps[..steps.size - 1], before, field + ending, row)
-    prove written == written_so_far(input, before) + (field + ending)
   }
 }

@@ -5,10 +5,7 @@ pub proof fn field_stands_anywhere(bytes: [u8], size: Int, rest: [u8], separator
   require field_size(bytes, separator) == size and ends_field(rest, separator)
   claim field_size(bytes[..size] + rest, separator) == size
 
-  if bytes.first() == '"' {
-    closing_quote_stays(bytes[1..], size - 1, rest)
-    prove (bytes[..size] + rest)[1..] == bytes[1..][..size - 1] + rest
-  }
+  if bytes.first() == '"' { closing_quote_stays(bytes[1..], size - 1, rest) }
 }
 
 proof fn closing_quote_stays(bytes: [u8], size: Int, rest: [u8]) {
@@ -17,10 +14,7 @@ proof fn closing_quote_stays(bytes: [u8], size: Int, rest: [u8]) {
   decreases bytes.size
 
   step = if bytes[0] == '"' { 2 } else { 1 }
-  if size > 1 {
-    closing_quote_stays(bytes[step..], size - step, rest)
-    prove (bytes[..size] + rest)[step..] == bytes[step..][..size - step] + rest
-  }
+  if size > 1 { closing_quote_stays(bytes[step..], size - step, rest) }
 }
 
 // If a row ends before the last of some bytes, then what comes after them makes no difference.
@@ -34,8 +28,6 @@ pub proof fn row_is_local(bytes: [u8], more: [u8], separator: u8) {
 
   field_is_local(bytes, more, separator)
   if field_size(bytes, separator) is some(size) and size < bytes.size {
-    prove (bytes + more)[..size] == bytes[..size]
-    prove (bytes + more)[size + 1..] == bytes[size + 1..] + more
     row_is_local(bytes[size + 1..], more, separator)
   }
 }
@@ -46,10 +38,7 @@ proof fn field_is_local(bytes: [u8], more: [u8], separator: u8) {
   claim if short is some(size) and size < bytes.size { long == short }
   claim if long is some(size) and size < bytes.size { long == short }
 
-  if bytes.first() == '"' {
-    closing_quote_is_local(bytes[1..], more)
-    prove (bytes + more)[1..] == bytes[1..] + more
-  }
+  if bytes.first() == '"' { closing_quote_is_local(bytes[1..], more) }
 }
 
 proof fn closing_quote_is_local(bytes: [u8], more: [u8]) {
@@ -61,8 +50,5 @@ proof fn closing_quote_is_local(bytes: [u8], more: [u8]) {
   decreases bytes.size
 
   step = if bytes.first() == '"' { 2 } else { 1 }
-  if step <= bytes.size {
-    closing_quote_is_local(bytes[step..], more)
-    prove (bytes + more)[step..] == bytes[step..] + more
-  }
+  if step <= bytes.size { closing_quote_is_local(bytes[step..], more) }
 }

@@ -165,19 +165,12 @@ proof fn state_stands_for_field(
     or continued_state(:typed(values), state, input, piece)
       == values.state_after(recognizer.start, input[start..piece.next])
 
-  if piece.form is not :stray { piece_is_field(layout, input, piece, :typed(values)) }
   recognizer.reads_in_parts(
     values,
     recognizer.start,
     input[start..piece.start],
     input[piece.start..piece.end],
   )
-  prove input[start..piece.start] + input[piece.start..piece.end] == field
-  prove if piece.form is :quoted { field[piece.start - start] == '"' and field.has('"') }
-  if not piece.ends_line {
-    recognizer.reads_in_parts(values, recognizer.start, field, [input[piece.end]])
-    prove field + [input[piece.end]] == input[start..piece.next]
-  }
 }
 
 // The search's step agrees with reading all of the steps again.
@@ -194,10 +187,7 @@ proof fn takes_step(layout: Layout, input: [u8], steps: [Step], step: Step) {
   claim pieces_of(steps + [step]) == pieces_of(steps) + [step.piece]
   claim (steps + [step])[..steps.size] == steps
 
-  prove (steps + [step])[..steps.size] == steps
-
   if read(layout, input, steps) is some(reading) {
-    prove reading.end == end_of(steps)
     if layout.columns.get(reading.values.size) is some(:typed(values))
         and step.piece.start == reading.end
         and layout.is_piece(input, step.piece) {
@@ -268,15 +258,10 @@ proof fn carries_way(
 
   earlier = Way { steps: steps[..steps.size - 1] }
   step = steps[steps.size - 1]
-  prove earlier.steps + [step] == steps
   takes_step(layout, input, earlier.steps, step)
-  prove pieces_of(steps)[pieces.size] == step.piece and step.piece == piece
-  prove pieces_of(earlier.steps) == pieces
   if standing(layout, input, steps) is some(now)
       and standing(layout, input, earlier.steps) is some(was) {
-    prove covers(before, was)
     if before.first_where(split => split.standing().outdoes(was)) is some(split) {
-      prove split.standing().after(layout, input, step) is some(next) and next.outdoes(now)
       prove is_carried(split, layout, input, piece, after, finished)
       prove is_placed(split.standing().after(layout, input, step), layout, after, finished)
     }
@@ -306,20 +291,6 @@ proof fn carries_every_way(
     }
   } by {
     carries_way(layout, input, pieces, piece, before, after, finished, way.steps)
-  }
-
-  prove every way: Way {
-    if pieces_of(way.steps).is_prefix_of(pieces + [piece]) {
-      pieces_of(way.steps).is_prefix_of(pieces) or pieces_of(way.steps) == pieces + [piece]
-    }
-  }
-
-  prove every way: Way {
-    if is_row(layout, input, way.steps) {
-      end_of(way.steps) <= layout.window
-        and standing(layout, input, way.steps) is some(other)
-        and other.column == layout.columns.size
-    }
   }
 }
 
@@ -362,8 +333,6 @@ pub spec fn Splits.is_for(self, columns: [Column]) -> Bool {
 pub proof fn splits_are_bounded(splits: Splits, columns: [Column]) {
   require splits.is_for(columns)
   claim splits.live.size <= columns.sum(slot_count_of)
-
-  prove splits.widths == columns.map(slot_count_of)
 
   pigeonhole_in_range(
     splits.live,
