@@ -50,6 +50,7 @@ pub fn Mender.feed(edit self, input: [u8], is_last: Bool, edit output: Output) -
   // Each byte that's taken goes to one of the two files, once and in order.
   claim 0 <= result <= input.size and source(output.parts) == input[..result]
   claim if is_last { result == input.size } else { input.size - result < @lookahead() }
+  claim input.size - result < 4 * @layout.window + 2
 
   // Valid rows are copied, and none is made part of a repair or set aside. A row is only repaired
   // if it has no other repair that's as cheap.
@@ -175,6 +176,10 @@ fn Mender.take_broken_lines(edit self, input: [u8], edit output: Output) -> Int 
   // Only a repair is written. Any other verdict, such as a tie, leaves the bytes as they were.
   claim every search.decide(_, _, _) returned verdict {
     if verdict is not :repair(_, _) { output.parts.last()?.fate == :set_aside }
+  }
+
+  claim every search.decide(_, _, _) returned verdict {
+    if verdict is :tie(_, end) { result == end }
   }
 
   match search.decide(@layout, input, edit @splits) {

@@ -84,7 +84,10 @@ fn weigh_rivals(
     split == row and split_end == end and not row.is_tied
   }
 
-  // Nor is it repaired if a rival was found that costs the same or less.
+  // A tie takes in the whole row.
+  claim if result is :tie(cost, last_end) { cost == row.cost and last_end >= end }
+
+  // The row isn't repaired if a rival was found that costs the same or less.
   claim if result is :repair(_, _) {
     every read_continuation(_, _, _, _) returned line {
       if line?.row is some(rival) and rival.row_start < end { rival.cost > row.cost }
