@@ -42,7 +42,8 @@
 - A line that's longer than the window is set aside up to its next line break, even if it's valid
   or the header. A repair of several lines that wouldn't fit is reported as `no_fit`.
 - Memory is about 8 windows of input and as much of output, plus what the splits and the report's
-  entries need. Input from a pipe is held until that much, and at least 128 KiB, has come.
+  entries need. The entries need the most when every line is blank: about 30 MB with the default
+  window. Input from a pipe is held until 8 windows, and at least 128 KiB, have come.
 - Each output file is replaced whole or not at all, even if it's empty, and the mended one last. An
   output that's also an input or another output is refused.
 - Unresolved lines are written one after another, so two that weren't neighbors may become so. Use

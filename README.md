@@ -88,13 +88,44 @@ memory.
 
 ## What's proved and what's tested
 
-**Proved:** the function that writes a repair changes nothing but quotes, whichever split it's
-given. Leave the quotes out, and what it writes is the original row, so no digit is changed, lost,
-added or moved. Also, when two splits are compared, the lower cost is kept, and equal costs are
-marked as a tie.
+**Proved,** for any input, columns, separator and window:
 
-**Only tested:** where the quotes go, and so which column a digit is in; that valid rows are left
-alone; that the cheapest repair and every tie are found; and that each byte reaches one of the two
-outputs. These are compared with a slow model that tries every split (src/model.tests), and with
-other CSV readers. The column types and the handling of files are tested too. Memory was measured
-by hand.
+- **Valid rows are left alone.** Reading from the top, a row that's quoted as in RFC 4180, fits its
+  columns and fits in the window is copied byte for byte. None begins at any line of what's repaired
+  or set aside, except that a header is never judged as a row.
+- **A row that can be split in two ways isn't repaired.** When a repair is written, its lines have
+  no other split that fits the columns, and no cheaper row begins where it does. A row that the
+  search calls a tie is set aside with its original bytes.
+- **A repair only adds quotes,** so no digit is changed, lost, added or moved. An RFC 4180 reader
+  finds one row in it, with a fitting value for each column, and gets each value back as it was,
+  with its own quotes, separators and line breaks.
+- **Nothing is lost or written twice.** Each byte goes, in order, to the mended rows or to the
+  unresolved ones, and they hold nothing else but a repair's quotes.
+- **What's carried forward is bounded.** The columns alone limit the number of splits, and less than
+  4 windows and 2 bytes of input are left undecided after a batch.
+
+The main claims are on `Mender.feed` in src/mender.stet. Their terms are in src/rules.stet,
+src/readings.stet, src/output.stet and src/rfc4180.stet.
+
+**Where the proofs stop.** They're about each batch that the mender is given, and calls that return,
+so they don't rule out a panic or a hang. The rest is **only tested:**
+
+- That a row with one cheapest repair does get it. The proofs would let it be set aside.
+- Finding a rival, which is a repair that begins at one of a row's later lines. It's proved that a
+  row isn't written if a rival that was found costs the same or less.
+- Which of a broken row's quotes enclose a field, since splits are compared after that's decided,
+  and when a damaged line counts as a row of its own.
+- What's done with the header, the byte-order mark and the rest of a line that's too long.
+- That a batch's end doesn't change a repair or a tie. It's proved that it doesn't change which rows
+  are valid.
+- What each column type accepts. In the proofs, a value fits if its column's recognizer says so.
+- Reading the input, passing on each batch and saving the files, and the report and the exit code.
+- Memory. test/memory.py checks that the built program's peak stays under a limit and stops growing,
+  on valid, broken and hostile input.
+
+The mended rows, the unresolved ones and the report are compared with a slow model that tries every
+split (src/model.tests), with several separators, headers and byte-order marks, and in batches of
+many sizes. Repairs are also read back by two other CSV readers.
+
+**Checked at run time:** that a recognizer's table is well formed and accepts no quote, once when
+it's built, and that the fields to be quoted are in order and inside their row.
