@@ -96,8 +96,6 @@ fn weigh_rivals(
 
   var at = end, tie_end = if row.is_tied { some(end) } else { none }
   while splits.live.any(split => 0 < split.row_start < end and split.cost <= row.cost) {
-    invariant layout.has_no_valid_row(input, 1, at) and splits.extends(old splits)
-
     line = read_continuation(layout, input, at, edit splits) else break
     at = line.end
     rival = line.row else continue

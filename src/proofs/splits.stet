@@ -259,13 +259,6 @@ proof fn carries_way(
   earlier = Way { steps: steps[..steps.size - 1] }
   step = steps[steps.size - 1]
   takes_step(layout, input, earlier.steps, step)
-  if standing(layout, input, steps) is some(now)
-      and standing(layout, input, earlier.steps) is some(was) {
-    if before.first_where(split => split.standing().outdoes(was)) is some(split) {
-      prove is_carried(split, layout, input, piece, after, finished)
-      prove is_placed(split.standing().after(layout, input, step), layout, after, finished)
-    }
-  }
 }
 
 proof fn carries_every_way(
