@@ -96,6 +96,11 @@ fn weigh_rivals(
 
   var at = end, tie_end = if row.is_tied { some(end) } else { none }
   while splits.live.any(split => 0 < split.row_start < end and split.cost <= row.cost) {
+    // Until a tie is noted, each rival so far has cost more.
+    invariant tie_end is not none or every read_continuation(_, _, _, _) returned earlier {
+      if earlier?.row is some(rival) and rival.row_start < end { rival.cost > row.cost }
+    }
+
     line = read_continuation(layout, input, at, edit splits) else break
     at = line.end
     rival = line.row else continue
