@@ -34,6 +34,13 @@ printf 'A2,bolts,?\n' | cmp - bad
 expect_exit 2 "$PROGRAM" -c columns -u out in
 expect_text err 'a file of its own'
 
+# Nor can a link to a file that's yet to be made, or a pipe, put two outputs in one place.
+ln -s today latest
+expect_exit 2 "$PROGRAM" -c columns -u today -o latest in
+expect_text err 'a file of its own'
+"$PROGRAM" -c columns -u /dev/stdout in 2> err | cat > piped
+expect_text err 'a file of its own'
+
 expect_exit 1 "$PROGRAM" -c columns -u /dev/null -o /dev/null in
 printf 'A1,a,b,5\n' | "$PROGRAM" -c columns -u bad | cat > piped
 printf 'A1,"a,b",5\n' | cmp - piped
