@@ -44,8 +44,10 @@
 - Memory is about 8 windows of input and as much of output, plus what the splits and the report's
   entries need. The entries need the most when every line is blank: about 30 MB with the default
   window. Input from a pipe is held until 8 windows, and at least 128 KiB, have come.
-- Each output file is replaced whole or not at all, even if it's empty, and the mended one last. An
-  output that's also an input or another output is refused.
+- Each output file is replaced whole or not at all, even if it's empty, and the mended one last. A
+  run that's killed leaves a hidden `.saving~` file beside each, which the next run takes over.
+- An output that leads to the same file or pipe as an input or another output is refused. A terminal
+  or /dev/null may be shared.
 - Unresolved lines are written one after another, so two that weren't neighbors may become so. Use
   the report to tell them apart before running that file through again.
 - A pattern is refused if its recognizer would need more than 2,048 states or 16,384 nodes, or if

@@ -1,5 +1,6 @@
 // The command: its options, its files and its exit codes.
 import cli
+import file_details
 import io
 import system
 import ./layout { Layout, Separator, Window }
@@ -60,30 +61,34 @@ fn parse_separator(text: Str) -> Separator? {
   if byte.is_letter() or byte.is_digit() { none } else { Separator.of(byte) }
 }
 
-// Whether an output would replace an input or another output, even through a redirection.
+// Whether an output leads to an input or another output, even through a link or a redirection.
 fn has_shared_file(files: Files) -> Bool {
   out: Path = files.out else "/dev/stdout"
   var outputs: List<Path> = [out, files.unresolved]
   if files.report is some(path) { outputs.push(path) }
 
-  var taken: List<Path> = [files.input else "/dev/stdin", files.columns]
-  for output in outputs {
-    for other in taken {
-      if would_replace(output, other) { return true }
+  inputs: List<Path> = [files.input else "/dev/stdin", files.columns]
+  for index, output in outputs {
+    // A terminal or /dev/null may be shared, and a socket keeps its two directions apart.
+    kind = io.stat(output)?.kind
+    if kind is some(:char_device) { continue }
+    if kind is not some(:socket) and inputs.any(input => is_same_place(output, input)) {
+      return true
     }
 
-    taken.push(output)
+    if outputs[..index].any(other => is_same_place(output, other)) { return true }
   }
 
   false
 }
 
-// A terminal or /dev/null may be shared, since nothing there is replaced.
-fn would_replace(output: Path, other: Path) -> Bool {
-  match io.stat(output) {
-    some(stat) => stat.kind is :file and io.is_same_file(output, other)
-    none => io.is_within(output, other)
+// A save follows a link even if there's nothing at its end yet.
+fn is_same_place(output: Path, other: Path) -> Bool {
+  if io.stat(output) is not none or io.stat(other) is not none {
+    return io.is_same_file(output, other)
   }
+
+  io.is_within(file_details.resolve_link(output), file_details.resolve_link(other))
 }
 
 fn run(options: Options, separator: Separator) -> u8 {
