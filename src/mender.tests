@@ -83,6 +83,10 @@ test "of two repairs that share a line, only a cheaper one is written" {
   expect mend(numbers, "1,a,b\n2,3\nc,4\n") == ("2,\"3\nc\",4\n", "1,a,b\n")
 }
 
+test "no row is written at the end of a run of ties" {
+  expect is_set_aside(simple, "A1,5\nA2,6\nA3,7\nA4,8\nA5,9\n")
+}
+
 test "a line break in the first or last column isn't repaired" {
   expect mend("id amount\ngoods text", "1,a\nb\n") == ("1,a\n", "b\n")
   expect mend("goods text\nvalue amount", "a\nb,c,1\n") == ("\"b,c\",1\n", "a\n")
