@@ -151,6 +151,31 @@ test "the mender agrees with the model on every short input" {
   }
 }
 
+const short_rules = Rules { kinds: [:amount, :text, :amount], window: 100 }
+
+// None of these lines is a row, but each can be part of several.
+fn short_lines(edit rng: random.Rng) -> Text {
+  lines = ["1,1\n", "1,1\n", "1,1\n", "1,x\n", "x,1\n", "x\n"]
+  List.filled_by(rng.below(14), _ => lines[rng.below(lines.size)]).join("")
+}
+
+// The model's `mend` isn't used, since it would share a mistake in how repairs are weighed.
+test "a repair is only written if each that shares a line with it has lost to a cheaper one" (
+  seed: u32,
+) {
+  var rng = random.new(seed)
+  for _ in 0..10 {
+    input = short_lines(edit rng)
+    repairs = model.every_repair(short_rules, input)
+    for written in mend_in_steps(short_rules, input, 1).report {
+      if written.outcome != "repaired" { continue }
+      for other in repairs.filter(repair => repair != written and repair.shares_line(written)) {
+        expect repairs.any(winner => winner.shares_line(other) and winner.is_cheaper(other))
+      }
+    }
+  }
+}
+
 table Scrap          | text: Str {
   word               | "nuts"
   number             | " 12"

@@ -16,6 +16,14 @@ pub data Outcome { mended: Text = "", unresolved: Text = "", report: List<Note> 
 
 pub data Note { first_line: Int, last_line: Int, outcome: Text, cost: Int? = none }
 
+pub fn Note.shares_line(self, other: Note) -> Bool {
+  @first_line <= other.last_line and other.first_line <= @last_line
+}
+
+pub fn Note.is_cheaper(self, other: Note) -> Bool {
+  @cost is some(cost) and other.cost is some(other_cost) and cost < other_cost
+}
+
 // What lies between two separators, and the separator after it, which is empty at the very end.
 data Cell { text: Text, is_quoted: Bool, separator: Text }
 
@@ -72,6 +80,14 @@ pub fn mend(rules: Rules, file: Str) -> Outcome {
   }
 
   outcome
+}
+
+// The cheapest repair that begins at each line, whatever becomes of the lines above it.
+pub fn every_repair(rules: Rules, input: Str) -> List<Note> {
+  line_starts(rules, input, 0, input.size).filter_map(start => {
+    row = try candidate(rules, input, start)
+    some(note(input, start, row.end, "repaired", row.cost))
+  })
 }
 
 fn note(input: Str, start: Int, end: Int, outcome: Str, cost: Int?) -> Note {
