@@ -37,7 +37,8 @@
   is one that has enough fields for a row, and a fitting value in any column before the first text.
   Two damaged rows can still be joined if the second has neither that nor a repair of its own.
 - Of two repairs that share a line, the cheaper is written, and both are set aside if they tie. A
-  repair that has a whole other one inside it doesn't count.
+  tie goes on through each later repair that shares a line with its last one and costs no more, and
+  has one entry in the report. A repair that has a whole other one inside it doesn't count.
 - A blank line is set aside, unless it's inside a description or is a valid row of one column.
 - A line that's longer than the window is set aside up to its next line break, even if it's valid
   or the header. A repair of several lines that wouldn't fit is reported as `no_fit`.

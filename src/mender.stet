@@ -18,7 +18,8 @@ pub type Mender {
   has_header: Bool,
   stage: Stage = :start,
   line: Int = 1,
-  counts: List<Int>,  // by Outcome: rows if they're written, and otherwise lines
+  tie_start: Int? = none,  // the first line of a tie that the next row is part of
+  counts: List<Int>,       // by Outcome: rows if they're written, and otherwise lines
 }
   claim @splits.is_for(@layout.columns)
 
@@ -174,15 +175,18 @@ fn Mender.take_broken_lines(edit self, input: [u8], edit output: Output) -> Int 
   }
 
   // Only a repair is written. Any other verdict, such as a tie, leaves the bytes as they were.
-  claim every search.decide(_, _, _) returned verdict {
+  claim every search.decide(_, _, _, _) returned verdict {
     if verdict is not :repair(_, _) { output.parts.last()?.fate == :set_aside }
   }
 
-  claim every search.decide(_, _, _) returned verdict {
-    if verdict is :tie(_, end) { result == end }
+  claim every search.decide(_, _, _, _) returned verdict {
+    (if verdict is :tie(_, end) { result == end })
+      and if verdict is :tie_goes_on(end) { result == end and @tie_start is not none }
   }
 
-  match search.decide(@layout, input, edit @splits) {
+  claim if old @tie_start is not none { output.parts.last()?.fate == :set_aside }
+
+  match search.decide(@layout, input, @tie_start is not none, edit @splits) {
     :repair(split, end) => {
       @splits.list_quoted(split, edit @fields)
       output.add_repair(input[..end], @fields)
@@ -191,7 +195,13 @@ fn Mender.take_broken_lines(edit self, input: [u8], edit output: Output) -> Int 
     }
     :tie(cost, end) => {
       output.set_aside(input[..end])
-      @record(:tie, @line, @last_line_of(input[..end]), cost, edit output)
+      first_line = @tie_start.take() else @line
+      @record(:tie, first_line, @last_line_of(input[..end]), cost, edit output)
+      end
+    }
+    :tie_goes_on(end) => {
+      output.set_aside(input[..end])
+      @tie_start = @tie_start else @line
       end
     }
     :no_fit(end) => {

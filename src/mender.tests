@@ -176,6 +176,22 @@ test "a repair is only written if each that shares a line with it has lost to a 
   }
 }
 
+test "the mender agrees with the model on runs of ties" (seed: u32) {
+  var rng = random.new(seed)
+  for _ in 0..10 {
+    input = short_lines(edit rng)
+    expect mend_in_steps(short_rules, input, 1) == model.mend(short_rules, input)
+  }
+}
+
+test "a run of ties that's longer than the lookahead has one entry in the report" {
+  input = "1,1\n".repeat(1001)
+  expect mend_in_steps(short_rules, input, 7) == model.Outcome {
+    unresolved: input,
+    report: [model.Note { first_line: 1, last_line: 1001, outcome: "tie", cost: 1 }],
+  }
+}
+
 table Scrap          | text: Str {
   word               | "nuts"
   number             | " 12"

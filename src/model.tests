@@ -28,7 +28,7 @@ pub fn Note.is_cheaper(self, other: Note) -> Bool {
 data Cell { text: Text, is_quoted: Bool, separator: Text }
 
 // The cheapest splits of some lines. Each of `ways` is the row as it would be written.
-data Candidate { end: Int, cost: Int, ways: List<Text> }
+data Candidate { start: Int, end: Int, cost: Int, ways: List<Text> }
 
 pub fn mend(rules: Rules, file: Str) -> Outcome {
   input = file.trim_prefix("\u{feff}")
@@ -49,17 +49,15 @@ pub fn mend(rules: Rules, file: Str) -> Outcome {
     }
 
     if candidate(rules, input, at) is some(row) {
-      rivals = line_starts(rules, input, at, row.end)[1..]
-        .filter_map(start => candidate(rules, input, start))
-      equals = rivals.filter(rival => rival.cost == row.cost)
-      if rivals.all(rival => rival.cost >= row.cost) {
-        end = equals.map(rival => rival.end).max() else row.end
-        if row.ways.size == 1 and equals.is_empty() {
+      if rivals(rules, input, row).all(rival => rival.cost >= row.cost) {
+        last = last_in_tie(rules, input, row)
+        end = last.end
+        if row.ways.size == 1 and last == row {
           outcome.mended += row.ways[0]
           outcome.report.push(note(input, at, end, "repaired", row.cost))
         } else {
           outcome.unresolved += input[at..end]
-          outcome.report.push(note(input, at, end, "tie", row.cost))
+          outcome.report.push(note(input, at, end, "tie", last.cost))
         }
 
         at = end
@@ -101,6 +99,17 @@ fn note(input: Str, start: Int, end: Int, outcome: Str, cost: Int?) -> Note {
 
 fn line_number(input: Str, at: Int) -> Int { 1 + input.bytes[..at].count(byte => byte == '\n') }
 
+fn rivals(rules: Rules, input: Str, row: Candidate) -> List<Candidate> {
+  starts = line_starts(rules, input, row.start, row.end)[1..]
+  starts.filter_map(start => candidate(rules, input, start))
+}
+
+// Follows the rivals that cost no more, from each to the next.
+fn last_in_tie(rules: Rules, input: Str, row: Candidate) -> Candidate {
+  next = rivals(rules, input, row).first_where(rival => rival.cost <= row.cost) else return row
+  last_in_tie(rules, input, next)
+}
+
 // The shortest row that begins here, unless a shorter one lies inside it.
 fn candidate(rules: Rules, input: Str, start: Int) -> Candidate? {
   row = try shortest_row(rules, input, start)
@@ -122,7 +131,7 @@ fn shortest_row(rules: Rules, input: Str, start: Int) -> Candidate? {
 
     ways = splits(rules, rules.kinds, cells)
     if not ways.is_empty() {
-      return Candidate { end, cost: cells.size - rules.kinds.size, ways }
+      return Candidate { start, end, cost: cells.size - rules.kinds.size, ways }
     }
 
     if end == input.size or is_own_row(rules, input, end) { return none }

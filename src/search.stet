@@ -7,13 +7,14 @@ import ./splits { Split, Splits, is_best, untied_is_only_row }
 pub type Verdict =
   | repair(Split, end: Int)
   | tie(cost: Int, end: Int)
+  | tie_goes_on(end: Int)  // The row that begins at `end` is part of the tie.
   | no_fit(end: Int)
   | too_long  // The first line has no end within the window.
 
 // The lines that were decided have no valid row inside them, and are at most two windows long.
 pub spec fn Verdict.spares_valid_rows(self, layout: Layout, input: [u8]) -> Bool {
   match self {
-    :repair(_, end) | :tie(_, end) | :no_fit(end) =>
+    :repair(_, end) | :tie(_, end) | :tie_goes_on(end) | :no_fit(end) =>
       0 <= end <= min(2 * layout.window, input.size) and layout.has_no_valid_row(input, 1, end)
     :too_long => layout.is_too_long(input, 0)
   }
@@ -30,7 +31,9 @@ pub fn lookahead(layout: Layout) -> Int { 4 * layout.window + 2 }
 //
 // A row may begin at each line, and all of them are followed in one pass. Starting over at each
 // line would take a window's work for every line of a file that doesn't fit its columns.
-pub fn decide(layout: Layout, input: [u8], edit splits: Splits) -> Verdict {
+//
+// A row `is_in_tie` if the verdict before it was `:tie_goes_on`.
+pub fn decide(layout: Layout, input: [u8], is_in_tie: Bool, edit splits: Splits) -> Verdict {
   proved require input.size > 0 and splits.is_for(layout.columns)
 
   claim splits.is_for(layout.columns)
@@ -42,6 +45,7 @@ pub fn decide(layout: Layout, input: [u8], edit splits: Splits) -> Verdict {
 
   // A row that could be repaired in another way, at the same cost or less, is never repaired.
   claim if result is :repair(split, _) { readings.is_only_row(layout, input, split.steps) }
+  claim if is_in_tie { result is not :repair(_, _) }
 
   splits.clear()
   first = read_line(layout, input, 0, edit splits) else return :too_long
@@ -57,7 +61,7 @@ pub fn decide(layout: Layout, input: [u8], edit splits: Splits) -> Verdict {
 
       // The row outdoes every other way to split these lines, so any other would have tied it.
       proof untied_is_only_row(splits, layout, input, row, line.end)
-      return weigh_rivals(layout, input, row, line.end, first.end, edit splits)
+      return weigh_rivals(layout, input, row, line.end, first.end, is_in_tie, edit splits)
     }
 
     oldest = splits.live.min_by(split => split.row_start)?.row_start else line.end
@@ -67,12 +71,16 @@ pub fn decide(layout: Layout, input: [u8], edit splits: Splits) -> Verdict {
 }
 
 // A rival is a row that begins at one of this row's later lines. Only one of them can be written.
+//
+// A rival that ties may have rivals of its own, in a run that's longer than any window. So the
+// verdict stops where that rival begins, and the next one takes the tie further.
 fn weigh_rivals(
   layout: Layout,
   input: [u8],
   row: Split,
   end: Int,
   first_line_end: Int,
+  is_in_tie: Bool,
   edit splits: Splits,
 ) -> Verdict {
   proved require 0 <= first_line_end <= end <= min(layout.window, input.size)
@@ -81,11 +89,12 @@ fn weigh_rivals(
 
   claim result.spares_valid_rows(layout, input) and splits.extends(old splits)
   claim if result is :repair(split, split_end) {
-    split == row and split_end == end and not row.is_tied
+    split == row and split_end == end and not row.is_tied and not is_in_tie
   }
 
-  // A tie takes in the whole row.
-  claim if result is :tie(cost, last_end) { cost == row.cost and last_end >= end }
+  // A tie takes in the whole row, or goes on from one of its lines.
+  claim if result is :tie(cost, tie_end) { cost == row.cost and tie_end == end }
+  claim if result is :tie_goes_on(rival_start) { rival_start < end }
 
   // The row isn't repaired if a rival was found that costs the same or less.
   claim if result is :repair(_, _) {
@@ -94,10 +103,10 @@ fn weigh_rivals(
     }
   }
 
-  var at = end, tie_end = if row.is_tied { some(end) } else { none }
+  var at = end, tied_rival_start: Int? = none
   while splits.live.any(split => 0 < split.row_start < end and split.cost <= row.cost) {
     // Until a tie is noted, each rival so far has cost more.
-    invariant tie_end is not none or every read_continuation(_, _, _, _) returned earlier {
+    invariant tied_rival_start is not none or every read_continuation(_, _, _, _) returned earlier {
       if earlier?.row is some(rival) and rival.row_start < end { rival.cost > row.cost }
     }
 
@@ -105,11 +114,12 @@ fn weigh_rivals(
     at = line.end
     rival = line.row else continue
     if rival.row_start >= end { break }  // Any rival that's left would have this row inside it.
-    if rival.cost < row.cost { return :no_fit(first_line_end) }
-    if rival.cost == row.cost { tie_end = at }
+    if rival.cost < row.cost and not is_in_tie { return :no_fit(first_line_end) }
+    if rival.cost <= row.cost and tied_rival_start is none { tied_rival_start = rival.row_start }
   }
 
-  if tie_end is some(last_end) { :tie(row.cost, last_end) } else { :repair(row, end) }
+  if tied_rival_start is some(start) { return :tie_goes_on(start) }
+  if row.is_tied or is_in_tie { :tie(row.cost, end) } else { :repair(row, end) }
 }
 
 // Like `read_line`, but also returns none if no line is there that could continue a row.

@@ -58,6 +58,7 @@ def hostile_input():
         (COLUMNS, (head + b"\n" * 70_000) * 50),
         (COLUMNS, (head + b'"x\n') * 500_000),
         (COLUMNS, b'"' * 10_000_000),
+        ("id code\ngoods text\nvalue amount", b"A1,5\n" * 2_000_000),
         ("goods text\nvalue amount", b"x\n" * 2_000_000),
         ("goods text\nmass amount\n" * 20, (b"1," * 30_000 + b"1\n") * 20),
     ]:
