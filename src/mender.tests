@@ -54,6 +54,12 @@ test "a stray quote doesn't hide a valid row" {
   expect mend(simple, "A1,\"a\nA2,b,5\nc\",d,6\n") == ("A2,b,5\n", "A1,\"a\nc\",d,6\n")
 }
 
+test "two stray quotes don't hide a repair" {
+  expect is_set_aside(simple, "A1,\"Best nuts,5\nA2,pipe\n3\", steel,7\n")
+  expect is_set_aside("goods text\nvalue amount", "\"Best nuts,5\na,b,6\n3\", steel,7\n")
+  expect is_set_aside(two_texts, `A1,"a,DE,b",c,FR,d`)
+}
+
 test "line breaks inside a description are quoted" {
   expect repaired(simple, "A1,a\r\n\r\nb, c,5\r\nA2,d\ne,6")
     == "A1,\"a\r\n\r\nb, c\",5\r\nA2,\"d\ne\",6"
