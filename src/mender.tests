@@ -198,6 +198,26 @@ test "a run of ties that's longer than the lookahead has one entry in the report
   }
 }
 
+// Here a quote never encloses a field, so a letter in its place can't change what the columns
+// allow.
+test "a row that's written with its quotes as text is also the repair without them" (seed: u32) {
+  var rng = random.new(seed)
+  scraps = ["x", "\"x", "x\"", "1", "1", "\n1", "1\n1", "x\n"]
+  for _ in 0..20 {
+    kinds = [model.Kind.amount, :text, :amount, :text][rng.below(2)..3 + rng.below(2)]
+    rules = Rules { kinds, window: 100 }
+    cells = List.filled_by(2 + rng.below(8), _ => scraps[rng.below(scraps.size)])
+    input = "1,\"x,{cells.join(",")},x\",x,1\n"
+    mended = mend_in_steps(rules, input, input.size).mended
+    for values in csv.rows(mended, ',') {
+      row = values.join(",") + "\n"
+      if not input.contains(row) { continue }  // Some of its quotes did enclose a field.
+      plain = model.mend(rules, row.replace("\"", "q")).mended
+      expect csv.rows(plain, ',') == [values.map(value => value.replace("\"", "q"))]
+    }
+  }
+}
+
 table Scrap          | text: Str {
   word               | "nuts"
   number             | " 12"
