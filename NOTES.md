@@ -28,7 +28,9 @@
 - Spaces around a code, date or amount aren't trimmed, so such a value doesn't fit.
 - A quote or a lone CR in an unquoted description is text, and is quoted at no cost.
 - A broken row's quoted field is never split. If it becomes part of a longer description, its quotes
-  are kept as text. If it would hide a line that's a row of its own, its opening quote is text.
+  are kept as text and what's between them costs nothing, but the row is set aside as a tie if its
+  lines would have another repair without those quotes. If the field would hide a line that's a row
+  of its own, its opening quote is text.
 - A code, date or amount may hold a separator that its type allows, at the usual cost, but never a
   line break or a quote.
 - An amount is only known by its declared form. Under a plain `amount`, `bolts,12,50` is read as the

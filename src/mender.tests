@@ -60,6 +60,11 @@ test "two stray quotes don't hide a repair" {
   expect is_set_aside(two_texts, `A1,"a,DE,b",c,FR,d`)
 }
 
+test "quotes around a line break are honored if they hide nothing, or enclose a whole field" {
+  expect repaired(simple, "A1,\"Best\nnuts\", big,5") == "A1,\"\"\"Best\nnuts\"\", big\",5"
+  expect repaired(two_texts, "A1,a,3\",DE,\"b\nc\"") == "A1,\"a,3\"\"\",DE,\"b\nc\""
+}
+
 test "line breaks inside a description are quoted" {
   expect repaired(simple, "A1,a\r\n\r\nb, c,5\r\nA2,d\ne,6")
     == "A1,\"a\r\n\r\nb, c\",5\r\nA2,\"d\ne\",6"

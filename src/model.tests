@@ -27,8 +27,11 @@ pub fn Note.is_cheaper(self, other: Note) -> Bool {
 // What lies between two separators, and the separator after it, which is empty at the very end.
 data Cell { text: Text, is_quoted: Bool, separator: Text }
 
-// The cheapest splits of some lines. Each of `ways` is the row as it would be written.
-data Candidate { start: Int, end: Int, cost: Int, ways: List<Text> }
+// The cheapest splits of some lines.
+data Candidate { start: Int, end: Int, cost: Int, ways: List<Way> }
+
+// The row as it would be written, and as it came but with a q for each quote that's taken as text.
+data Way { written: Text = "", plain: Text = "" }
 
 pub fn mend(rules: Rules, file: Str) -> Outcome {
   input = file.trim_prefix("\u{feff}")
@@ -52,8 +55,8 @@ pub fn mend(rules: Rules, file: Str) -> Outcome {
       if rivals(rules, input, row).all(rival => rival.cost >= row.cost) {
         last = last_in_tie(rules, input, row)
         end = last.end
-        if row.ways.size == 1 and last == row {
-          outcome.mended += row.ways[0]
+        if row.ways.size == 1 and last == row and is_one_row(rules, row.ways[0].plain) {
+          outcome.mended += row.ways[0].written
           outcome.report.push(note(input, at, end, "repaired", row.cost))
         } else {
           outcome.unresolved += input[at..end]
@@ -99,6 +102,10 @@ fn note(input: Str, start: Int, end: Int, outcome: Str, cost: Int?) -> Note {
 
 fn line_number(input: Str, at: Int) -> Int { 1 + input.bytes[..at].count(byte => byte == '\n') }
 
+fn is_one_row(rules: Rules, lines: Str) -> Bool {
+  candidate(rules, lines, 0) is some(row) and row.end == lines.size and row.ways.size == 1
+}
+
 fn rivals(rules: Rules, input: Str, row: Candidate) -> List<Candidate> {
   starts = line_starts(rules, input, row.start, row.end)[1..]
   starts.filter_map(start => candidate(rules, input, start))
@@ -138,12 +145,12 @@ fn shortest_row(rules: Rules, input: Str, start: Int) -> Candidate? {
   }
 }
 
-fn splits(rules: Rules, kinds: [Kind], cells: [Cell]) -> List<Text> {
+fn splits(rules: Rules, kinds: [Kind], cells: [Cell]) -> List<Way> {
   if kinds.is_empty() {
-    return if cells.is_empty() { [""] } else { [] }
+    return if cells.is_empty() { [Way {}] } else { [] }
   }
 
-  var ways = List<Text>()
+  var ways = List<Way>()
   for count in 1..=cells.size {
     last = cells[count - 1]
     if kinds.size > 1 and last.separator.bytes != [rules.separator] { continue }
@@ -156,8 +163,12 @@ fn splits(rules: Rules, kinds: [Kind], cells: [Cell]) -> List<Text> {
     is_safe =
       is_quoted or not field.bytes.any(byte => byte == rules.separator or byte is '"' | '\r' | '\n')
     written = if is_safe { field } else { "\"" + field.replace("\"", "\"\"") + "\"" }
+    plain = if is_safe { field } else { field.replace("\"", "q") }
     for rest in splits(rules, kinds[1..], cells[count..]) {
-      ways.push(written + last.separator + rest)
+      ways.push(Way {
+        written: written + last.separator + rest.written,
+        plain: plain + last.separator + rest.plain,
+      })
     }
   }
 
@@ -184,7 +195,11 @@ fn valid_end(rules: Rules, input: Str, start: Int) -> Int? {
   cells = line_cells(rules, input, start, false)
   end = start + size_of(cells)
   if end - start > rules.window or cells.size != rules.kinds.size { return none }
-  if splits(rules, rules.kinds, cells).any(way => way == input[start..end]) { end } else { none }
+  if splits(rules, rules.kinds, cells).any(way => way.written == input[start..end]) {
+    end
+  } else {
+    none
+  }
 }
 
 fn is_own_row(rules: Rules, input: Str, start: Int) -> Bool {

@@ -1,5 +1,6 @@
 // Decides what becomes of the first lines of some input that doesn't begin with a valid row.
 import ./layout { Layout }
+import ./quoting { Span }
 import ./readings
 import ./splits { Split, Splits, is_best, untied_is_only_row }
 
@@ -61,7 +62,12 @@ pub fn decide(layout: Layout, input: [u8], is_in_tie: Bool, edit splits: Splits)
 
       // The row outdoes every other way to split these lines, so any other would have tied it.
       proof untied_is_only_row(splits, layout, input, row, line.end)
-      return weigh_rivals(layout, input, row, line.end, first.end, is_in_tie, edit splits)
+      verdict = weigh_rivals(layout, input, row, line.end, first.end, is_in_tie, edit splits)
+      if verdict is :repair(_, end) and quotes_hide_repair(layout, input[..end], row, splits) {
+        return :tie(row.cost, end)
+      }
+
+      return verdict
     }
 
     oldest = splits.live.min_by(split => split.row_start)?.row_start else line.end
@@ -120,6 +126,44 @@ fn weigh_rivals(
 
   if tied_rival_start is some(start) { return :tie_goes_on(start) }
   if row.is_tied or is_in_tie { :tie(row.cost, end) } else { :repair(row, end) }
+}
+
+// Any byte outside ASCII is text, and fits no typed column.
+const text_byte: u8 = 0x80
+
+// The search never splits what's between a pair of quotes. But if the row keeps them as text, they
+// may be two stray ones, so it has to be the only repair of its lines without them too.
+fn quotes_hide_repair(layout: Layout, lines: [u8], row: Split, splits: Splits) -> Bool {
+  if not lines.has('"') { return false }
+  var fields = List<Span>()
+  splits.list_quoted(row, edit fields)
+  if not fields.any(field => lines[field.start..field.end].has('"')) { return false }
+
+  var plain = copy lines
+  for field in fields {
+    for edit byte in plain[field.start..field.end] {
+      if byte == '"' { byte = text_byte }
+    }
+  }
+
+  not has_one_repair(layout, plain)
+}
+
+// Whether the lines make a row in just one way, and no fewer of them make one.
+fn has_one_repair(layout: Layout, lines: [u8]) -> Bool {
+  require lines.size > 0
+
+  var splits = Splits(layout.columns)
+  var line = read_line(layout, lines, 0, edit splits) else panic("a row fits in the window")
+  loop {
+    invariant 0 <= line.end <= lines.size and line.is_reached(layout, lines, splits)
+
+    if line.row is some(row) {
+      return row.row_start == 0 and line.end == lines.size and not row.is_tied
+    }
+
+    line = read_continuation(layout, lines, line.end, edit splits) else return false
+  }
 }
 
 // Like `read_line`, but also returns none if no line is there that could continue a row.
