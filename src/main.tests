@@ -100,6 +100,15 @@ test "a byte-order mark and a header are copied" with scenarios {
   })
 }
 
+test "a header is copied whole, even if its second line looks like a row" with scenarios {
+  input = "\"Declaration\nnumber\",goods,value\nA1,a,5\n"
+  with_tool(input, () => {
+    write_file("columns", "id code\ngoods text\nvalue amount\n")
+    result = run_command("-c columns -u bad --header in")
+    expect result.stdout == input and result.exit_code == 0
+  })
+}
+
 test "a header that's longer than the window is set aside" with scenarios {
   with_tool("id,goods,value\nA1,a,5\n", () => {
     expect run_command("-c columns -u bad --header -w 10 in").stdout == "A1,a,5\n"
