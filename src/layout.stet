@@ -39,6 +39,12 @@ pub spec fn Layout.valid_size(self, bytes: [u8]) -> Int? {
   if row.size <= @window and all_fit(@columns, row.values) { row.size } else { none }
 }
 
+// The same for a header, which is quoted like a row and has a title of any kind for each column.
+pub spec fn Layout.header_size(self, bytes: [u8]) -> Int? {
+  row = try first_row(bytes, @separator)
+  if row.size <= @window and row.values.size == @columns.size { row.size } else { none }
+}
+
 // Whether no valid row begins at an offset in `from..to` that follows a line break.
 pub spec fn Layout.has_no_valid_row(self, input: [u8], from: Int, to: Int) -> Bool {
   every at in from..to {

@@ -113,6 +113,11 @@ fn Mender.take_next(edit self, input: [u8], needed: Int, edit output: Output) ->
     rules.is_allowed(@layout, input, (old self).first_row(input) == 0, part)
   }
 
+  // A well-formed header is copied whole, whatever its lines look like.
+  claim if old @stage is :header and @layout.header_size(input) is some(size) {
+    result == size and output.parts.last()?.fate == :copied
+  }
+
   claim @stage is not :start
   claim if (old self).first_row(input) is some(first) { first <= result }
   claim if rules.may_begin_row(input, (old self).first_row(input), result) { @stage is :rows }
