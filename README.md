@@ -52,7 +52,7 @@ first_line,last_line,outcome,cost
 | `-u`, `--unresolved PATH` | Gets the lines that are set aside, and nothing else |
 | `-o`, `--out PATH` | Gets the mended rows, which are otherwise printed |
 | `-r`, `--report PATH` | Lists the lines that were `repaired`, or set aside as `tie`, `no_fit` or `too_long` |
-| `--header` | Copies the first line as it is |
+| `--header` | Copies the first line as it is, with any quoted line breaks in its titles |
 | `-s`, `--separator CHAR` | A punctuation mark, a space, or `tab`. The default is a comma |
 | `-w`, `--window BYTES` | The most that a row may have, with its line ending. The default is 65536 |
 

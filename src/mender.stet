@@ -134,7 +134,7 @@ fn Mender.take_next(edit self, input: [u8], needed: Int, edit output: Output) ->
     }
     :header => {
       @stage = :rows
-      end = @layout.first_line_end(input) else return @take_long_line(input, edit output)
+      end = @layout.header_end(input) else return @take_long_line(input, edit output)
       output.add_copy(input[..end])
       end
     }

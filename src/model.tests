@@ -40,7 +40,8 @@ pub fn mend(rules: Rules, file: Str) -> Outcome {
     first_line_end = line_end(rules, input, at)
     is_too_long = first_line_end - at > rules.window
     copied_end = if rules.has_header and at == 0 {
-      if is_too_long { none } else { some(first_line_end) }
+      titles = Rules { ..rules, kinds: rules.kinds.map(_ => Kind.text) }
+      valid_end(titles, input, at) else if is_too_long { none } else { some(first_line_end) }
     } else {
       valid_end(rules, input, at)
     }

@@ -42,7 +42,8 @@ fn pick(edit rng: Rng, rules: Rules, choices: [Text]) -> Text {
 // Perhaps a byte-order mark, and perhaps a header. Without one, a row is taken for the header.
 pub fn file_start(edit rng: Rng, rules: Rules) -> Text {
   mark = pick(edit rng, rules, ["", "", "\u{feff}"])
-  mark + pick(edit rng, rules, ["", "", "", "\n", "x|x\r\n", "x|\"x\nx\"\n", "\"x\n"])
+  wrapped = "\"x\n1\"{"|x".repeat(rules.kinds.size - 1)}\n"
+  mark + pick(edit rng, rules, ["", "", "", "\n", "x|x\r\n", "x|\"x\nx\"\n", "\"x\n", wrapped])
 }
 
 // Rows with so few different values that they can often be split in several ways.
