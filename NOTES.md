@@ -1,6 +1,22 @@
 # Notes
 
 ## Open questions about the spec
+The first four can write a wrong amount and exit with 0. The examples have a code, a text and an
+amount.
+- **Should a row of several lines be written if one of them looks like the start of a row?** It is,
+  unless that line is a row of its own (see below). So `A1,nuts,n/a` and then `A2,6` become one row,
+  in which A1 has A2's amount. Setting such a row aside would be safer under strict types, but under
+  a plain `code` it would also catch any description with a line that begins `nuts,`.
+- **Should a quoted field be trusted if it has other rows inside it?** An unclosed `"Best nuts` and
+  a later description that ends in `3"` make one well-formed field of all the rows between them. If
+  the whole is then a valid row, the spec says to copy it. If it's broken elsewhere, it's repaired
+  with that field kept. An option for exports that never quote anything would stop both.
+- **Should an amount in an undeclared form set its row aside?** Today it's cut at its last comma if
+  the rest fits: `bolts,$1,234.50` and `bolts, 1,234.50` get 234.50, and under a plain `amount`,
+  `bolts,12,50` gets 50. Refusing a cut between two digits would stop that, but would also set aside
+  `bolts M8,950.00`, if that row needed a repair.
+- **Should a lone CR end a line?** It's text. So a file whose lines all end that way, if it's within
+  the window, can be written as one row or as the header.
 - **Should a line break in the first or last column be repaired?** When that column is text, the
   line with the typed values is a row by itself, and a valid row is never reinterpreted. So that
   line is written, with part of its description, and the other lines are set aside.
@@ -33,11 +49,11 @@
   of its own, its opening quote is text.
 - A code, date or amount may hold a separator that its type allows, at the usual cost, but never a
   line break or a quote.
-- An amount is only known by its declared form. Under a plain `amount`, `bolts,12,50` is read as the
-  description `bolts,12` and the amount 50. `places=2` sets that row aside.
+- An amount is only known by its declared form. `places=2` sets `bolts,12,50` aside.
 - A line is a row of its own, and is never joined to the one above, if a valid row begins there. So
   is one that has enough fields for a row, and a fitting value in any column before the first text.
-  Two damaged rows can still be joined if the second has neither that nor a repair of its own.
+  Two damaged rows can still be joined if the second has neither that nor a repair of its own, or
+  if it begins inside a well-formed quoted field.
 - Of two repairs that share a line, the cheaper is written, and both are set aside if they tie. A
   tie goes on through each later repair that shares a line with its last one and costs no more, and
   has one entry in the report. A repair that has a whole other one inside it doesn't count.

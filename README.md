@@ -80,7 +80,8 @@ The stricter the types, the fewer rows tie, and the less a description can pass 
 
 A valid row is copied. Otherwise each separator or line break that's taken as part of a value costs
 1, and the cheapest split that fits every column is written. If two tie, the row is set aside.
-[NOTES.md](NOTES.md) has the finer rules, and the cases where a description is written only in part.
+[NOTES.md](NOTES.md) has the finer rules. It begins with the cases where a row that fits can still
+be wrong, because it joins two rows or has only part of a description or an amount.
 
 On one core, an 850 MB export with 5% of its rows broken took 1 to 2 seconds, or about 3 when it was
 piped in and saved to disk. A 1 GB export with every row broken took about 6. Each used under 3 MB of
@@ -93,9 +94,11 @@ memory.
 - **Valid rows are left alone.** Reading from the top, a row that's quoted as in RFC 4180, fits its
   columns and fits in the window is copied byte for byte. None begins at any line of what's repaired
   or set aside, except that a header is never judged as a row.
+- **A header is copied whole,** if it's quoted as in RFC 4180, has a title for each column and fits
+  in the window.
 - **A row that can be split in two ways isn't repaired.** When a repair is written, its lines have
-  no other split that fits the columns, and no cheaper row begins where it does. A row that the
-  search calls a tie is set aside with its original bytes.
+  no other split that fits the columns, and no cheaper row begins where it does. This takes what's
+  between a pair of quotes as one piece.
 - **A repair only adds quotes,** so no digit is changed, lost, added or moved. An RFC 4180 reader
   finds one row in it, with a fitting value for each column, and gets each value back as it was,
   with its own quotes, separators and line breaks.
@@ -104,22 +107,24 @@ memory.
 - **What's carried forward is bounded.** The columns alone limit the number of splits, and less than
   4 windows and 2 bytes of input are left undecided after a batch.
 
-The main claims are on `Mender.feed` in src/mender.stet. Their terms are in src/rules.stet,
-src/readings.stet, src/output.stet and src/rfc4180.stet.
+The main claims are on `Mender.feed`, and the header's on `Mender.take_next`, in src/mender.stet.
+Their terms are in src/rules.stet, src/readings.stet, src/output.stet and src/rfc4180.stet.
 
 **Where the proofs stop.** They're about each batch that the mender is given, and calls that return,
 so they don't rule out a panic or a hang. The rest is **only tested:**
 
 - That a row with one cheapest repair does get it. The proofs would let it be set aside.
 - Finding a rival, which is a repair that begins at one of a row's later lines. It's proved that a
-  row isn't written if a rival that was found costs the same or less.
-- Which of a broken row's quotes enclose a field, since splits are compared after that's decided,
-  and when a damaged line counts as a row of its own.
-- What's done with the header, the byte-order mark and the rest of a line that's too long.
+  row isn't written if a rival that was found costs the same or less. That a tie between rivals is
+  set aside to its last line, however many it takes in, is only tested.
+- Which of a broken row's quotes make a pair, that a pair which is kept as text hides no other
+  repair, and when a damaged line counts as a row of its own.
+- What's done with any other header, the byte-order mark and the rest of a line that's too long.
 - That a batch's end doesn't change a repair or a tie. It's proved that it doesn't change which rows
   are valid.
 - What each column type accepts. In the proofs, a value fits if its column's recognizer says so.
 - Reading the input, passing on each batch and saving the files, and the report and the exit code.
+  test/places.py checks that no output shares its file or pipe with an input or another output.
 - Memory. test/memory.py checks that the built program's peak stays under a limit and stops growing,
   on valid, broken and hostile input.
 
