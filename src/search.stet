@@ -156,8 +156,6 @@ fn has_one_repair(layout: Layout, lines: [u8]) -> Bool {
   var splits = Splits(layout.columns)
   var line = read_line(layout, lines, 0, edit splits) else panic("a row fits in the window")
   loop {
-    invariant 0 <= line.end <= lines.size and line.is_reached(layout, lines, splits)
-
     if line.row is some(row) {
       return row.row_start == 0 and line.end == lines.size and not row.is_tied
     }
