@@ -4,9 +4,9 @@
 The first four can write a wrong amount and exit with 0. The examples have a code, a text and an
 amount.
 - **Should a row of several lines be written if one of them looks like the start of a row?** It is,
-  unless that line is a row of its own (see below). So `A1,nuts,n/a` and then `A2,6` become one row,
-  in which A1 has A2's amount. Setting such a row aside would be safer under strict types, but under
-  a plain `code` it would also catch any description with a line that begins `nuts,`.
+  unless that line is a row of its own (see below) or has a repair. So `A1,nuts,n/a` and then `A2,6`
+  become one row, in which A1 has A2's amount. Setting such a row aside would be safer under strict
+  types, but under a plain `code` it would also catch any description with a line like `nuts, big`.
 - **Should a quoted field be trusted if it has other rows inside it?** An unclosed `"Best nuts` and
   a later description that ends in `3"` make one well-formed field of all the rows between them. If
   the whole is then a valid row, the spec says to copy it. If it's broken elsewhere, it's repaired
