@@ -1,8 +1,7 @@
 # Notes
 
 ## Open questions about the spec
-The first four can write a wrong amount and exit with 0. The examples have a code, a text and an
-amount.
+These can write a wrong amount and exit with 0. The examples have a code, a text and an amount.
 - **Should a row of several lines be written if one of them looks like the start of a row?** It is,
   unless that line is a row of its own (see below) or has a repair. So `A1,nuts,n/a` and then `A2,6`
   become one row, in which A1 has A2's amount. Setting such a row aside would be safer under strict
@@ -17,14 +16,6 @@ amount.
   `bolts M8,950.00`, if that row needed a repair.
 - **Should a lone CR end a line?** It's text. So a file whose lines all end that way, if it's within
   the window, can be written as one row or as the header.
-- **Should a line break in the first or last column be repaired?** When that column is text, the
-  line with the typed values is a row by itself, and a valid row is never reinterpreted. So that
-  line is written, with part of its description, and the other lines are set aside.
-- **Should a leftover line count against a repair?** Only separators cost anything. So if the first
-  line of a description happens to end as a row does, as in `A1,pipe,12` and then `long,5.00`, that
-  line is the cheapest row and is written, and the rest is set aside. Strict types make this rare.
-- **Should separators have different costs?** Each costs 1, be it a comma or a line break. Nothing
-  is guessed from a space after a comma, so two text columns side by side tie if either has one.
 
 ## Rules that must always hold
 1. A row that's already valid comes out byte for byte, and is never made part of another row.
@@ -57,6 +48,12 @@ amount.
 - Of two repairs that share a line, the cheaper is written, and both are set aside if they tie. A
   tie goes on through each later repair that shares a line with its last one and costs no more, and
   has one entry in the report. A repair that has a whole other one inside it doesn't count.
+- Every separator costs 1, be it a comma or a line break. Nothing is guessed from a space after a
+  comma, so two text columns side by side tie if either has one.
+- A leftover line doesn't count against a repair. Of `A1,pipe,12` and then `long,5.00`, the first
+  line is written and the second is set aside.
+- A line break in a first or last text column isn't repaired. The line with the typed values is
+  written, with its part of the description, and the other lines are set aside.
 - A blank line is set aside, unless it's inside a description or is a valid row of one column.
 - A line that's longer than the window is set aside up to its next line break, even if it's valid
   or the header. A repair of several lines that wouldn't fit is reported as `no_fit`.

@@ -81,7 +81,7 @@ The stricter the types, the fewer rows tie, and the less a description can pass 
 A valid row is copied. Otherwise each separator or line break that's taken as part of a value costs
 1, and the cheapest split that fits every column is written. If two tie, the row is set aside.
 [NOTES.md](NOTES.md) has the finer rules. It begins with the cases where a row that fits can still
-be wrong, because it joins two rows or has only part of a description or an amount.
+be wrong, because it joins two rows or has only part of an amount.
 
 On one core, an 850 MB export with 5% of its rows broken took 1 to 2 seconds, or about 3 when it was
 piped in and saved to disk. A 1 GB export with every row broken took about 6. Each used under 3 MB of
