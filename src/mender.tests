@@ -7,6 +7,11 @@ import ./schema
 const simple = "id code [A-Z][0-9]\ngoods text\nvalue amount"
 const two_texts = "id code [A-Z][0-9]\ngoods text\norigin code [A-Z]+\nowner text"
 
+const readme =
+  `declaration code [A-Z]{2}[0-9]{4}` + "\naccepted date\ngoods text\nvalue amount places=2"
+
+const loose = "id code\ngoods text\nvalue amount"
+
 // Returns the mended rows and the unresolved ones.
 fn mend(columns: Str, input: Str, window: Int = 100) -> (Text, Text) {
   var mender = Mender(Layout(schema.parse(columns), ',', window)), output = Output()
@@ -38,6 +43,37 @@ test "stray quotes are doubled, and quoted fields are left alone" {
 test "an amount keeps its own separators" {
   expect repaired("id code\nvalue amount", "A1,1,234.50") == `A1,"1,234.50"`
   expect repaired("goods text\nvalue amount point=, places=2", "a,b,12,50") == `"a,b","12,50"`
+}
+
+test "an amount in an undeclared form isn't cut in two" {
+  expect is_set_aside(readme, "DE0001,2026-11-02,bolts,$1,234.50\n")
+  expect is_set_aside(readme, "DE0002,2026-11-02,bolts, 1,234.50\n")
+  expect is_set_aside(readme, "DE0002,2026-11-02,nuts\nand bolts,€1,234.50\n")
+  expect is_set_aside(loose, "A1,bolts,12,50" + each("", "\n", "\r\n"))
+}
+
+test "nor is an amount that comes before a description" {
+  columns = "id code\nvalue amount\ngoods text\norigin code [A-Z]\{2}"
+  expect is_set_aside(columns, "A1,12,50,bolts,DE\n")
+  expect repaired(columns, "A2,12,50 bolts, zinc,DE") == `A2,12,"50 bolts, zinc",DE`
+}
+
+test "digits beside an amount are left to the description if they make no number with it" {
+  (fields, written) = each(
+    ("bolts, nuts M8,950.00", `"bolts, nuts M8",950.00`),
+    ("shirts 38,40,1950.00", `"shirts 38,40",1950.00`),
+    ("shirts 38,40,80.00", `"shirts 38,40",80.00`),
+    ("100,950.00", "100,950.00"),
+    ("1\n100,950.00", "\"1\n100\",950.00"),
+    (`"bolts, 1",234.50`, `"bolts, 1",234.50`),
+  )
+  expect repaired(readme, "DE0003,2026-11-02,{fields}\n") == "DE0003,2026-11-02,{written}\n"
+  expect repaired(loose, "A2,bolts,12,\"50\"\nA3,bolts\nwashers,7\n")
+    == "A2,\"bolts,12\",\"50\"\nA3,\"bolts\nwashers\",7\n"
+}
+
+test "a code of digits isn't an amount" {
+  expect repaired("goods text\nchapter code [0-9]+", "bolts,12,50") == `"bolts,12",50`
 }
 
 test "a row with two cheapest repairs is set aside" {
