@@ -125,7 +125,7 @@ inline fn Layout.piece_of_valid_row(self, input: [u8], start: Int, limit: Int) -
 inline fn holds(column: Column, input: [u8], piece: Piece) -> Bool {
   match column {
     :free_text => true
-    :typed(recognizer) => recognizer.matches(piece.value(input))
+    :typed(recognizer, _) => recognizer.matches(piece.value(input))
   }
 }
 
@@ -147,7 +147,7 @@ fn Layout.resembles_row(self, line: [u8]) -> Bool {
   if line.count(byte => byte == @separator) < @columns.size - 1 { return false }
 
   for index, field in line.split(@separator) {
-    some(:typed(values)) = @columns.get(index) else return false
+    some(:typed(values, _)) = @columns.get(index) else return false
     value = field.trim_chars("\"")
     if not value.is_empty() and values.matches(value) { return true }
   }

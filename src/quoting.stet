@@ -1,8 +1,8 @@
 // Writes a repaired row. The search only says where the quotes go, so it can't change a value.
 import ./rfc4180
 
-// The bytes `start..end` of a row.
-pub data Span { start: Int, end: Int }
+// The bytes `start..end` of a row, which are its field for this column.
+pub data Span { start: Int, end: Int, column: Int }
 
 spec fn without_quotes(bytes: [u8]) -> [u8] { bytes.filter(byte => byte != '"') }
 

@@ -36,7 +36,7 @@ pub spec fn read(layout: Layout, input: [u8], steps: [Step]) -> Reading? {
   column = try layout.columns.get(before.values.size)
   if piece.start != before.end or not layout.is_piece(input, piece) { return none }
   if not ends_field {
-    if piece.ends_line and column is :typed(_) { return none }
+    if piece.ends_line and column is :typed(_, _) { return none }
     return Reading { ..before, end: piece.next }
   }
 
@@ -47,7 +47,7 @@ pub spec fn read(layout: Layout, input: [u8], steps: [Step]) -> Reading? {
   is_last = before.values.size == layout.columns.size - 1
   if not fits(column, value) or piece.ends_line != is_last { return none }
 
-  span = Span { start: before.field_start, end: piece.end }
+  span = Span { start: before.field_start, end: piece.end, column: before.values.size }
   Reading {
     values: before.values + [value],
     spans: if is_well_formed { before.spans } else { before.spans + [span] },

@@ -1,5 +1,6 @@
 // What may become of each part of the input, which is what `Mender.feed` is proved to keep to.
 import ./layout { Layout }
+import ./numbers { cuts_number }
 import ./output { Part, source }
 import ./quoting { Span }
 import ./readings { Way }
@@ -27,6 +28,7 @@ pub spec fn is_allowed(layout: Layout, rest: [u8], begins_row: Bool, part: Part)
     :copied => not begins_row or are_valid_rows(layout, rest, size)
     :repaired(spans) => spares_valid_rows(layout, rest, begins_row, size)
       and is_only_repair(layout, rest, size, spans)
+      and every span in spans { not cuts_number(layout, part.bytes, span) }
     :set_aside => spares_valid_rows(layout, rest, begins_row, size)
   }
 }

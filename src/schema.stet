@@ -8,13 +8,14 @@ import scan
 import ./pattern { Unusable }
 import ./recognizer { Recognizer }
 
-pub type Column = free_text | typed(Recognizer)
+pub type Kind = code | date | amount
+pub type Column = free_text | typed(Recognizer, Kind)
 pub type Columns = List<Column> where it.size > 0
 
 pub spec fn fits(column: Column, value: [u8]) -> Bool {
   match column {
     :free_text => true
-    :typed(values) => values.recognizes(value)
+    :typed(values, _) => values.recognizes(value)
   }
 }
 
@@ -35,19 +36,19 @@ fn parse_column(line: Str) -> Column {
   (_name, description) = cut_word(line)
   (first_word, after_first) = cut_word(description)
   is_optional = first_word == "optional"
-  (kind, details) = cut_word(if is_optional { after_first } else { description })
-  if kind == "text" and details.is_empty() { return :free_text }
+  (type_name, details) = cut_word(if is_optional { after_first } else { description })
+  if type_name == "text" and details.is_empty() { return :free_text }
 
-  source: Text = match kind {
-    "code" => if details.is_empty() { "[A-Za-z0-9]+" } else { details }
-    "date" => date_pattern(if details.is_empty() { "YYYY-MM-DD" } else { details })
-    "amount" => amount_pattern(details)
+  (kind, source): (Kind, Text) = match type_name {
+    "code" => (:code, if details.is_empty() { "[A-Za-z0-9]+" } else { details })
+    "date" => (:date, date_pattern(if details.is_empty() { "YYYY-MM-DD" } else { details }))
+    "amount" => (:amount, amount_pattern(details))
     "text" => fail Unusable { reason: "nothing may follow text" }
     else => fail Unusable { reason: "expected a name, and then code, date, amount or text" }
   }
 
   value = pattern.parse(source)
-  :typed(recognizer.compile(if is_optional { :repeat(value, 0, 1) } else { value }))
+  :typed(recognizer.compile(if is_optional { :repeat(value, 0, 1) } else { value }), kind)
 }
 
 fn cut_word(text: Str) -> (Str, Str) {

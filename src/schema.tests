@@ -1,5 +1,5 @@
 fn is_accepted(description: Str, value: Str) -> Bool {
-  :typed(column) = parse("name {description}")[0] else panic("the column isn't typed")
+  :typed(column, _) = parse("name {description}")[0] else panic("the column isn't typed")
   column.matches(value)
 }
 
@@ -33,7 +33,7 @@ test is_accepted {
 }
 
 test "a date has to be in the calendar" {
-  :typed(date) = parse("day date")[0] else panic("the column isn't typed")
+  :typed(date, _) = parse("day date")[0] else panic("the column isn't typed")
   for year in 0..=9999 {
     is_leap = year % 4 == 0 and (year % 100 != 0 or year % 400 == 0)
     expect date.matches("{year.zero_pad(4)}-02-29") == is_leap

@@ -1,5 +1,6 @@
 // Decides what becomes of the first lines of some input that doesn't begin with a valid row.
 import ./layout { Layout }
+import ./numbers
 import ./quoting { Span }
 import ./readings
 import ./splits { Split, Splits, is_best, untied_is_only_row }
@@ -47,6 +48,11 @@ pub fn decide(layout: Layout, input: [u8], is_in_tie: Bool, edit splits: Splits)
   // A row that could be repaired in another way, at the same cost or less, is never repaired.
   claim if result is :repair(split, _) { readings.is_only_row(layout, input, split.steps) }
   claim if is_in_tie { result is not :repair(_, _) }
+  claim if result is :repair(split, end) {
+    every field in splits.quoted_fields(split) {
+      not numbers.cuts_number(layout, input[..end], field)
+    }
+  }
 
   splits.clear()
   first = read_line(layout, input, 0, edit splits) else return :too_long

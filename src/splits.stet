@@ -54,7 +54,11 @@ pub fn Splits.new(columns: [Column]) -> Splits {
   var first_slots = List<Int>(), slot_count = 0
   for column in columns {
     first_slots.push(slot_count)
-    slot_count += if column is :typed(values) { values.state_count() } else { recognizer.start + 1 }
+    slot_count += if column is :typed(values, _) {
+      values.state_count()
+    } else {
+      recognizer.start + 1
+    }
   }
 
   Splits { first_slots, positions: List.filled(slot_count, 0), widths: proof_only(widths) }
@@ -152,7 +156,7 @@ inline fn read_piece(layout: Layout, input: [u8], piece: Piece, split: Split) ->
   claim result.0 == can_end_in(layout.columns[split.column], split.state, input, piece)
   claim result.1 == continued_state(layout.columns[split.column], split.state, input, piece)
 
-  :typed(values) = layout.columns[split.column] else return (true, split.state)
+  :typed(values, _) = layout.columns[split.column] else return (true, split.state)
   if piece.form is :quoted {
     return (split.state == recognizer.start and values.matches(piece.value(input)), recognizer.dead)
   }
@@ -167,7 +171,7 @@ inline fn Splits.end_field(edit self, split: Split, piece: Piece) -> Split {
 
   var last_quoted = split.last_quoted
   if split.field_start < piece.start or piece.form is :stray {
-    field = Span { start: split.field_start, end: piece.end }
+    field = Span { start: split.field_start, end: piece.end, column: split.column }
     spec all_fields = fields_at(@trail, last_quoted) + [field]
     @trail.push(Link { field, previous: last_quoted, all_fields: proof_only(all_fields) })
     last_quoted = @trail.size - 1

@@ -103,7 +103,7 @@ spec fn end_of(steps: [Step]) -> Int { steps.last()?.piece.next else 0 }
 spec fn standing(layout: Layout, input: [u8], steps: [Step]) -> Standing? {
   reading = try read(layout, input, steps)
   column = reading.values.size
-  state = if layout.columns.get(column) is some(:typed(values)) {
+  state = if layout.columns.get(column) is some(:typed(values, _)) {
     values.state_after(recognizer.start, input[reading.field_start..reading.end])
   } else {
     recognizer.start
@@ -114,13 +114,13 @@ spec fn standing(layout: Layout, input: [u8], steps: [Step]) -> Standing? {
 }
 
 spec fn can_end_in(column: Column, state: State, input: [u8], piece: Piece) -> Bool {
-  :typed(values) = column else return true
+  :typed(values, _) = column else return true
   if piece.form is :quoted and state != recognizer.start { return false }
   values.is_final(values.state_after(state, piece.inside(input)))
 }
 
 spec fn continued_state(column: Column, state: State, input: [u8], piece: Piece) -> State {
-  :typed(values) = column else return state
+  :typed(values, _) = column else return state
   if piece.ends_line or piece.form is :quoted { return recognizer.dead }
   values.state_after(values.state_after(state, piece.inside(input)), [input.get(piece.end) else 0])
 }
@@ -147,6 +147,7 @@ proof fn state_stands_for_field(
   layout: Layout,
   input: [u8],
   values: recognizer.Recognizer,
+  kind: schema.Kind,
   start: Int,
   piece: Piece,
 ) {
@@ -160,9 +161,9 @@ proof fn state_stands_for_field(
     field
   }
 
-  claim can_end_in(:typed(values), state, input, piece) == values.recognizes(value)
+  claim can_end_in(:typed(values, kind), state, input, piece) == values.recognizes(value)
   claim piece.ends_line
-    or continued_state(:typed(values), state, input, piece)
+    or continued_state(:typed(values, kind), state, input, piece)
       == values.state_after(recognizer.start, input[start..piece.next])
 
   recognizer.reads_in_parts(
@@ -188,10 +189,10 @@ proof fn takes_step(layout: Layout, input: [u8], steps: [Step], step: Step) {
   claim (steps + [step])[..steps.size] == steps
 
   if read(layout, input, steps) is some(reading) {
-    if layout.columns.get(reading.values.size) is some(:typed(values))
+    if layout.columns.get(reading.values.size) is some(:typed(values, kind))
         and step.piece.start == reading.end
         and layout.is_piece(input, step.piece) {
-      state_stands_for_field(layout, input, values, reading.field_start, step.piece)
+      state_stands_for_field(layout, input, values, kind, reading.field_start, step.piece)
     }
   }
 }
@@ -297,7 +298,7 @@ pub proof fn untied_is_only_row(splits: Splits, layout: Layout, input: [u8], row
 // ## There's at most one split for each slot
 
 spec fn slot_count_of(column: Column) -> Int {
-  if column is :typed(values) { values.state_count() } else { recognizer.start + 1 }
+  if column is :typed(values, _) { values.state_count() } else { recognizer.start + 1 }
 }
 
 // Whether each column has its own run of slots, with one for each of its states.

@@ -1,0 +1,39 @@
+// An amount in a form that wasn't declared, such as $1,234.50, can seem to be a description's end
+// and a smaller amount. This tells when a repair would cut one in two.
+import ./layout { Layout }
+import ./quoting { Span }
+
+// Whether the field is a description with a comma, and shares a number with an amount beside it.
+// Only a field that the repair quotes can, since any other with a comma has a quote at each end.
+pub spec fn cuts_number(layout: Layout, row: [u8], field: Span) -> Bool {
+  layout.separator == ','
+    and layout.columns.get(field.column) is some(:free_text)
+    and has_comma(row, field.start, field.end)
+    and ((layout.columns.get(field.column - 1) is some(:typed(_, :amount))
+        and is_in_number(row, field.start - 1))
+      or (layout.columns.get(field.column + 1) is some(:typed(_, :amount))
+        and is_in_number(row, field.end)))
+}
+
+// Whether the comma could be a decimal point or a group mark, with no letter on either side of it.
+spec fn is_in_number(row: [u8], comma: Int) -> Bool {
+  has_digits(row, comma - 1, 1)
+    and ((has_digits(row, comma + 1, 1) and ends_side(row, comma + 2))
+      or (has_digits(row, comma + 1, 2) and ends_side(row, comma + 3))
+      or (has_digits(row, comma + 1, 3) and not has_digits(row, comma + 4, 1)))
+    and every at, byte in row {
+      if byte.is_letter() { has_comma(row, at, comma) or has_comma(row, comma + 1, at) }
+    }
+}
+
+spec fn has_comma(row: [u8], from: Int, to: Int) -> Bool {
+  any at in from..to { row.get(at) == ',' }
+}
+
+spec fn has_digits(row: [u8], from: Int, count: Int) -> Bool {
+  every at in from..from + count { row.get(at) is some('0'..='9') }
+}
+
+spec fn ends_side(row: [u8], at: Int) -> Bool {
+  row.get(at) == ',' or row.slice(at, row.size) is some([] | ['\n'] | ['\r', '\n'])
+}
