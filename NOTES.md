@@ -10,10 +10,6 @@ These can write a wrong amount and exit with 0. The examples have a code, a text
   a later description that ends in `3"` make one well-formed field of all the rows between them. If
   the whole is then a valid row, the spec says to copy it. If it's broken elsewhere, it's repaired
   with that field kept. An option for exports that never quote anything would stop both.
-- **Should an amount in an undeclared form set its row aside?** Today it's cut at its last comma if
-  the rest fits: `bolts,$1,234.50` and `bolts, 1,234.50` get 234.50, and under a plain `amount`,
-  `bolts,12,50` gets 50. Refusing a cut between two digits would stop that, but would also set aside
-  `bolts M8,950.00`, if that row needed a repair.
 - **Should a lone CR end a line?** It's text. So a file whose lines all end that way, if it's within
   the window, can be written as one row or as the header.
 
@@ -25,7 +21,8 @@ These can write a wrong amount and exit with 0. The examples have a code, a text
 4. A repair that's written is the cheapest one, and each of its values fits its column.
 5. Nothing is lost or written twice. Every byte of the input goes, in order, to the mended rows or
    to the unresolved ones.
-6. Memory is set by the window and the columns, however large or damaged the input is.
+6. No repair is written that cuts a number in two, as described below.
+7. Memory is set by the window and the columns, however large or damaged the input is.
 
 ## Other rules
 - A row is valid if it's quoted as in RFC 4180, has a fitting value for each column, and fits in the
@@ -41,6 +38,11 @@ These can write a wrong amount and exit with 0. The examples have a code, a text
 - A code, date or amount may hold a separator that its type allows, at the usual cost, but never a
   line break or a quote.
 - An amount is only known by its declared form. `places=2` sets `bolts,12,50` aside.
+- With commas as separators, a repair may put a description that holds a comma next to an amount,
+  in either order. The input on each side of the comma between them is then read, to the next comma
+  or the row's edge. The repair cuts a number if neither side has an ASCII letter, the left ends in
+  a digit, and the right is just one or two digits or begins with exactly three. The whole row is
+  then set aside, as a `tie` at the repair's cost.
 - A line is a row of its own, and is never joined to the one above, if a valid row begins there. So
   is one that has enough fields for a row, and a fitting value in any column before the first text.
   Two damaged rows can still be joined if the second has neither that nor a repair of its own, or

@@ -180,20 +180,19 @@ fn Mender.take_broken_lines(edit self, input: [u8], edit output: Output) -> Int 
   }
 
   // Only a repair is written. Any other verdict, such as a tie, leaves the bytes as they were.
-  claim every search.decide(_, _, _, _) returned verdict {
+  claim every search.decide(_, _, _, _, _) returned verdict {
     if verdict is not :repair(_, _) { output.parts.last()?.fate == :set_aside }
   }
 
-  claim every search.decide(_, _, _, _) returned verdict {
+  claim every search.decide(_, _, _, _, _) returned verdict {
     (if verdict is :tie(_, end) { result == end })
       and if verdict is :tie_goes_on(end) { result == end and @tie_start is not none }
   }
 
   claim if old @tie_start is not none { output.parts.last()?.fate == :set_aside }
 
-  match search.decide(@layout, input, @tie_start is not none, edit @splits) {
+  match search.decide(@layout, input, @tie_start is not none, edit @splits, edit @fields) {
     :repair(split, end) => {
-      @splits.list_quoted(split, edit @fields)
       output.add_repair(input[..end], @fields)
       @record(:repaired, @line, @last_line_of(input[..end]), split.cost, edit output)
       end

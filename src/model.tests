@@ -31,7 +31,8 @@ data Cell { text: Text, is_quoted: Bool, separator: Text }
 data Candidate { start: Int, end: Int, cost: Int, ways: List<Way> }
 
 // The row as it would be written, and as it came but with a q for each quote that's taken as text.
-data Way { written: Text = "", plain: Text = "" }
+// Its fields are as they came.
+data Way { written: Text = "", plain: Text = "", fields: List<Text> = [] }
 
 pub fn mend(rules: Rules, file: Str) -> Outcome {
   input = file.trim_prefix("\u{feff}")
@@ -56,8 +57,11 @@ pub fn mend(rules: Rules, file: Str) -> Outcome {
       if rivals(rules, input, row).all(rival => rival.cost >= row.cost) {
         last = last_in_tie(rules, input, row)
         end = last.end
-        if row.ways.size == 1 and last == row and is_one_row(rules, row.ways[0].plain) {
-          outcome.mended += row.ways[0].written
+        if row.ways is [way]
+            and last == row
+            and is_one_row(rules, way.plain)
+            and not cuts_number(rules, way.fields) {
+          outcome.mended += way.written
           outcome.report.push(note(input, at, end, "repaired", row.cost))
         } else {
           outcome.unresolved += input[at..end]
@@ -105,6 +109,31 @@ fn line_number(input: Str, at: Int) -> Int { 1 + input.bytes[..at].count(byte =>
 
 fn is_one_row(rules: Rules, lines: Str) -> Bool {
   candidate(rules, lines, 0) is some(row) and row.end == lines.size and row.ways.size == 1
+}
+
+fn cuts_number(rules: Rules, fields: [Text]) -> Bool {
+  for index in 1..fields.size {
+    description = match rules.kinds[index - 1..index + 1] {
+      [:text, :amount] => fields[index - 1]
+      [:amount, :text] => fields[index]
+      else => continue
+    }
+
+    left = fields[index - 1].split(',').last() else panic("a split has a part")
+    right = fields[index].split(',').first() else panic("a split has a part")
+    if rules.separator == ','
+        and description.has(',')
+        and not (left + right).bytes.any(byte => byte.is_letter())
+        and left.bytes is [.., '0'..='9']
+        and right.bytes.map(byte => byte.is_digit()) is [true]
+          | [true, true]
+          | [true, true, true]
+          | [true, true, true, false, ..] {
+      return true
+    }
+  }
+
+  false
 }
 
 fn rivals(rules: Rules, input: Str, row: Candidate) -> List<Candidate> {
@@ -169,6 +198,7 @@ fn splits(rules: Rules, kinds: [Kind], cells: [Cell]) -> List<Way> {
       ways.push(Way {
         written: written + last.separator + rest.written,
         plain: plain + last.separator + rest.plain,
+        fields: [field] + rest.fields,
       })
     }
   }

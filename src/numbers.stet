@@ -22,7 +22,7 @@ spec fn is_in_number(row: [u8], comma: Int) -> Bool {
       or (has_digits(row, comma + 1, 2) and ends_side(row, comma + 3))
       or (has_digits(row, comma + 1, 3) and not has_digits(row, comma + 4, 1)))
     and every at, byte in row {
-      if byte.is_letter() { has_comma(row, at, comma) or has_comma(row, comma + 1, at) }
+      if byte.is_letter() and at != comma { has_comma(row, min(at, comma) + 1, max(at, comma)) }
     }
 }
 
@@ -36,4 +36,42 @@ spec fn has_digits(row: [u8], from: Int, count: Int) -> Bool {
 
 spec fn ends_side(row: [u8], at: Int) -> Bool {
   row.get(at) == ',' or row.slice(at, row.size) is some([] | ['\n'] | ['\r', '\n'])
+}
+
+pub fn cuts_any(layout: Layout, row: [u8], fields: [Span]) -> Bool {
+  claim result == any field in fields { cuts_number(layout, row, field) }
+
+  if layout.separator != ',' { return false }
+  for field in fields {
+    if layout.columns[field.column] is not :free_text { continue }
+    is_cut = (is_amount(layout, field.column - 1) and joins_digits(row, field.start - 1))
+      or (is_amount(layout, field.column + 1) and joins_digits(row, field.end))
+    if is_cut and row[field.start..field.end].has(',') { return true }
+  }
+
+  false
+}
+
+fn is_amount(layout: Layout, column: Int) -> Bool {
+  layout.columns.get(column) is some(:typed(_, :amount))
+}
+
+const digits = ascii_set("0123456789")
+
+fn joins_digits(row: [u8], comma: Int) -> Bool {
+  claim result == is_in_number(row, comma)
+
+  before = row[..comma]
+  if before.last() is not some('0'..='9') { return false }
+
+  left = before.cut_last(',').1 else before
+  (right, _) = without_line_ending(row[comma + 1..]).cut(',')
+  count = right.skip(0, digits)
+  (count == 3 or (count is 1 | 2 and count == right.size))
+    and not left.any(byte => byte.is_letter())
+    and not right.any(byte => byte.is_letter())
+}
+
+fn without_line_ending(bytes: [u8]) -> [u8] {
+  bytes.strip_suffix("\r\n") else bytes.strip_suffix("\n") else bytes
 }

@@ -84,3 +84,20 @@ pub fn damaged_rows(edit rng: Rng, rules: Rules) -> Text {
 
   input
 }
+
+// A row whose descriptions are made of numbers, and of what's nearly one.
+pub fn numbers(edit rng: Rng, rules: Rules) -> Text {
+  amounts: List<Text> = ["1", "12", "123", "1234", "-12", "\"12\""]
+  scraps =
+    amounts + ["", "$1", " 1", "x1", "é1", "1x", "12 ", "123.4", "123 x", "1\n1", "x\n1", "1\r"]
+  var cells = List<Text>()
+  for kind in rules.kinds {
+    match kind {
+      :text => for _ in 0..=rng.below(3) { cells.push(pick(edit rng, rules, scraps)) }
+      :amount => cells.push(pick(edit rng, rules, amounts))
+      else => cells.push("A")
+    }
+  }
+
+  cells.join("{Char(rules.separator)}") + pick(edit rng, rules, ["\n", "\r\n", ""])
+}

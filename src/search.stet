@@ -29,29 +29,34 @@ type Line { end: Int, row: Split? }
 // which that rival is dropped and a row that this line's quotes might hide each take up a window.
 pub fn lookahead(layout: Layout) -> Int { 4 * layout.window + 2 }
 
-// A repair's split is one of `splits`, which is only passed in so that its memory is reused.
+// For a repair, `fields` is replaced with those that need quotes. `splits` is only passed in so
+// that its memory is reused.
 //
 // A row may begin at each line, and all of them are followed in one pass. Starting over at each
 // line would take a window's work for every line of a file that doesn't fit its columns.
 //
 // A row `is_in_tie` if the verdict before it was `:tie_goes_on`.
-pub fn decide(layout: Layout, input: [u8], is_in_tie: Bool, edit splits: Splits) -> Verdict {
+pub fn decide(
+  layout: Layout,
+  input: [u8],
+  is_in_tie: Bool,
+  edit splits: Splits,
+  edit fields: List<Span>,
+) -> Verdict {
   proved require input.size > 0 and splits.is_for(layout.columns)
 
   claim splits.is_for(layout.columns)
   claim result.spares_valid_rows(layout, input)
   claim if result is :repair(split, end) {
-    readings.is_repair(layout, input, split.steps, end, splits.quoted_fields(split))
+    readings.is_repair(layout, input, split.steps, end, fields)
       and split.cost == split.steps.size - layout.columns.size
   }
 
   // A row that could be repaired in another way, at the same cost or less, is never repaired.
   claim if result is :repair(split, _) { readings.is_only_row(layout, input, split.steps) }
   claim if is_in_tie { result is not :repair(_, _) }
-  claim if result is :repair(split, end) {
-    every field in splits.quoted_fields(split) {
-      not numbers.cuts_number(layout, input[..end], field)
-    }
+  claim if result is :repair(_, end) {
+    every field in fields { not numbers.cuts_number(layout, input[..end], field) }
   }
 
   splits.clear()
@@ -69,7 +74,10 @@ pub fn decide(layout: Layout, input: [u8], is_in_tie: Bool, edit splits: Splits)
       // The row outdoes every other way to split these lines, so any other would have tied it.
       proof untied_is_only_row(splits, layout, input, row, line.end)
       verdict = weigh_rivals(layout, input, row, line.end, first.end, is_in_tie, edit splits)
-      if verdict is :repair(_, end) and quotes_hide_repair(layout, input[..end], row, splits) {
+      :repair(_, end) = verdict else return verdict
+      splits.list_quoted(row, edit fields)
+      lines = input[..end]
+      if numbers.cuts_any(layout, lines, fields) or quotes_hide_repair(layout, lines, fields) {
         return :tie(row.cost, end)
       }
 
@@ -139,10 +147,8 @@ const text_byte: u8 = 0x80
 
 // The search never splits what's between a pair of quotes. But if the row keeps them as text, they
 // may be two stray ones, so it has to be the only repair of its lines without them too.
-fn quotes_hide_repair(layout: Layout, lines: [u8], row: Split, splits: Splits) -> Bool {
+fn quotes_hide_repair(layout: Layout, lines: [u8], fields: [Span]) -> Bool {
   if not lines.has('"') { return false }
-  var fields = List<Span>()
-  splits.list_quoted(row, edit fields)
   if not fields.any(field => lines[field.start..field.end].has('"')) { return false }
 
   var plain = copy lines
