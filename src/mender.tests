@@ -123,6 +123,41 @@ test "two rows that each have a bad value aren't joined" {
   expect is_set_aside(dated, "A1,2027-01-07,a,n/a\n" + second)
 }
 
+test "a line that begins as a row does isn't joined, however few fields it has" {
+  second =
+    each("DE0002,2026-11-02,950.00\n", `"DE0002","2026-11-02",950.00`, "DE0002,2026-11-02,\n")
+  expect is_set_aside(readme, "DE0001,2026-11-02,cod,n/a\n" + second)
+}
+
+test "nor is it hidden by a broken row's quotes" {
+  columns = readme + "\nnote text"
+  first = "DE0001,2026-11-02,\"cod\n"
+  expect mend(columns, first + "DE0002,2026-11-02,pipe\n3\",9.00,a,b")
+    == ("DE0002,2026-11-02,\"pipe\n3\"\"\",9.00,\"a,b\"", first)
+}
+
+// Whether `start` keeps its line from being joined to a row that begins in the same way.
+fn begins_row(leading_columns: Str, start: Str) -> Bool {
+  is_set_aside("{leading_columns}\ngoods text\nvalue amount", "{start},cod,n/a\n{start},9.50\n")
+}
+
+test begins_row {
+  "day date", "2026-11-02"                       => true
+  "day date MM DD, YYYY", "11 02, 2026"          => true
+  "day optional date", ""                        => false
+  "id code [A-Za-z0-9]+", "A1"                   => true
+  "id code", "A1"                                => false
+  "id code\nday date", "A1,2026-11-02"           => true
+  "id code\noffice optional code [A-Z]", `A1,""` => false
+  "mass amount", "12"                            => false
+  "mass amount\nid code [A-Z]", `"1,234",A`      => true
+}
+
+test "a line with only some of a row's first values is still joined" {
+  expect repaired(readme, "DE0003,2026-11-02,parts for\nDE0002,80.00\n")
+    == "DE0003,2026-11-02,\"parts for\nDE0002\",80.00\n"
+}
+
 test "of two repairs that share a line, only a cheaper one is written" {
   numbers = "id amount\ngoods text\nvalue amount"
   expect is_set_aside(numbers, "1,a\n2,3\nb,4\n")
