@@ -4,6 +4,7 @@
 // its limit.
 part proofs/layout
 
+import ./recognizer { State }
 import ./rfc4180 { field_size, first_row, line_ending_size, needs_quotes, value_of }
 import ./schema { Column, Columns, fits }
 
@@ -45,11 +46,41 @@ pub spec fn Layout.header_size(self, bytes: [u8]) -> Int? {
   if row.size <= @window and row.values.size == @columns.size { row.size } else { none }
 }
 
-// Whether no valid row begins at an offset in `from..to` that follows a line break.
-pub spec fn Layout.has_no_valid_row(self, input: [u8], from: Int, to: Int) -> Bool {
+// Whether no line that begins in `from..to`, after a line break, is a valid row or begins like one.
+pub spec fn Layout.has_no_own_row(self, input: [u8], from: Int, to: Int) -> Bool {
   every at in from..to {
-    if input.get(at - 1) == '\n' { @valid_size(input[at..]) is none }
+    if input.get(at - 1) == '\n' { not @is_own_row(input[at..]) }
   }
+}
+
+pub spec fn Layout.is_own_row(self, bytes: [u8]) -> Bool {
+  @valid_size(bytes) is not none or @completes(Lead {}, bytes.first_items(@window))
+}
+
+// How far a line has got through the columns before the first text.
+data Lead { column: Int = 0, state: State = recognizer.start, is_distinctive: Bool = false }
+
+// Whether the bytes go on with a fitting value and a separator for each of those columns, and one
+// of the values is distinctive and not empty.
+spec fn Layout.completes(self, lead: Lead, bytes: [u8]) -> Bool {
+  decreases bytes.size
+
+  some(:typed(values, kind)) = @columns.get(lead.column) else return lead.is_distinctive
+  size = field_size(bytes, @separator) else return false
+  is_quoted = bytes.first() == '"'
+  if bytes.get(size) != @separator or (is_quoted and lead.state != recognizer.start) {
+    return false
+  }
+
+  // The separator either ends the value or is part of it.
+  state = values.state_after(lead.state, if is_quoted { bytes[1..size - 1] } else { bytes[..size] })
+  is_distinctive = lead.is_distinctive or (kind.is_distinctive and state != recognizer.start)
+  ended = Lead { column: lead.column + 1, is_distinctive }
+  continued = Lead { ..lead, state: values.state_after(state, [@separator]) }
+  (values.is_final(state) and @completes(ended, bytes[size + 1..]))
+    or (not is_quoted
+      and continued.state != recognizer.dead
+      and @completes(continued, bytes[size + 1..]))
 }
 
 pub spec fn all_fit(columns: [Column], values: [List<u8>]) -> Bool {
@@ -133,7 +164,7 @@ inline fn holds(column: Column, input: [u8], piece: Piece) -> Bool {
 pub fn Layout.begins_own_row(self, input: [u8], start: Int) -> Bool {
   proved require 0 <= start <= input.size
 
-  claim result or @valid_size(input[start..]) is none
+  claim result or not @is_own_row(input[start..])
 
   if @valid_row_end(input, start) is not none { return true }
   (line, _) = input[start..@limit(input, start)].cut('\n')
@@ -172,7 +203,7 @@ fn Layout.first_line_end(self, input: [u8]) -> Int? {
 
   var at = 0
   loop {
-    invariant 0 <= at <= min(@window, input.size) and @has_no_valid_row(input, 1, at + 1)
+    invariant 0 <= at <= min(@window, input.size) and @has_no_own_row(input, 1, at + 1)
 
     piece = try @piece_of_line(input, 0, at)
     if piece.ends_line { return piece.next }
@@ -182,7 +213,7 @@ fn Layout.first_line_end(self, input: [u8]) -> Int? {
 
 // The line goes on past the window, and no valid row begins in the part that's inside it.
 pub spec fn Layout.is_too_long(self, input: [u8], start: Int) -> Bool {
-  start + @window < input.size and @has_no_valid_row(input, start + 1, start + @window + 1)
+  start + @window < input.size and @has_no_own_row(input, start + 1, start + @window + 1)
 }
 
 // Returns the piece at `at` of a line that isn't a valid row, or none if the line is longer than
@@ -194,9 +225,9 @@ pub inline fn Layout.piece_of_line(self, input: [u8], line_start: Int, at: Int) 
     piece.start == at
       and @is_piece(input, piece)
       and piece.next <= line_start + @window
-      and @has_no_valid_row(input, at + 1, piece.next + if piece.ends_line { 0 } else { 1 })
+      and @has_no_own_row(input, at + 1, piece.next + if piece.ends_line { 0 } else { 1 })
   } else {
-    line_start + @window < input.size and @has_no_valid_row(input, at + 1, line_start + @window + 1)
+    line_start + @window < input.size and @has_no_own_row(input, at + 1, line_start + @window + 1)
   }
 
   limit = @limit(input, line_start)
@@ -210,7 +241,7 @@ inline fn Layout.piece_of_broken_row(self, input: [u8], start: Int, limit: Int) 
   proved require 0 <= start <= limit <= input.size
 
   claim if result is some(piece) { piece.start == start and @is_piece(input, piece) }
-  claim if result is some(piece) { @has_no_valid_row(input, start + 1, piece.end + 1) }
+  claim if result is some(piece) { @has_no_own_row(input, start + 1, piece.end + 1) }
   claim if result is none {
     every at in start..limit + 1 { not @ends_piece(input, at) }
   }
@@ -225,11 +256,11 @@ inline fn Layout.piece_of_broken_row(self, input: [u8], start: Int, limit: Int) 
 fn Layout.hides_row(self, input: [u8], piece: Piece) -> Bool {
   proved require @is_piece(input, piece)
 
-  claim result or @has_no_valid_row(input, piece.start + 1, piece.end + 1)
+  claim result or @has_no_own_row(input, piece.start + 1, piece.end + 1)
 
   var at = piece.start
   while input[at..piece.end].find('\n') is some(offset) {
-    invariant piece.start <= at <= piece.end and @has_no_valid_row(input, piece.start + 1, at + 1)
+    invariant piece.start <= at <= piece.end and @has_no_own_row(input, piece.start + 1, at + 1)
 
     at += offset + 1
     if @begins_own_row(input, at) { return true }

@@ -54,7 +54,8 @@ pub fn Mender.feed(edit self, input: [u8], is_last: Bool, edit output: Output) -
   claim input.size - result < 4 * @layout.window + 2
 
   // Valid rows are copied, and none is made part of a repair or set aside. A row is only repaired
-  // if it has no other repair that's as cheap, and the repair cuts no number in two.
+  // if it has no other repair that's as cheap, and the repair cuts no number in two and takes in no
+  // line that begins as a row does.
   spec first_row = (old self).first_row(input)
   claim rules.are_kept(@layout, input, first_row, output.parts)
 

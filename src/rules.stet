@@ -33,9 +33,10 @@ pub spec fn is_allowed(layout: Layout, rest: [u8], begins_row: Bool, part: Part)
   }
 }
 
-// Whether no valid row begins in the first `size` bytes, at their first line or at any other.
+// Whether no valid row begins in the first `size` bytes, at their first line or at any other. Nor
+// may any of the others begin as a row does.
 pub spec fn spares_valid_rows(layout: Layout, bytes: [u8], begins_row: Bool, size: Int) -> Bool {
-  (not begins_row or layout.valid_size(bytes) is none) and layout.has_no_valid_row(bytes, 1, size)
+  (not begins_row or layout.valid_size(bytes) is none) and layout.has_no_own_row(bytes, 1, size)
 }
 
 // Whether quoting these spans repairs the first `size` bytes, and no other repair is as cheap.

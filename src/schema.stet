@@ -8,7 +8,14 @@ import scan
 import ./pattern { Unusable }
 import ./recognizer { Recognizer }
 
-pub type Kind = code | date | amount
+// A value is distinctive if a word or a number in a description is unlikely to pass for it.
+pub table Kind   | is_distinctive: Bool {
+  plain_code     | false
+  patterned_code | true
+  date           | true
+  amount         | false
+}
+
 pub type Column = free_text | typed(Recognizer, Kind)
 pub type Columns = List<Column> where it.size > 0
 
@@ -40,7 +47,8 @@ fn parse_column(line: Str) -> Column {
   if type_name == "text" and details.is_empty() { return :free_text }
 
   (kind, source): (Kind, Text) = match type_name {
-    "code" => (:code, if details.is_empty() { "[A-Za-z0-9]+" } else { details })
+    "code" if details.is_empty() => (:plain_code, "[A-Za-z0-9]+")
+    "code" => (:patterned_code, details)
     "date" => (:date, date_pattern(if details.is_empty() { "YYYY-MM-DD" } else { details }))
     "amount" => (:amount, amount_pattern(details))
     "text" => fail Unusable { reason: "nothing may follow text" }

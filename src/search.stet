@@ -17,7 +17,7 @@ pub type Verdict =
 pub spec fn Verdict.spares_valid_rows(self, layout: Layout, input: [u8]) -> Bool {
   match self {
     :repair(_, end) | :tie(_, end) | :tie_goes_on(end) | :no_fit(end) =>
-      0 <= end <= min(2 * layout.window, input.size) and layout.has_no_valid_row(input, 1, end)
+      0 <= end <= min(2 * layout.window, input.size) and layout.has_no_own_row(input, 1, end)
     :too_long => layout.is_too_long(input, 0)
   }
 }
@@ -64,7 +64,7 @@ pub fn decide(
   var line = first
   loop {
     invariant first.end <= line.end <= min(2 * layout.window, input.size)
-    invariant layout.has_no_valid_row(input, 1, line.end) and line.is_reached(layout, input, splits)
+    invariant layout.has_no_own_row(input, 1, line.end) and line.is_reached(layout, input, splits)
     invariant is_best(line.row, layout, input, splits.pieces)
 
     if line.row is some(row) {
@@ -104,7 +104,7 @@ fn weigh_rivals(
   edit splits: Splits,
 ) -> Verdict {
   proved require 0 <= first_line_end <= end <= min(layout.window, input.size)
-  proved require layout.has_no_valid_row(input, 1, end) and splits.are_current(layout, input, end)
+  proved require layout.has_no_own_row(input, 1, end) and splits.are_current(layout, input, end)
   proved require splits.miss_nothing(layout, input)
 
   claim result.spares_valid_rows(layout, input) and splits.extends(old splits)
@@ -188,7 +188,7 @@ fn read_continuation(layout: Layout, input: [u8], start: Int, edit splits: Split
 
   claim if result is some(line) {
     start < line.end <= min(start + layout.window, input.size)
-      and layout.has_no_valid_row(input, start, line.end)
+      and layout.has_no_own_row(input, start, line.end)
       and line.is_reached(layout, input, splits)
   }
 
@@ -209,7 +209,7 @@ fn read_line(layout: Layout, input: [u8], start: Int, edit splits: Splits) -> Li
 
   claim if result is some(line) {
     start < line.end <= min(start + layout.window, input.size)
-      and layout.has_no_valid_row(input, start + 1, line.end)
+      and layout.has_no_own_row(input, start + 1, line.end)
       and line.is_reached(layout, input, splits)
   } else {
     layout.is_too_long(input, start)
@@ -218,7 +218,7 @@ fn read_line(layout: Layout, input: [u8], start: Int, edit splits: Splits) -> Li
   splits.begin_row(start)
   var at = start
   loop {
-    invariant layout.has_no_valid_row(input, start + 1, at + 1)
+    invariant layout.has_no_own_row(input, start + 1, at + 1)
       and splits.are_current(layout, input, at)
 
     piece = try layout.piece_of_line(input, start, at)
