@@ -2,10 +2,6 @@
 
 ## Open questions about the spec
 These can write a wrong amount and exit with 0. The examples have a code, a text and an amount.
-- **Should a row of several lines be written if one of them looks like the start of a row?** It is,
-  unless that line is a row of its own (see below) or has a repair. So `A1,nuts,n/a` and then `A2,6`
-  become one row, in which A1 has A2's amount. Setting such a row aside would be safer under strict
-  types, but under a plain `code` it would also catch any description with a line like `nuts, big`.
 - **Should a quoted field be trusted if it has other rows inside it?** An unclosed `"Best nuts` and
   a later description that ends in `3"` make one well-formed field of all the rows between them. If
   the whole is then a valid row, the spec says to copy it. If it's broken elsewhere, it's repaired
@@ -21,7 +17,8 @@ These can write a wrong amount and exit with 0. The examples have a code, a text
 4. A repair that's written is the cheapest one, and each of its values fits its column.
 5. Nothing is lost or written twice. Every byte of the input goes, in order, to the mended rows or
    to the unresolved ones.
-6. No repair is written that cuts a number in two, as described below.
+6. No repair is written that cuts a number in two, or takes in a line that's a row of its own. Both
+   are described below.
 7. Memory is set by the window and the columns, however large or damaged the input is.
 
 ## Other rules
@@ -45,8 +42,9 @@ These can write a wrong amount and exit with 0. The examples have a code, a text
   then set aside, as a `tie` at the repair's cost.
 - A line is a row of its own, and is never joined to the one above, if a valid row begins there. So
   is one that has enough fields for a row, and a fitting value in any column before the first text.
-  Two damaged rows can still be joined if the second has neither that nor a repair of its own, or
-  if it begins inside a well-formed quoted field.
+- However few fields it has, a line is also a row of its own if it begins with a fitting value,
+  quoted or not, and a separator for every column before the first text. One of those values has to
+  be a nonempty date, or a nonempty code with a pattern.
 - Of two repairs that share a line, the cheaper is written, and both are set aside if they tie. A
   tie goes on through each later repair that shares a line with its last one and costs no more, and
   has one entry in the report. A repair that has a whole other one inside it doesn't count.

@@ -167,8 +167,58 @@ pub fn Layout.begins_own_row(self, input: [u8], start: Int) -> Bool {
   claim result or not @is_own_row(input[start..])
 
   if @valid_row_end(input, start) is not none { return true }
-  (line, _) = input[start..@limit(input, start)].cut('\n')
-  @resembles_row(line)
+  rest = input[start..@limit(input, start)]
+  (line, _) = rest.cut('\n')
+  @resembles_row(line) or @begins_like_row(rest)
+}
+
+// A value may hold separators, so this follows all the ways to read them at once.
+fn Layout.begins_like_row(self, bytes: [u8]) -> Bool {
+  claim result == @completes(Lead {}, bytes)
+
+  var leads: List<Lead> = [Lead {}], at = 0
+  while not leads.is_empty() {
+    invariant 0 <= at <= bytes.size
+    invariant every lead in leads {
+      @columns.get(lead.column) is some(:typed(_, _)) or not lead.is_distinctive
+    }
+
+    invariant @completes(Lead {}, bytes) == any lead in leads { @completes(lead, bytes[at..]) }
+
+    piece = @piece_of_valid_row(bytes, at, bytes.size) else return false
+    if piece.ends_line { return false }
+
+    var next = List<Lead>()
+    for index, lead in leads {
+      invariant every later in next {
+        @columns.get(later.column) is some(:typed(_, _)) or not later.is_distinctive
+      }
+
+      invariant (any done in leads[..index] { @completes(done, bytes[at..]) })
+        == any later in next { @completes(later, bytes[piece.next..]) }
+
+      some(:typed(values, kind)) = @columns.get(lead.column) else continue
+      if piece.form is :quoted and lead.state != recognizer.start { continue }
+
+      state = values.run(lead.state, piece.value(bytes))
+      if values.accepts(state) {
+        is_distinctive = lead.is_distinctive or (kind.is_distinctive and state != recognizer.start)
+        if @columns.get(lead.column + 1) is some(:typed(_, _)) {
+          next.push_unique(Lead { column: lead.column + 1, is_distinctive })
+        } else if is_distinctive {
+          return true
+        }
+      }
+
+      continued = Lead { ..lead, state: values.step(state, @separator) }
+      if piece.form is :plain and continued.state != recognizer.dead { next.push_unique(continued) }
+    }
+
+    leads = next
+    at = piece.next
+  }
+
+  false
 }
 
 // A row with a bad date has no repair of its own. If it could be a description's last line, its

@@ -91,7 +91,9 @@ test "a stray quote doesn't hide a valid row" {
 }
 
 test "two stray quotes don't hide a repair" {
-  expect is_set_aside(simple, "A1,\"Best nuts,5\nA2,pipe\n3\", steel,7\n")
+  expect repaired(simple, "A1,\"Best nuts,5\nA2,pipe\n3\", steel,7\n")
+    == "A1,\"\"\"Best nuts\",5\nA2,\"pipe\n3\"\", steel\",7\n"
+  expect is_set_aside(loose, "A1,\"Best nuts,5\nA2,pipe\nof 3\", steel,7\n")
   expect is_set_aside("goods text\nvalue amount", "\"Best nuts,5\na,b,6\n3\", steel,7\n")
   expect is_set_aside(two_texts, `A1,"a,DE,b",c,FR,d`)
 }
@@ -239,6 +241,16 @@ test "the mender agrees with the model on numbers that might be cut" (seed: u32)
   for _ in 0..20 {
     rules = Rules { ..samples.rules(edit rng, kinds), window: 100, has_header: false }
     input = samples.numbers(edit rng, rules)
+    expect mend_in_steps(rules, input, input.size) == model.mend(rules, input)
+  }
+}
+
+test "the mender agrees with the model on lines that might begin a row" (seed: u32) {
+  var rng = random.new(seed)
+  kinds = samples.kinds(edit rng).filter(kind => kind is not :text) + [:text, :amount]
+  for _ in 0..10 {
+    rules = Rules { ..samples.rules(edit rng, kinds), window: 100, has_header: false }
+    input = samples.short_row(edit rng, rules)
     expect mend_in_steps(rules, input, input.size) == model.mend(rules, input)
   }
 }

@@ -1,7 +1,7 @@
 // A slow and plain version of the rules, which tries every split of every run of lines. It must
 // call none of the program's code.
 
-pub type Kind = text | letter | optional_letter | amount
+pub type Kind = text | plain_code | letter | optional_letter | amount
 
 pub data Rules {
   kinds: List<Kind>,
@@ -30,7 +30,7 @@ data Cell { text: Text, is_quoted: Bool, separator: Text }
 // The cheapest splits of some lines.
 data Candidate { start: Int, end: Int, cost: Int, ways: List<Way> }
 
-// The row as it would be written, and as it came but with a q for each quote that's taken as text.
+// The row as it would be written, and as it came but with a ? for each quote that's taken as text.
 // Its fields are as they came.
 data Way { written: Text = "", plain: Text = "", fields: List<Text> = [] }
 
@@ -193,7 +193,7 @@ fn splits(rules: Rules, kinds: [Kind], cells: [Cell]) -> List<Way> {
     is_safe =
       is_quoted or not field.bytes.any(byte => byte == rules.separator or byte is '"' | '\r' | '\n')
     written = if is_safe { field } else { "\"" + field.replace("\"", "\"\"") + "\"" }
-    plain = if is_safe { field } else { field.replace("\"", "q") }
+    plain = if is_safe { field } else { field.replace("\"", "?") }
     for rest in splits(rules, kinds[1..], cells[count..]) {
       ways.push(Way {
         written: written + last.separator + rest.written,
@@ -209,6 +209,7 @@ fn splits(rules: Rules, kinds: [Kind], cells: [Cell]) -> List<Way> {
 fn fits(rules: Rules, kind: Kind, value: Str) -> Bool {
   match kind {
     :text => true
+    :plain_code => value != "" and value.bytes.all(byte => byte.is_letter() or byte.is_digit())
     :letter => value.size == 1 and value[0] is 'A'..='Z'
     :optional_letter => value.is_empty() or fits(rules, :letter, value)
     :amount => {
@@ -234,7 +235,8 @@ fn valid_end(rules: Rules, input: Str, start: Int) -> Int? {
 }
 
 fn is_own_row(rules: Rules, input: Str, start: Int) -> Bool {
-  fields = input.bytes[start..].first_items(rules.window).cut('\n').0.split(rules.separator).list()
+  (line, _) = input.bytes[start..].first_items(rules.window).cut('\n')
+  fields = line.split(rules.separator).list()
   leading = rules.kinds[..rules.kinds.find(:text) else rules.kinds.size]
   if fields.size >= rules.kinds.size {
     for index, kind in leading {
@@ -243,7 +245,28 @@ fn is_own_row(rules: Rules, input: Str, start: Int) -> Bool {
     }
   }
 
-  valid_end(rules, input, start) is not none
+  begins_with_values(rules, leading, line, false) or valid_end(rules, input, start) is not none
+}
+
+fn begins_with_values(rules: Rules, kinds: [Kind], line: [u8], has_pattern: Bool) -> Bool {
+  kind = kinds.first() else return has_pattern
+  for end, byte in line {
+    if byte != rules.separator { continue }
+    field = line[..end].utf8_lossy()
+    value = if field.size >= 2 and is_in_quotes(field) {
+      field[1..field.size - 1]
+    } else {
+      field[..]
+    }
+
+    is_pattern = kind is :letter | :optional_letter and value != ""
+    if fits(rules, kind, value)
+        and begins_with_values(rules, kinds[1..], line[end + 1..], has_pattern or is_pattern) {
+      return true
+    }
+  }
+
+  false
 }
 
 fn size_of(cells: [Cell]) -> Int { cells.sum(cell => cell.text.size + cell.separator.size) }

@@ -5,7 +5,7 @@ import ./model { Kind, Rules }
 pub fn kinds(edit rng: Rng) -> List<Kind> {
   List.filled_by(
     1 + rng.below(5),
-    _ => [Kind.text, :text, :letter, :optional_letter, :amount, :amount][rng.below(6)],
+    _ => [Kind.text, :text, :plain_code, :letter, :optional_letter, :amount, :amount][rng.below(7)],
   )
 }
 
@@ -23,6 +23,7 @@ pub fn columns(rules: Rules) -> Text {
   for kind in rules.kinds {
     source.add(match kind {
       :text => "name text\n"
+      :plain_code => "name code\n"
       :letter => "name code [A-Z]\n"
       :optional_letter => "name optional code [A-Z]\n"
       :amount => "name amount places=0 group={group}\n"
@@ -52,7 +53,7 @@ pub fn damaged_rows(edit rng: Rng, rules: Rules) -> Text {
   for _ in 0..rng.below(12) {
     for index, kind in rules.kinds {
       match if rng.below(8) == 0 { Kind.text } else { kind } {
-        :letter => input += pick(edit rng, rules, ["A", "A", "\"B\""])
+        :plain_code | :letter => input += pick(edit rng, rules, ["A", "A", "\"B\""])
         :optional_letter => input += pick(edit rng, rules, ["A", "", "\"\""])
         :amount => input += pick(edit rng, rules, ["1", "1", "-1", "234", "1_234", "\"1_234\""])
         :text => for _ in 0..rng.below(5) {
@@ -100,4 +101,20 @@ pub fn numbers(edit rng: Rng, rules: Rules) -> Text {
   }
 
   cells.join("{Char(rules.separator)}") + pick(edit rng, rules, ["\n", "\r\n", ""])
+}
+
+// A row that stops in its description, and then a line that may be the rest of it or a short row.
+// The last two columns are a text and an amount.
+pub fn short_row(edit rng: Rng, rules: Rules) -> Text {
+  var first = "", second = ""
+  for kind in rules.kinds[..rules.kinds.size - 2] {
+    first += pick(edit rng, rules, if kind is :amount { ["1|"] } else { ["A|"] })
+    second += if kind is :amount {
+      pick(edit rng, rules, ["1|", "234|", "-1|", "1_234|", "\"1_234\"|", "1_\"234\"|", ""])
+    } else {
+      pick(edit rng, rules, ["A|", "A|", "A|", "\"A\"|", "\"A|", "|", "\"\"|", "x|", ""])
+    }
+  }
+
+  "{first}x\n{second}1\n"
 }

@@ -60,6 +60,7 @@ def hostile_input():
         (COLUMNS, b'"' * 10_000_000),
         ("id code\ngoods text\nvalue amount", b"A1,5\n" * 2_000_000),
         ("goods text\nvalue amount", b"x\n" * 2_000_000),
+        ("mass amount\n" * 9 + "day date\ngoods text", (b'"\n' + b"111," * 15_000 + b'"\n') * 50),
         ("goods text\nmass amount\n" * 20, (b"1," * 30_000 + b"1\n") * 20),
     ]:
         assert mend(columns, data) == (b"", data), data[:40]
