@@ -116,6 +116,41 @@ test "a header that's longer than the window is set aside" with scenarios {
   })
 }
 
+// Returns the mended rows and the unresolved ones.
+fn mend_without_quotes(input: Str, options: Str = "") -> (Text, Text?) {
+  result = run_command("-c columns -u bad --no-quotes {options}", input: input)
+  expect result.exit_code == if read_file("bad") == "" { 0 } else { 1 }
+  (result.stdout, read_file("bad"))
+}
+
+test "with --no-quotes, two stray quotes don't swallow the rows between them" with scenarios {
+  with_tool("", () => {
+    write_file("columns", samples.readme)
+    input = """
+      DE0001,2026-11-02,"Best nuts,5.00
+      DE0002,2026-11-02,tea,6.00
+      DE0003,2026-11-02,pipe 3",7.00
+
+      """
+    mended = input.replace(`"Best nuts`, `"""Best nuts"`).replace(`pipe 3"`, `"pipe 3"""`)
+    expect mend_without_quotes(input) == (mended, "")
+    expect run_command("-c columns -u bad", input: input).stdout == input
+  })
+}
+
+test "with --no-quotes, only a well-formed header has quoted fields" with scenarios {
+  with_tool("", () => {
+    write_file("columns", samples.readme)
+    header = "declaration,accepted,\"goods,\nas declared\",value\n"
+    quoted_amount = "DE0002,2026-11-02,tea,\"5.00\"\n"
+    expect mend_without_quotes(
+      "{header}DE0001,2026-11-02,\"Alpha\",5.00\n{quoted_amount}",
+      "--header",
+    ) == ("{header}DE0001,2026-11-02,\"\"\"Alpha\"\"\",5.00\n", quoted_amount)
+    expect mend_without_quotes("\"goods\npipe 3\"\n", "--header") == ("\"goods\n", "pipe 3\"\n")
+  })
+}
+
 test "an output can't replace an input or another output" with scenarios {
   with_tool("A1,a,b,5\n", () => {
     outputs = each("-u in", "-u bad -o ./in", "-u columns", "-u bad -o ./bad", "-u bad -r bad")

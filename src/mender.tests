@@ -1,14 +1,11 @@
 import csv
 import random
 import ./model { Rules }
-import ./samples
+import ./samples { readme }
 import ./schema
 
 const simple = "id code [A-Z][0-9]\ngoods text\nvalue amount"
 const two_texts = "id code [A-Z][0-9]\ngoods text\norigin code [A-Z]+\nowner text"
-
-const readme =
-  `declaration code [A-Z]{2}[0-9]{4}` + "\naccepted date\ngoods text\nvalue amount places=2"
 
 const loose = "id code\ngoods text\nvalue amount"
 

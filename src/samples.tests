@@ -2,6 +2,10 @@
 import random { Rng }
 import ./model { Kind, Rules }
 
+// The columns in README.md.
+pub const readme =
+  "declaration code [A-Z]\{2}[0-9]\{4}\naccepted date\ngoods text\nvalue amount places=2"
+
 pub fn kinds(edit rng: Rng) -> List<Kind> {
   List.filled_by(
     1 + rng.below(5),
