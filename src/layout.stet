@@ -17,13 +17,19 @@ pub type Layout {
   pub readonly columns: Columns,
   pub readonly separator: Separator,
   pub readonly window: Window,
-  stops: AsciiSet,  // the bytes that can't be in a field without quotes
+  pub readonly pairs_quotes: Bool,  // If not, each quote is ordinary text.
+  stops: AsciiSet,                  // the bytes that can't be in a field without quotes
 }
   claim every byte: u8 { @stops.has(byte) == needs_quotes(byte, @separator) }
 
-pub fn Layout.new(take columns: Columns, separator: Separator, window: Window) -> Layout {
+pub fn Layout.new(
+  take columns: Columns,
+  separator: Separator,
+  window: Window,
+  pairs_quotes: Bool = true,
+) -> Layout {
   stops = ascii_set_where(byte => byte == separator or byte is '"' | '\r' | '\n')
-  Layout { columns, separator, window, stops }
+  Layout { columns, separator, window, pairs_quotes, stops }
 }
 
 pub type Form =
@@ -37,13 +43,18 @@ pub data Piece { start: Int, end: Int, next: Int, form: Form, ends_line: Bool }
 // The size of the valid row that the bytes begin with, if they do.
 pub spec fn Layout.valid_size(self, bytes: [u8]) -> Int? {
   row = try first_row(bytes, @separator)
+  if not @allows_quotes_in(bytes, 0, row.size) { return none }
   if row.size <= @window and all_fit(@columns, row.values) { row.size } else { none }
 }
 
-// The same for a header, which is quoted like a row and has a title of any kind for each column.
+// The same for a header, which may always be quoted and has a title of any kind for each column.
 pub spec fn Layout.header_size(self, bytes: [u8]) -> Int? {
   row = try first_row(bytes, @separator)
   if row.size <= @window and row.values.size == @columns.size { row.size } else { none }
+}
+
+pub spec fn Layout.allows_quotes_in(self, input: [u8], from: Int, to: Int) -> Bool {
+  @pairs_quotes or every at in from..to { input.get(at) != '"' }
 }
 
 // Whether no line that begins in `from..to`, after a line break, is a valid row or begins like one.
@@ -68,9 +79,8 @@ spec fn Layout.completes(self, lead: Lead, bytes: [u8]) -> Bool {
   some(:typed(values, kind)) = @columns.get(lead.column) else return lead.is_distinctive
   size = field_size(bytes, @separator) else return false
   is_quoted = bytes.first() == '"'
-  if bytes.get(size) != @separator or (is_quoted and lead.state != recognizer.start) {
-    return false
-  }
+  if bytes.get(size) != @separator { return false }
+  if is_quoted and not (@pairs_quotes and lead.state == recognizer.start) { return false }
 
   // The separator either ends the value or is part of it.
   state = values.state_after(lead.state, if is_quoted { bytes[1..size - 1] } else { bytes[..size] })
@@ -98,7 +108,8 @@ pub spec fn Layout.is_piece(self, input: [u8], piece: Piece) -> Bool {
     }
     and match piece.form {
       :plain => every at in piece.start..piece.end { not needs_quotes(input[at], @separator) }
-      :quoted => input.get(piece.start) == '"'
+      :quoted => @pairs_quotes
+        and input.get(piece.start) == '"'
         and field_size(input[piece.start..], @separator) == piece.end - piece.start
       :stray => (every at in piece.start..piece.end { not @ends_piece(input, at) })
         and any at in piece.start..piece.end { needs_quotes(input[at], @separator) }

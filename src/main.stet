@@ -18,6 +18,7 @@ data Options {
   out: cli.File?,           // gets the mended rows, which are otherwise printed
   report: cli.File?,        // lists the lines that were repaired or set aside, and why
   header: Bool,             // copy the first line as it is
+  no_quotes: Bool,          // the export never quotes, so each quote in a row is text
   separator: Text = ",",    // a punctuation mark, a space, or the word tab
   window: Window = 65_536,  // the most bytes that a row may have
 }
@@ -105,7 +106,8 @@ fn run(options: Options, separator: Separator) -> u8 {
   }
 
   columns = schema.parse(io.read_text(files.columns))
-  var mender = Mender(Layout(columns, separator, options.window), options.header)
+  layout = Layout(columns, separator, options.window, pairs_quotes: not options.no_quotes)
+  var mender = Mender(layout, options.header)
   var input = io.reader_or_stdin(files.input)
 
   // The inner file is saved first, so mended rows are never saved without their unresolved ones.

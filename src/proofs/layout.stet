@@ -28,6 +28,7 @@ proof fn reads_quote(input: [u8], at: Int) {
 spec fn Layout.fitting_end(self, column: Int, input: [u8], at: Int, limit: Int) -> Int? {
   if not (0 <= column <= @columns.size and 0 <= at <= input.size) { return none }
   row = try first_row(input[at..], @separator)
+  if not @allows_quotes_in(input, at, at + row.size) { return none }
   if at + row.size <= limit and all_fit(@columns[column..], row.values) {
     at + row.size
   } else {
