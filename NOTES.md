@@ -2,10 +2,6 @@
 
 ## Open questions about the spec
 These can write a wrong amount and exit with 0. The examples have a code, a text and an amount.
-- **Should a quoted field be trusted if it has other rows inside it?** An unclosed `"Best nuts` and
-  a later description that ends in `3"` make one well-formed field of all the rows between them. If
-  the whole is then a valid row, the spec says to copy it. If it's broken elsewhere, it's repaired
-  with that field kept. An option for exports that never quote anything would stop both.
 - **Should a lone CR end a line?** It's text. So a file whose lines all end that way, if it's within
   the window, can be written as one row or as the header.
 
@@ -19,7 +15,8 @@ These can write a wrong amount and exit with 0. The examples have a code, a text
    to the unresolved ones.
 6. No repair is written that cuts a number in two, or takes in a line that's a row of its own. Both
    are described below.
-7. Memory is set by the window and the columns, however large or damaged the input is.
+7. With `--no-quotes`, a quote never decides where a row's field ends.
+8. Memory is set by the window and the columns, however large or damaged the input is.
 
 ## Other rules
 - A row is valid if it's quoted as in RFC 4180, has a fitting value for each column, and fits in the
@@ -32,6 +29,9 @@ These can write a wrong amount and exit with 0. The examples have a code, a text
   are kept as text and what's between them costs nothing, but the row is set aside as a tie if its
   lines would have another repair without those quotes. If the field would hide a line that's a row
   of its own, its opening quote is text.
+- With `--no-quotes`, each quote in a row is ordinary text. A row that has one isn't valid: its
+  description is quoted and the quote doubled, at no cost, and `"5.00"` isn't an amount. A
+  well-formed header is still copied whole, and any other ends at its first line break.
 - A code, date or amount may hold a separator that its type allows, at the usual cost, but never a
   line break or a quote.
 - An amount is only known by its declared form. `places=2` sets `bolts,12,50` aside.

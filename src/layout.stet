@@ -157,7 +157,9 @@ inline fn Layout.piece_of_valid_row(self, input: [u8], start: Int, limit: Int) -
   }
 
   claim if field_size(input[start..], @separator) is some(size) and start + size <= limit {
-    if @ends_piece(input, start + size) { result is not none }
+    if @ends_piece(input, start + size) and (@pairs_quotes or input.get(start) != '"') {
+      result is not none
+    }
   }
 
   piece = @quoted_piece(input, start, limit) else try @bare_piece(input, start, limit)
@@ -240,7 +242,7 @@ fn Layout.resembles_row(self, line: [u8]) -> Bool {
 
   for index, field in line.split(@separator) {
     some(:typed(values, _)) = @columns.get(index) else return false
-    value = field.trim_chars("\"")
+    value = if @pairs_quotes { field.trim_chars("\"") } else { field }
     if not value.is_empty() and values.matches(value) { return true }
   }
 
@@ -253,7 +255,8 @@ pub fn Layout.header_end(self, input: [u8]) -> Int? {
   claim if result is some(end) { 0 <= end <= min(@window, input.size) }
   claim if result is none { @is_too_long(input, 0) }
 
-  titles = Layout(List.filled(@columns.size, Column.free_text), @separator, @window)
+  titles =
+    Layout(List.filled(@columns.size, Column.free_text), @separator, @window, pairs_quotes: true)
   titles.valid_row_end(input, 0) else @first_line_end(input)
 }
 
@@ -352,11 +355,13 @@ inline fn Layout.quoted_piece(self, input: [u8], start: Int, limit: Int) -> Piec
       and @is_piece(input, piece)
   }
 
-  claim if input.get(start) == '"' and field_size(input[start..], @separator) is some(size) {
+  claim if @pairs_quotes
+      and input.get(start) == '"'
+      and field_size(input[start..], @separator) is some(size) {
     if start + size <= limit and @ends_piece(input, start + size) { result is not none }
   }
 
-  if start >= limit or input[start] != '"' { return none }
+  if start >= limit or input[start] != '"' or not @pairs_quotes { return none }
 
   var end = start + 1
   loop {

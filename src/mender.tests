@@ -180,7 +180,8 @@ test "a repair has to fit in the window" {
 
 // Offers the mender `step` more bytes in each call.
 fn mend_in_steps(rules: Rules, input: Str, step: Int) -> model.Outcome {
-  layout = Layout(schema.parse(samples.columns(rules)), rules.separator, rules.window)
+  columns = schema.parse(samples.columns(rules))
+  layout = Layout(columns, rules.separator, rules.window, pairs_quotes: not rules.no_quotes)
   var mender = Mender(layout, rules.has_header), output = Output(), at = 0, read = 0
   var mended = List<u8>(), unresolved = List<u8>(), entries = List<Entry>()
   loop {
@@ -310,6 +311,22 @@ test "a row that's written with its quotes as text is also the repair without th
       plain = model.mend(rules, row.replace("\"", "q")).mended
       expect csv.rows(plain, ',') == [values.map(value => value.replace("\"", "q"))]
     }
+  }
+}
+
+test "where quotes don't pair, any other text in their place gives the same fields" (seed: u32) {
+  var rng = random.new(seed)
+  kinds = samples.kinds(edit rng)
+  for _ in 0..5 {
+    rules = Rules { kinds, window: 60, no_quotes: true }
+    input = "\n" + samples.damaged_rows(edit rng, rules)
+    outcome = mend_in_steps(rules, input, input.size)
+    plain = mend_in_steps(Rules { ..rules, no_quotes: false }, input.replace("\"", "?"), input.size)
+    expect outcome.unresolved == plain.unresolved.replace("?", "\"")
+
+    // The reader would drop a description's U+FEFF if that came first and had no quote before it.
+    expect csv.rows("top\n" + outcome.mended, ',') == csv.rows("top\n" + plain.mended, ',')
+      .map(values => values.map(value => value.replace("?", "\"")))
   }
 }
 

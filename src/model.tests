@@ -9,6 +9,7 @@ pub data Rules {
   separator: u8 = ',',
   group_mark: u8 = ',',  // between an amount's thousands
   has_header: Bool = false,
+  no_quotes: Bool = false,
 }
 
 // What the three files should hold, apart from the report's heading.
@@ -41,7 +42,7 @@ pub fn mend(rules: Rules, file: Str) -> Outcome {
     first_line_end = line_end(rules, input, at)
     is_too_long = first_line_end - at > rules.window
     copied_end = if rules.has_header and at == 0 {
-      titles = Rules { ..rules, kinds: rules.kinds.map(_ => Kind.text) }
+      titles = Rules { ..rules, kinds: rules.kinds.map(_ => Kind.text), no_quotes: false }
       valid_end(titles, input, at) else if is_too_long { none } else { some(first_line_end) }
     } else {
       valid_end(rules, input, at)
@@ -240,6 +241,7 @@ fn is_own_row(rules: Rules, input: Str, start: Int) -> Bool {
   leading = rules.kinds[..rules.kinds.find(:text) else rules.kinds.size]
   if fields.size >= rules.kinds.size {
     for index, kind in leading {
+      if rules.no_quotes and fields[index].has('"') { continue }
       value = fields[index].trim_chars("\"").utf8_lossy()
       if value != "" and fits(rules, kind, value) { return true }
     }
@@ -253,11 +255,7 @@ fn begins_with_values(rules: Rules, kinds: [Kind], line: [u8], has_pattern: Bool
   for end, byte in line {
     if byte != rules.separator { continue }
     field = line[..end].utf8_lossy()
-    value = if field.size >= 2 and is_in_quotes(field) {
-      field[1..field.size - 1]
-    } else {
-      field[..]
-    }
+    value = if is_in_quotes(rules, field) { field[1..field.size - 1] } else { field[..] }
 
     is_pattern = kind is :letter | :optional_letter and value != ""
     if fits(rules, kind, value)
@@ -289,7 +287,7 @@ fn line_cells(rules: Rules, input: Str, start: Int, is_broken: Bool) -> List<Cel
     while separator_at(rules, input, end) is none { end += 1 }
 
     for close in at + 2..=min(start + rules.window, input.size) {
-      if separator_at(rules, input, close) is none or not is_in_quotes(input[at..close]) {
+      if separator_at(rules, input, close) is none or not is_in_quotes(rules, input[at..close]) {
         continue
       }
 
@@ -309,8 +307,10 @@ fn line_cells(rules: Rules, input: Str, start: Int, is_broken: Bool) -> List<Cel
   }
 }
 
-fn is_in_quotes(field: Str) -> Bool {
-  field.starts_with("\"")
+fn is_in_quotes(rules: Rules, field: Str) -> Bool {
+  not rules.no_quotes
+    and field.size >= 2
+    and field.starts_with("\"")
     and field.ends_with("\"")
     and not field[1..field.size - 1].replace("\"\"", "").has('"')
 }

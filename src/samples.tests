@@ -17,7 +17,14 @@ pub fn kinds(edit rng: Rng) -> List<Kind> {
 pub fn rules(edit rng: Rng, kinds: [Kind]) -> Rules {
   marks: [(u8, u8)] = [(',', ','), (',', ','), (' ', ' '), (';', ','), ('\t', ' '), ('-', ',')]
   (separator, group_mark) = marks[rng.below(marks.size)]
-  Rules { kinds, window: 1 + rng.below(40), separator, group_mark, has_header: rng.below(3) == 0 }
+  Rules {
+    kinds,
+    window: 1 + rng.below(40),
+    separator,
+    group_mark,
+    has_header: rng.below(3) == 0,
+    no_quotes: rng.below(4) == 0,
+  }
 }
 
 // The description of the columns, as a user would write it.

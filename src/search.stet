@@ -148,7 +148,7 @@ const text_byte: u8 = 0x80
 // The search never splits what's between a pair of quotes. But if the row keeps them as text, they
 // may be two stray ones, so it has to be the only repair of its lines without them too.
 fn quotes_hide_repair(layout: Layout, lines: [u8], fields: [Span]) -> Bool {
-  if not lines.has('"') { return false }
+  if not layout.pairs_quotes or not lines.has('"') { return false }
   if not fields.any(field => lines[field.start..field.end].has('"')) { return false }
 
   var plain = copy lines
