@@ -151,6 +151,30 @@ test "with --no-quotes, only a well-formed header has quoted fields" with scenar
   })
 }
 
+test "lines that end in CR alone are set aside, and not taken for a row or the header"
+    with scenarios {
+  with_tool("", () => {
+    write_file("columns", samples.readme)
+    mark = each("", "\u{feff}")
+    lines = "DE0001,2026-11-02,nuts,5.00\rDE0002,2026-11-02,tea,6.00" + each("", "\r")
+    result = run_command("-c columns -u bad -r report {each("", "--header")}", input: mark + lines)
+    expect result.exit_code == 1 and result.stdout == mark
+    expect read_file("bad") == lines
+    expect read_file("report") == "first_line,last_line,outcome,cost\n1,1,no_fit,\n"
+  })
+}
+
+test "an input with a CR and no LF may still be a row, a header or too long" with scenarios {
+  row = "A1,\"a\rb\",5"
+  with_tool(row, () => {
+    header = "id,\"a\rb\",value"
+    expect run_command("-c columns -u bad in").stdout == row
+    expect run_command("-c columns -u bad --header", input: header).stdout == header
+    expect run_command("-c columns -u bad -w 9 {each("", "--header")} in").stderr
+      .contains("1 too long")
+  })
+}
+
 test "an output can't replace an input or another output" with scenarios {
   with_tool("A1,a,b,5\n", () => {
     outputs = each("-u in", "-u bad -o ./in", "-u columns", "-u bad -o ./bad", "-u bad -r bad")

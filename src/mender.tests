@@ -105,6 +105,10 @@ test "line breaks inside a description are quoted" {
     == "A1,\"a\r\n\r\nb, c\",5\r\nA2,\"d\ne\",6"
 }
 
+test "a lone CR is text if the input has an LF anywhere" {
+  expect repaired(simple, "A1,a\rb,5\nA2,c\rd,6") == "A1,\"a\rb\",5\nA2,\"c\rd\",6"
+}
+
 test "a loose code doesn't make a description's last line the start of a row" {
   expect repaired("id code\ngoods text\nvalue amount", "A1,a,b,c\nNUTS,5\nA2,d\ne,6\n")
     == "A1,\"a,b,c\nNUTS\",5\nA2,\"d\ne\",6\n"
