@@ -257,6 +257,17 @@ test "the mender agrees with the model on lines that might begin a row" (seed: u
   }
 }
 
+test "the mender agrees with the model on input that has no LF" (seed: u32) {
+  var rng = random.new(seed)
+  kinds = samples.kinds(edit rng)
+  for _ in 0..10 {
+    rules = samples.rules(edit rng, kinds)
+    lines = samples.file_start(edit rng, rules) + samples.damaged_rows(edit rng, rules)
+    input = lines.first_bytes(rng.below(rules.window + 6)).replace("\n", "\r")
+    expect mend_in_steps(rules, input, 1) == model.mend(rules, input)
+  }
+}
+
 const short_rules = Rules { kinds: [:amount, :text, :amount], window: 100 }
 
 // None of these lines is a row, but each can be part of several.

@@ -38,11 +38,23 @@ data Way { written: Text = "", plain: Text = "", fields: List<Text> = [] }
 pub fn mend(rules: Rules, file: Str) -> Outcome {
   input = file.trim_prefix("\u{feff}")
   var outcome = Outcome { mended: file[..file.size - input.size] }, at = 0
+  titles = Rules { ..rules, kinds: rules.kinds.map(_ => Kind.text), no_quotes: false }
+  if input.has('\r')
+      and not input.has('\n')
+      and input.size <= rules.window
+      and valid_end(rules, input, 0) != input.size
+      and not (rules.has_header and valid_end(titles, input, 0) == input.size) {
+    return Outcome {
+      ..outcome,
+      unresolved: input,
+      report: [note(input, 0, input.size, "no_fit", none)],
+    }
+  }
+
   while at < input.size {
     first_line_end = line_end(rules, input, at)
     is_too_long = first_line_end - at > rules.window
     copied_end = if rules.has_header and at == 0 {
-      titles = Rules { ..rules, kinds: rules.kinds.map(_ => Kind.text), no_quotes: false }
       valid_end(titles, input, at) else if is_too_long { none } else { some(first_line_end) }
     } else {
       valid_end(rules, input, at)
