@@ -1,9 +1,10 @@
 # Notes
 
 ## Open questions about the spec
-These can write a wrong amount and exit with 0. The examples have a code, a text and an amount.
-- **Should a lone CR end a line?** It's text. So a file whose lines all end that way, if it's within
-  the window, can be written as one row or as the header.
+- **With `--no-quotes`, is a line that begins `"DE0002",2026-11-02,` a row of its own?** It isn't,
+  since `"DE0002"` is then no more a code than `"5.00"` is an amount. So it can be joined to a
+  damaged row above it. Counting it would set more rows aside, but a quote would no longer be
+  ordinary text.
 
 ## Rules that must always hold
 1. A row that's already valid comes out byte for byte, and is never made part of another row.
@@ -25,6 +26,9 @@ These can write a wrong amount and exit with 0. The examples have a code, a text
 - Bytes outside ASCII are text, in any encoding that extends ASCII. A byte-order mark is copied.
 - Spaces around a code, date or amount aren't trimmed, so such a value doesn't fit.
 - A quote or a lone CR in an unquoted description is text, and is quoted at no cost.
+- An input that has a CR and no LF is set aside whole as `no_fit`, unless all of it is one valid row
+  or, with `--header`, one well-formed header. Its byte-order mark is still copied, and it's
+  `too_long` if it's longer than the window.
 - A broken row's quoted field is never split. If it becomes part of a longer description, its quotes
   are kept as text and what's between them costs nothing, but the row is set aside as a tie if its
   lines would have another repair without those quotes. If the field would hide a line that's a row

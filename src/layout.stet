@@ -249,19 +249,18 @@ fn Layout.resembles_row(self, line: [u8]) -> Bool {
   false
 }
 
-// Returns where the header ends, or none if it's longer than the window.
+// Returns where the header ends, if it's well formed.
 pub fn Layout.header_end(self, input: [u8]) -> Int? {
   claim if @header_size(input) is some(size) { result == size }
   claim if result is some(end) { 0 <= end <= min(@window, input.size) }
-  claim if result is none { @is_too_long(input, 0) }
 
   titles =
     Layout(List.filled(@columns.size, Column.free_text), @separator, @window, pairs_quotes: true)
-  titles.valid_row_end(input, 0) else @first_line_end(input)
+  titles.valid_row_end(input, 0)
 }
 
 // Returns where a line that isn't a valid row ends, or none if it's longer than the window.
-fn Layout.first_line_end(self, input: [u8]) -> Int? {
+pub fn Layout.first_line_end(self, input: [u8]) -> Int? {
   claim if result is some(end) { 0 <= end <= min(@window, input.size) }
   claim if result is none { @is_too_long(input, 0) }
 

@@ -135,18 +135,29 @@ fn Mender.take_next(edit self, input: [u8], needed: Int, edit output: Output) ->
     }
     :header => {
       @stage = :rows
-      end = @layout.header_end(input) else return @take_long_line(input, edit output)
+      header_end = @layout.header_end(input)
+      if header_end is none and @has_only_cr(input) { return @take_unfit_lines(input, edit output) }
+      end = header_end
+        else @layout.first_line_end(input)
+        else return @take_long_line(input, edit output)
       output.add_copy(input[..end])
       end
     }
     :rows => {
       end = @count_valid_rows(input, needed)
+      if end == 0 and @has_only_cr(input) { return @take_unfit_lines(input, edit output) }
       if end == 0 { return @take_broken_lines(input, edit output) }
       output.add_copy(input[..end])
       end
     }
     :long_line => @set_long_line_aside(input, 0, edit output)
   }
+}
+
+// Whether this is the whole file, and its lines seem to end in CR alone. Nothing as short as a
+// window is decided until the file has ended.
+fn Mender.has_only_cr(self, input: [u8]) -> Bool {
+  @line == 1 and input.size <= @layout.window and input.has('\r') and not input.has('\n')
 }
 
 // Returns where the valid rows at the start of the input end.
@@ -209,17 +220,19 @@ fn Mender.take_broken_lines(edit self, input: [u8], edit output: Output) -> Int 
       @tie_start = @tie_start else @line
       end
     }
-    :no_fit(end) => {
-      output.set_aside(input[..end])
-
-      // Nothing says which of these lines belong together, so each has its own entry.
-      first_line = @line
-      last_line = @last_line_of(input[..end])
-      for line in first_line..=last_line { @record(:no_fit, line, line, none, edit output) }
-      end
-    }
+    :no_fit(end) => @take_unfit_lines(input[..end], edit output)
     :too_long => @take_long_line(input, edit output)
   }
+}
+
+fn Mender.take_unfit_lines(edit self, lines: [u8], edit output: Output) -> Int {
+  output.set_aside(lines)
+
+  // Nothing says which of these lines belong together, so each has its own entry.
+  first_line = @line
+  last_line = @last_line_of(lines)
+  for line in first_line..=last_line { @record(:no_fit, line, line, none, edit output) }
+  lines.size
 }
 
 fn Mender.take_long_line(edit self, input: [u8], edit output: Output) -> Int {
