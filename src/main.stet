@@ -4,7 +4,7 @@ import file_details
 import io
 import system
 import ./layout { Layout, Separator, Window }
-import ./mender { Mender }
+import ./mender { Mender, resumes_with_more }
 import ./output { Entry, Output }
 import ./pattern { Unusable }
 import ./report
@@ -138,11 +138,17 @@ fn with_report(path: Path?, fill: fn(fn([Entry]) fails io.Error) fails io.Error)
 }
 
 fn mend_all(edit mender: Mender, edit input: io.Reader, write: fn(Output) fails io.Error) {
+  require mender.is_at_start()
+
   // The lookahead is carried over to the next batch, so a batch is at least as large.
   wanted = mender.lookahead() + max(mender.lookahead(), min_batch_bytes)
   var output = Output()
   loop {
+    invariant mender.can_resume(input.buffered())
+
+    spec rest = input.buffered()
     is_last = input.fill(wanted) < wanted
+    proof resumes_with_more(mender, rest, input.buffered())
     used = mender.feed(input.buffered(), is_last, edit output)
     input.skip(used)
     write(output)

@@ -1,9 +1,11 @@
 // Divides a stream of bytes between the mended rows and the unresolved ones. It uses no ports.
-import ./layout { Layout }
+part proofs/mender
+
+import ./layout { Layout, validity_is_local }
 import ./output { Entry, Outcome, Output, Part, source }
 import ./quoting { Span }
 import ./rules
-import ./search
+import ./search { Candidate }
 import ./splits { Splits }
 
 const byte_order_mark = "\u{feff}"
@@ -18,15 +20,20 @@ pub type Mender {
   has_header: Bool,
   stage: Stage = :start,
   line: Int = 1,
-  tie_start: Int? = none,  // the first line of a tie that the next row is part of
-  counts: List<Int>,       // by Outcome: rows if they're written, and otherwise lines
+  tie_start: Int? = none,       // the first line of a tie that the next row is part of
+  tied_row: Candidate? = none,  // that row
+  counts: List<Int>,            // by Outcome: rows if they're written, and otherwise lines
 }
   claim @splits.is_for(@layout.columns)
+  claim (@tie_start is none) == (@tied_row is none)
+  claim @tied_row is none or @stage is :rows
 
 pub fn Mender.new(take layout: Layout, has_header: Bool = false) -> Mender {
   splits = Splits(layout.columns)
   Mender { layout, splits, has_header, counts: List.filled(Outcome.all.size, 0) }
 }
+
+pub fn Mender.is_at_start(self) -> Bool { @stage is :start }
 
 // Where the first row begins, if that's in this input and not after one of its line breaks.
 pub spec fn Mender.first_row(self, input: [u8]) -> Int? {
@@ -41,6 +48,16 @@ pub spec fn Mender.first_row(self, input: [u8]) -> Int? {
   }
 }
 
+// Whether the input begins with the row that an open tie goes on with.
+spec fn Mender.has_tied_row(self, input: [u8]) -> Bool {
+  if @tied_row is some(row) { row.spares_valid_rows(@layout, input) }
+}
+
+// Whether `feed` may be given this input. What it last left will do, with anything after it.
+pub spec fn Mender.can_resume(self, input: [u8]) -> Bool {
+  @tied_row is none or (@has_tied_row(input) and input.size > 2 * @layout.window)
+}
+
 // How many bytes one decision can depend on.
 pub fn Mender.lookahead(self) -> Int { search.lookahead(@layout) }
 
@@ -48,6 +65,8 @@ pub fn Mender.lookahead(self) -> Int { search.lookahead(@layout) }
 // caller passes the rest again, with more after it. Less than the lookahead is left, and nothing if
 // `is_last`. The output doesn't depend on how the input is divided among calls.
 pub fn Mender.feed(edit self, input: [u8], is_last: Bool, edit output: Output) -> Int {
+  proved require @can_resume(input)
+
   // Each byte that's taken goes to one of the two files, once and in order.
   claim 0 <= result <= input.size and source(output.parts) == input[..result]
   claim if is_last { result == input.size } else { input.size - result < @lookahead() }
@@ -62,6 +81,7 @@ pub fn Mender.feed(edit self, input: [u8], is_last: Bool, edit output: Output) -
   // Those rules carry over to the next call. Each row was judged with more than a window in view,
   // so later input can't change whether it's valid (`layout.validity_is_local`).
   claim identical(@layout, old @layout) and @has_header == old @has_header
+  claim @can_resume(input[result..])
   claim if @stage is :start {
     old @stage is :start and result == 0
   } else if rules.may_begin_row(input, first_row, result) {
@@ -79,6 +99,7 @@ pub fn Mender.feed(edit self, input: [u8], is_last: Bool, edit output: Output) -
     // Each pass adds one part, which keeps to the rules.
     invariant rules.are_kept(@layout, input, first_row, output.parts)
     invariant 0 <= at <= input.size and source(output.parts) == input[..at]
+    invariant @has_tied_row(input[at..]) and (is_last or @can_resume(input[at..]))
     invariant if @stage is :start {
       old @stage is :start and at == 0
     } else {
@@ -106,9 +127,10 @@ spec fn adds_part(before: [Part], after: [Part], input: [u8], size: Int) -> Bool
 simd fn count_line_breaks(bytes: [u8]) -> Int { bytes.count(byte => byte == '\n') }
 
 fn Mender.take_next(edit self, input: [u8], needed: Int, edit output: Output) -> Int {
-  proved require 1 <= needed <= input.size
+  proved require 1 <= needed <= input.size and @has_tied_row(input)
 
   claim adds_part(old output.parts, output.parts, input, result)
+  claim @tied_row is none or (@has_tied_row(input[result..]) and result <= @layout.window)
   claim identical(@layout, old @layout) and @has_header == old @has_header
   claim if output.parts.last() is some(part) {
     rules.is_allowed(@layout, input, (old self).first_row(input) == 0, part)
@@ -143,6 +165,7 @@ fn Mender.take_next(edit self, input: [u8], needed: Int, edit output: Output) ->
       output.add_copy(input[..end])
       end
     }
+    :rows if @tied_row is not none => @take_broken_lines(input, edit output)
     :rows => {
       end = @count_valid_rows(input, needed)
       if end == 0 and @has_only_cr(input) { return @take_unfit_lines(input, edit output) }
@@ -182,8 +205,10 @@ fn Mender.count_valid_rows(edit self, input: [u8], needed: Int) -> Int {
 
 fn Mender.take_broken_lines(edit self, input: [u8], edit output: Output) -> Int {
   proved require input.size > 0 and @stage is :rows and @layout.valid_size(input) is none
+  proved require @has_tied_row(input)
 
   claim adds_part(old output.parts, output.parts, input, result)
+  claim @tied_row is none or (@has_tied_row(input[result..]) and result <= @layout.window)
   claim identical(@layout, old @layout) and @has_header == old @has_header
   claim if output.parts.last() is some(part) { rules.is_allowed(@layout, input, true, part) }
   claim @stage is :rows or (@stage is :long_line and result > 0 and input[result - 1] != '\n')
@@ -192,18 +217,21 @@ fn Mender.take_broken_lines(edit self, input: [u8], edit output: Output) -> Int 
   }
 
   // Only a repair is written. Any other verdict, such as a tie, leaves the bytes as they were.
-  claim every search.decide(_, _, _, _, _) returned verdict {
+  claim every search.decide(_, _, _, _) returned verdict {
     if verdict is not :repair(_, _) { output.parts.last()?.fate == :set_aside }
   }
 
-  claim every search.decide(_, _, _, _, _) returned verdict {
-    (if verdict is :tie(_, end) { result == end })
-      and if verdict is :tie_goes_on(end) { result == end and @tie_start is not none }
-  }
-
+  claim every search.decide(_, _, _, _) returned verdict { @has_followed(verdict, result) }
+  claim every search.follow_tie(_, _, _, _) returned verdict { @has_followed(verdict, result) }
   claim if old @tie_start is not none { output.parts.last()?.fate == :set_aside }
 
-  match search.decide(@layout, input, @tie_start is not none, edit @splits, edit @fields) {
+  decided = if @tied_row is some(row) {
+    search.follow_tie(@layout, input, row, edit @splits)
+  } else {
+    search.decide(@layout, input, edit @splits, edit @fields)
+  }
+
+  match decided {
     :repair(split, end) => {
       output.add_repair(input[..end], @fields)
       @record(:repaired, @line, @last_line_of(input[..end]), split.cost, edit output)
@@ -212,17 +240,26 @@ fn Mender.take_broken_lines(edit self, input: [u8], edit output: Output) -> Int 
     :tie(cost, end) => {
       output.set_aside(input[..end])
       first_line = @tie_start.take() else @line
+      @tied_row = none
       @record(:tie, first_line, @last_line_of(input[..end]), cost, edit output)
       end
     }
-    :tie_goes_on(end) => {
+    :tie_goes_on(end, rival) => {
       output.set_aside(input[..end])
       @tie_start = @tie_start else @line
+      @tied_row = rival
       end
     }
     :no_fit(end) => @take_unfit_lines(input[..end], edit output)
     :too_long => @take_long_line(input, edit output)
   }
+}
+
+// If the verdict is a tie, whether its lines were taken, and any row that it goes on with was
+// noted.
+spec fn Mender.has_followed(self, verdict: search.Verdict, taken: Int) -> Bool {
+  (if verdict is :tie(_, end) { taken == end })
+    and if verdict is :tie_goes_on(end, rival) { taken == end and @tied_row == rival }
 }
 
 fn Mender.take_unfit_lines(edit self, lines: [u8], edit output: Output) -> Int {
@@ -236,6 +273,8 @@ fn Mender.take_unfit_lines(edit self, lines: [u8], edit output: Output) -> Int {
 }
 
 fn Mender.take_long_line(edit self, input: [u8], edit output: Output) -> Int {
+  proved require @tied_row is none
+
   end = @set_long_line_aside(input, @layout.window, edit output)
   @record(:too_long, @line, @last_line_of(input[..end]), none, edit output)
   end
@@ -243,6 +282,8 @@ fn Mender.take_long_line(edit self, input: [u8], edit output: Output) -> Int {
 
 // The line ends at the first line break at or after `from`, which may not have been read yet.
 fn Mender.set_long_line_aside(edit self, input: [u8], from: Int, edit output: Output) -> Int {
+  proved require @tied_row is none
+
   line_break = input[from..].find('\n')
   @stage = if line_break is none { :long_line } else { :rows }
   end = if line_break is some(offset) { from + offset + 1 } else { input.size }

@@ -301,6 +301,19 @@ test "the mender agrees with the model on runs of ties" (seed: u32) {
   }
 }
 
+test "a tie takes in all of its lines, wherever a batch ends" {
+  tied = "A1,5\nA2,6\nA3,7\nA4,8\nA5,9\n"
+  valid = "A6,tea,10\n".repeat(each(1, 5))
+  input = tied + valid
+  var mender = Mender(Layout(schema.parse(loose), ',', 10)), first = Output(), second = Output()
+  used = mender.feed(input[..each(0..=input.size)], false, edit first)
+  expect used + mender.feed(input[used..], true, edit second) == input.size
+  expect first.unresolved + second.unresolved == tied.bytes
+  expect first.mended + second.mended == valid.bytes
+  expect first.entries + second.entries
+    == [Entry { first_line: 1, last_line: 5, outcome: :tie, cost: 1 }]
+}
+
 test "a run of ties that's longer than the lookahead has one entry in the report" {
   input = "1,1\n".repeat(1001)
   expect mend_in_steps(short_rules, input, 7) == model.Outcome {

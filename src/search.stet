@@ -9,15 +9,28 @@ import ./splits { Split, Splits, is_best, untied_is_only_row }
 pub type Verdict =
   | repair(Split, end: Int)
   | tie(cost: Int, end: Int)
-  | tie_goes_on(end: Int)  // The row that begins at `end` is part of the tie.
+  | tie_goes_on(end: Int, Candidate)  // That repair begins at `end`, and is part of the tie.
   | no_fit(end: Int)
   | too_long  // The first line has no end within the window.
+
+// A repair that's yet to be weighed against its rivals.
+pub data Candidate { size: Int, cost: Int }
+
+// Its lines are at the start of the input, and no valid row begins at any of them.
+pub spec fn Candidate.spares_valid_rows(self, layout: Layout, input: [u8]) -> Bool {
+  0 < @size <= min(layout.window, input.size)
+    and layout.valid_size(input) is none
+    and layout.has_no_own_row(input, 1, @size)
+}
 
 // The lines that were decided have no valid row inside them, and are at most two windows long.
 pub spec fn Verdict.spares_valid_rows(self, layout: Layout, input: [u8]) -> Bool {
   match self {
-    :repair(_, end) | :tie(_, end) | :tie_goes_on(end) | :no_fit(end) =>
+    :repair(_, end) | :tie(_, end) | :no_fit(end) =>
       0 <= end <= min(2 * layout.window, input.size) and layout.has_no_own_row(input, 1, end)
+    :tie_goes_on(end, rival) => 0 <= end <= min(layout.window, input.size)
+      and layout.has_no_own_row(input, 1, end)
+      and rival.spares_valid_rows(layout, input[end..])
     :too_long => layout.is_too_long(input, 0)
   }
 }
@@ -34,16 +47,15 @@ pub fn lookahead(layout: Layout) -> Int { 4 * layout.window + 2 }
 //
 // A row may begin at each line, and all of them are followed in one pass. Starting over at each
 // line would take a window's work for every line of a file that doesn't fit its columns.
-//
-// A row `is_in_tie` if the verdict before it was `:tie_goes_on`.
 pub fn decide(
   layout: Layout,
   input: [u8],
-  is_in_tie: Bool,
   edit splits: Splits,
   edit fields: List<Span>,
 ) -> Verdict {
-  proved require input.size > 0 and splits.is_for(layout.columns)
+  proved require input.size > 0
+    and layout.valid_size(input) is none
+    and splits.is_for(layout.columns)
 
   claim splits.is_for(layout.columns)
   claim result.spares_valid_rows(layout, input)
@@ -54,7 +66,6 @@ pub fn decide(
 
   // A row that could be repaired in another way, at the same cost or less, is never repaired.
   claim if result is :repair(split, _) { readings.is_only_row(layout, input, split.steps) }
-  claim if is_in_tie { result is not :repair(_, _) }
   claim if result is :repair(_, end) {
     every field in fields { not numbers.cuts_number(layout, input[..end], field) }
   }
@@ -73,15 +84,20 @@ pub fn decide(
 
       // The row outdoes every other way to split these lines, so any other would have tied it.
       proof untied_is_only_row(splits, layout, input, row, line.end)
-      verdict = weigh_rivals(layout, input, row, line.end, first.end, is_in_tie, edit splits)
-      :repair(_, end) = verdict else return verdict
-      splits.list_quoted(row, edit fields)
-      lines = input[..end]
-      if numbers.cuts_any(layout, lines, fields) or quotes_hide_repair(layout, lines, fields) {
-        return :tie(row.cost, end)
+      candidate = Candidate { size: line.end, cost: row.cost }
+      if weigh_rivals(layout, input, candidate, line.end, first.end, edit splits) is some(verdict) {
+        return verdict
       }
 
-      return verdict
+      lines = input[..line.end]
+      splits.list_quoted(row, edit fields)
+      if row.is_tied
+          or numbers.cuts_any(layout, lines, fields)
+          or quotes_hide_repair(layout, lines, fields) {
+        return :tie(row.cost, line.end)
+      }
+
+      return :repair(row, line.end)
     }
 
     oldest = splits.live.min_by(split => split.row_start)?.row_start else line.end
@@ -90,56 +106,93 @@ pub fn decide(
   }
 }
 
+// Gives the verdict that comes after `:tie_goes_on`. The row's lines are read again, but only to
+// find its own rivals.
+pub fn follow_tie(layout: Layout, input: [u8], row: Candidate, edit splits: Splits) -> Verdict {
+  proved require row.spares_valid_rows(layout, input) and splits.is_for(layout.columns)
+
+  claim splits.is_for(layout.columns)
+  claim result.spares_valid_rows(layout, input)
+  claim result is :tie(_, _) | :tie_goes_on(_, _)
+
+  splits.clear()
+  first = read_line(layout, input, 0, edit splits) else panic("a row fits in the window")
+  weigh_rivals(layout, input, row, first.end, none, edit splits) else :tie(row.cost, row.size)
+}
+
 // A rival is a row that begins at one of this row's later lines. Only one of them can be written.
+// This reads on from the offset `from`, and returns none if each rival costs more.
 //
 // A rival that ties may have rivals of its own, in a run that's longer than any window. So the
 // verdict stops where that rival begins, and the next one takes the tie further.
 fn weigh_rivals(
   layout: Layout,
   input: [u8],
-  row: Split,
-  end: Int,
-  first_line_end: Int,
-  is_in_tie: Bool,
+  row: Candidate,
+  from: Int,
+  first_line_end: Int?,  // or none if the row is in a tie, which a cheaper rival then joins
   edit splits: Splits,
-) -> Verdict {
-  proved require 0 <= first_line_end <= end <= min(layout.window, input.size)
-  proved require layout.has_no_own_row(input, 1, end) and splits.are_current(layout, input, end)
-  proved require splits.miss_nothing(layout, input)
+) -> Verdict? {
+  proved require 0 < from <= min(layout.window, input.size)
+    and row.size <= min(layout.window, input.size)
+  proved require if first_line_end is some(end) { 0 <= end <= row.size }
+  proved require layout.has_no_own_row(input, 1, max(row.size, from))
+  proved require splits.are_current(layout, input, from) and splits.miss_nothing(layout, input)
+  proved require is_line_start(input, from) and layout.valid_size(input) is none
 
-  claim result.spares_valid_rows(layout, input) and splits.extends(old splits)
-  claim if result is :repair(split, split_end) {
-    split == row and split_end == end and not row.is_tied and not is_in_tie
+  claim splits.extends(old splits)
+  claim if result is some(verdict) {
+    verdict.spares_valid_rows(layout, input)
+      and (verdict is :tie_goes_on(_, _) or (verdict is :no_fit(end) and end == first_line_end))
   }
 
-  // A tie takes in the whole row, or goes on from one of its lines.
-  claim if result is :tie(cost, tie_end) { cost == row.cost and tie_end == end }
-  claim if result is :tie_goes_on(rival_start) { rival_start < end }
+  // A tie goes on from one of the row's lines.
+  claim if result is some(:tie_goes_on(start, _)) { start < row.size }
 
   // The row isn't repaired if a rival was found that costs the same or less.
-  claim if result is :repair(_, _) {
+  claim if result is none and from >= row.size {
     every read_continuation(_, _, _, _) returned line {
-      if line?.row is some(rival) and rival.row_start < end { rival.cost > row.cost }
+      if line?.row is some(rival) and rival.row_start < row.size { rival.cost > row.cost }
     }
   }
 
-  var at = end, tied_rival_start: Int? = none
-  while splits.live.any(split => 0 < split.row_start < end and split.cost <= row.cost) {
-    // Until a tie is noted, each rival so far has cost more.
-    invariant tied_rival_start is not none or every read_continuation(_, _, _, _) returned earlier {
-      if earlier?.row is some(rival) and rival.row_start < end { rival.cost > row.cost }
+  var at = from, tie: Verdict? = none
+  while at < row.size
+      or splits.live.any(split => 0 < split.row_start < row.size and split.cost <= row.cost) {
+    invariant from <= at <= input.size
+      and is_line_start(input, at)
+      and layout.has_no_own_row(input, 1, at)
+    invariant if tie is some(verdict) {
+      verdict is :tie_goes_on(start, _)
+        and start < row.size
+        and verdict.spares_valid_rows(layout, input)
     }
+
+    // Until a tie is noted, each rival so far has cost more.
+    invariant tie is not none
+      or from < row.size
+      or every read_continuation(_, _, _, _) returned earlier {
+        if earlier?.row is some(rival) and rival.row_start < row.size { rival.cost > row.cost }
+      }
 
     line = read_continuation(layout, input, at, edit splits) else break
     at = line.end
+    if at <= row.size { continue }
+
     rival = line.row else continue
-    if rival.row_start >= end { break }  // Any rival that's left would have this row inside it.
-    if rival.cost < row.cost and not is_in_tie { return :no_fit(first_line_end) }
-    if rival.cost <= row.cost and tied_rival_start is none { tied_rival_start = rival.row_start }
+
+    // Any rival that's left would have this row inside it.
+    if rival.row_start >= row.size { break }
+    if rival.cost < row.cost and first_line_end is some(end) { return :no_fit(end) }
+    if rival.cost <= row.cost and tie is none {
+      tie = :tie_goes_on(rival.row_start, Candidate {
+        size: at - rival.row_start,
+        cost: rival.cost,
+      })
+    }
   }
 
-  if tied_rival_start is some(start) { return :tie_goes_on(start) }
-  if row.is_tied or is_in_tie { :tie(row.cost, end) } else { :repair(row, end) }
+  tie
 }
 
 // Any byte outside ASCII is text, and fits no typed column.
@@ -179,7 +232,7 @@ fn has_one_repair(layout: Layout, lines: [u8]) -> Bool {
 // Like `read_line`, but also returns none if no line is there that could continue a row.
 fn read_continuation(layout: Layout, input: [u8], start: Int, edit splits: Splits) -> Line? {
   proved require 0 <= start <= input.size and splits.are_current(layout, input, start)
-  proved require splits.miss_nothing(layout, input)
+  proved require is_line_start(input, start) and splits.miss_nothing(layout, input)
 
   claim splits.extends(old splits)
   claim if result is some(line) and is_best(none, layout, input, old splits.pieces) {
@@ -200,7 +253,7 @@ fn read_continuation(layout: Layout, input: [u8], start: Int, edit splits: Split
 // line is longer than the window.
 fn read_line(layout: Layout, input: [u8], start: Int, edit splits: Splits) -> Line? {
   proved require 0 <= start < input.size and splits.are_current(layout, input, start)
-  proved require start == 0 or splits.miss_nothing(layout, input)
+  proved require start == 0 or (is_line_start(input, start) and splits.miss_nothing(layout, input))
 
   claim splits.extends(old splits)
   claim if result is some(line) and is_best(none, layout, input, old splits.pieces) {
@@ -229,7 +282,13 @@ fn read_line(layout: Layout, input: [u8], start: Int, edit splits: Splits) -> Li
 }
 
 spec fn Line.is_reached(self, layout: Layout, input: [u8], splits: Splits) -> Bool {
-  splits.are_current(layout, input, @end)
+  is_line_start(input, @end)
+    and splits.are_current(layout, input, @end)
     and splits.miss_nothing(layout, input)
     and if @row is some(row) { splits.is_finished(layout, input, row, @end) }
+}
+
+// The end of the input counts too.
+spec fn is_line_start(input: [u8], at: Int) -> Bool {
+  at == input.size or input.get(at - 1) == '\n'
 }

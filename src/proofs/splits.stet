@@ -23,6 +23,7 @@ pub spec fn Splits.is_sound(self, layout: Layout, input: [u8], split: Split) -> 
 // Whether the split is sound, and has been carried over all the pieces, which end at `at`.
 pub spec fn Splits.is_current(self, layout: Layout, input: [u8], split: Split, at: Int) -> Bool {
   split.is_open(layout, at)
+    and (split.row_start == 0 or input.get(split.row_start - 1) == '\n')
     and @is_sound(layout, input, split)
     and if split.row_start == 0 {
       pieces_of(split.steps) == @pieces and end_of(split.steps) == at

@@ -1,0 +1,20 @@
+part of mender
+
+// Each of a tied row's lines was judged with more than a window in view.
+pub proof fn resumes_with_more(mender: Mender, rest: [u8], input: [u8]) {
+  require mender.can_resume(rest) and rest.is_prefix_of(input)
+  claim mender.can_resume(input)
+
+  if mender.tied_row is some(row) {
+    validity_is_local(mender.layout, rest, input[rest.size..])
+    prove rest + input[rest.size..] == input
+    prove every at in 1..row.size {
+      mender.layout.is_own_row(input[at..]) == mender.layout.is_own_row(rest[at..])
+    } by {
+      validity_is_local(mender.layout, rest[at..], input[rest.size..])
+      prove rest[at..] + input[rest.size..] == input[at..]
+      prove rest[at..].first_items(mender.layout.window)
+        == input[at..].first_items(mender.layout.window)
+    }
+  }
+}
