@@ -48,6 +48,9 @@ pub spec fn Mender.first_row(self, input: [u8]) -> Int? {
   }
 }
 
+// How many of the undecided bytes an open tie has to take in.
+pub spec fn Mender.tied_size(self) -> Int { @tied_row?.size else 0 }
+
 // Whether the input begins with the row that an open tie goes on with.
 spec fn Mender.has_tied_row(self, input: [u8]) -> Bool {
   if @tied_row is some(row) { row.spares_valid_rows(@layout, input) }
@@ -78,6 +81,11 @@ pub fn Mender.feed(edit self, input: [u8], is_last: Bool, edit output: Output) -
   spec first_row = (old self).first_row(input)
   claim rules.are_kept(@layout, input, first_row, output.parts)
 
+  // A tie takes in all the lines that it has reached, in this call or in later ones.
+  spec tied = (old self).tied_size()
+  claim rules.keep_ties_whole(tied, output.parts)
+  claim @tied_size() == rules.tied_after(tied, output.parts) <= input.size - result
+
   // Those rules carry over to the next call. Each row was judged with more than a window in view,
   // so later input can't change whether it's valid (`layout.validity_is_local`).
   claim identical(@layout, old @layout) and @has_header == old @has_header
@@ -99,6 +107,8 @@ pub fn Mender.feed(edit self, input: [u8], is_last: Bool, edit output: Output) -
     // Each pass adds one part, which keeps to the rules.
     invariant rules.are_kept(@layout, input, first_row, output.parts)
     invariant 0 <= at <= input.size and source(output.parts) == input[..at]
+    invariant rules.keep_ties_whole(tied, output.parts)
+    invariant @tied_size() == rules.tied_after(tied, output.parts)
     invariant @has_tied_row(input[at..]) and (is_last or @can_resume(input[at..]))
     invariant if @stage is :start {
       old @stage is :start and at == 0
@@ -124,12 +134,20 @@ spec fn adds_part(before: [Part], after: [Part], input: [u8], size: Int) -> Bool
     and part.bytes == input[..size]
 }
 
+// Whether the last part goes on with a tie that had `open` bytes left, and the rest is noted.
+spec fn Mender.carries_tie(self, open: Int, parts: [Part]) -> Bool {
+  parts.last() is some(part)
+    and rules.ties_in(part, open)
+    and @tied_size() == rules.tied_after(open, parts)
+}
+
 simd fn count_line_breaks(bytes: [u8]) -> Int { bytes.count(byte => byte == '\n') }
 
 fn Mender.take_next(edit self, input: [u8], needed: Int, edit output: Output) -> Int {
   proved require 1 <= needed <= input.size and @has_tied_row(input)
 
   claim adds_part(old output.parts, output.parts, input, result)
+  claim @carries_tie((old self).tied_size(), output.parts)
   claim @tied_row is none or (@has_tied_row(input[result..]) and result <= @layout.window)
   claim identical(@layout, old @layout) and @has_header == old @has_header
   claim if output.parts.last() is some(part) {
@@ -208,6 +226,7 @@ fn Mender.take_broken_lines(edit self, input: [u8], edit output: Output) -> Int 
   proved require @has_tied_row(input)
 
   claim adds_part(old output.parts, output.parts, input, result)
+  claim @carries_tie((old self).tied_size(), output.parts)
   claim @tied_row is none or (@has_tied_row(input[result..]) and result <= @layout.window)
   claim identical(@layout, old @layout) and @has_header == old @has_header
   claim if output.parts.last() is some(part) { rules.is_allowed(@layout, input, true, part) }
@@ -218,12 +237,12 @@ fn Mender.take_broken_lines(edit self, input: [u8], edit output: Output) -> Int 
 
   // Only a repair is written. Any other verdict, such as a tie, leaves the bytes as they were.
   claim every search.decide(_, _, _, _) returned verdict {
-    if verdict is not :repair(_, _) { output.parts.last()?.fate == :set_aside }
+    if verdict is not :repair(_, _) { output.parts.last()?.fate is some(:tied(_) | :set_aside) }
   }
 
   claim every search.decide(_, _, _, _) returned verdict { @has_followed(verdict, result) }
   claim every search.follow_tie(_, _, _, _) returned verdict { @has_followed(verdict, result) }
-  claim if old @tie_start is not none { output.parts.last()?.fate == :set_aside }
+  claim if old @tie_start is not none { output.parts.last()?.fate is some(:tied(_)) }
 
   decided = if @tied_row is some(row) {
     search.follow_tie(@layout, input, row, edit @splits)
@@ -238,14 +257,14 @@ fn Mender.take_broken_lines(edit self, input: [u8], edit output: Output) -> Int 
       end
     }
     :tie(cost, end) => {
-      output.set_aside(input[..end])
+      output.add_tie(input[..end], 0)
       first_line = @tie_start.take() else @line
       @tied_row = none
       @record(:tie, first_line, @last_line_of(input[..end]), cost, edit output)
       end
     }
     :tie_goes_on(end, rival) => {
-      output.set_aside(input[..end])
+      output.add_tie(input[..end], rival.size)
       @tie_start = @tie_start else @line
       @tied_row = rival
       end
@@ -255,8 +274,7 @@ fn Mender.take_broken_lines(edit self, input: [u8], edit output: Output) -> Int 
   }
 }
 
-// If the verdict is a tie, whether its lines were taken, and any row that it goes on with was
-// noted.
+// For a tie, whether its lines were taken, and any row that it goes on with was noted.
 spec fn Mender.has_followed(self, verdict: search.Verdict, taken: Int) -> Bool {
   (if verdict is :tie(_, end) { taken == end })
     and if verdict is :tie_goes_on(end, rival) { taken == end and @tied_row == rival }

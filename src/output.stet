@@ -14,18 +14,23 @@ pub data Entry { first_line: Int, last_line: Int, outcome: Outcome, cost: Int? }
 
 // Some bytes of the input, and what was done with them.
 pub spec data Part { bytes: List<u8>, fate: Fate }
-pub spec type Fate = copied | repaired(List<Span>) | set_aside
+
+pub spec type Fate =
+  | copied
+  | repaired(List<Span>)
+  | tied(rest: Int)  // It's set aside in a tie, which also takes in this many bytes after it.
+  | set_aside
 
 pub spec fn mended_bytes(part: Part) -> [u8] {
   match part.fate {
     :copied => part.bytes
     :repaired(spans) => quoting.with_quotes(part.bytes, spans)
-    :set_aside => []
+    :tied(_) | :set_aside => []
   }
 }
 
 pub spec fn unresolved_bytes(part: Part) -> [u8] {
-  if part.fate is :set_aside { part.bytes } else { [] }
+  if part.fate is :tied(_) | :set_aside { part.bytes } else { [] }
 }
 
 // The input that the parts came from.
@@ -71,4 +76,11 @@ pub fn Output.set_aside(edit self, bytes: [u8]) {
 
   @unresolved.extend(bytes)
   @parts = proof_only(@parts + [Part { bytes, fate: :set_aside }])
+}
+
+pub fn Output.add_tie(edit self, bytes: [u8], rest: Int) {
+  claim @parts == old @parts + [Part { bytes, fate: :tied(rest) }]
+
+  @unresolved.extend(bytes)
+  @parts = proof_only(@parts + [Part { bytes, fate: :tied(rest) }])
 }

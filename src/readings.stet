@@ -63,6 +63,11 @@ pub spec fn is_row(layout: Layout, input: [u8], steps: [Step]) -> Bool {
     and reading.end <= layout.window
 }
 
+// The size of the row that the steps make, if they make one.
+pub spec fn row_size(layout: Layout, input: [u8], steps: [Step]) -> Int? {
+  if is_row(layout, input, steps) { read(layout, input, steps)?.end } else { none }
+}
+
 pub spec fn pieces_of(steps: [Step]) -> [Piece] { steps.map(step => step.piece) }
 
 // Whether quoting these spans of the input's first `size` bytes makes a row of them.

@@ -29,8 +29,26 @@ pub spec fn is_allowed(layout: Layout, rest: [u8], begins_row: Bool, part: Part)
     :repaired(spans) => spares_valid_rows(layout, rest, begins_row, size)
       and is_only_repair(layout, rest, size, spans)
       and every span in spans { not cuts_number(layout, part.bytes, span) }
-    :set_aside => spares_valid_rows(layout, rest, begins_row, size)
+    :tied(_) | :set_aside => spares_valid_rows(layout, rest, begins_row, size)
   }
+}
+
+// Whether no tie stops short. One that was open before the parts had `open` bytes yet to take in.
+pub spec fn keep_ties_whole(open: Int, parts: [Part]) -> Bool {
+  last = parts.last() else return true
+  earlier = parts[..parts.size - 1]
+  keep_ties_whole(open, earlier) and ties_in(last, tied_after(open, earlier))
+}
+
+// How many of the bytes after these parts a tie has yet to take in.
+pub spec fn tied_after(open: Int, parts: [Part]) -> Int {
+  last = parts.last() else return open
+  if last.fate is :tied(rest) { rest } else { 0 }
+}
+
+// Whether `size` bytes, from the start of the part, are in one tie.
+pub spec fn ties_in(part: Part, size: Int) -> Bool {
+  size == 0 or (part.fate is :tied(rest) and part.bytes.size + rest >= size)
 }
 
 // Whether no valid row begins in the first `size` bytes, at their first line or at any other. Nor

@@ -35,6 +35,15 @@ pub spec fn Verdict.spares_valid_rows(self, layout: Layout, input: [u8]) -> Bool
   }
 }
 
+// How many bytes a tie takes in at the least, or none if the verdict isn't a tie.
+pub spec fn Verdict.tie_size(self) -> Int? {
+  match self {
+    :tie(_, end) => end
+    :tie_goes_on(end, rival) => end + rival.size
+    else => none
+  }
+}
+
 // Where a line ends, and the cheapest row that ends with it.
 type Line { end: Int, row: Split? }
 
@@ -68,6 +77,23 @@ pub fn decide(
   claim if result is :repair(split, _) { readings.is_only_row(layout, input, split.steps) }
   claim if result is :repair(_, end) {
     every field in fields { not numbers.cuts_number(layout, input[..end], field) }
+  }
+
+  // The rivals are always weighed before a repair, and a verdict that they give stands.
+  claim if result is :repair(_, _) { weigh_rivals returned none }
+  claim every weigh_rivals(_, _, _, _, _, _) returned verdict {
+    verdict is none or verdict == result
+  }
+
+  // A tie takes in every line of its first repair.
+  claim if result.tie_size() is some(size) {
+    any way: readings.Way {
+      readings.row_size(layout, input, way.steps) is some(row_size)
+        and row_size <= size
+        and if result is :tie(cost, end) {
+          end == row_size and cost == way.steps.size - layout.columns.size
+        }
+    }
   }
 
   splits.clear()
@@ -113,7 +139,8 @@ pub fn follow_tie(layout: Layout, input: [u8], row: Candidate, edit splits: Spli
 
   claim splits.is_for(layout.columns)
   claim result.spares_valid_rows(layout, input)
-  claim result is :tie(_, _) | :tie_goes_on(_, _)
+  claim result.tie_size() is some(size) and size >= row.size
+  claim if result is :tie(cost, end) { cost == row.cost and end == row.size }
 
   splits.clear()
   first = read_line(layout, input, 0, edit splits) else panic("a row fits in the window")
@@ -146,8 +173,8 @@ fn weigh_rivals(
       and (verdict is :tie_goes_on(_, _) or (verdict is :no_fit(end) and end == first_line_end))
   }
 
-  // A tie goes on from one of the row's lines.
-  claim if result is some(:tie_goes_on(start, _)) { start < row.size }
+  // A tie goes on from one of the row's lines, and takes in all of them.
+  claim if result is some(:tie_goes_on(start, rival)) { start < row.size < start + rival.size }
 
   // The row isn't repaired if a rival was found that costs the same or less.
   claim if result is none and from >= row.size {
@@ -163,8 +190,8 @@ fn weigh_rivals(
       and is_line_start(input, at)
       and layout.has_no_own_row(input, 1, at)
     invariant if tie is some(verdict) {
-      verdict is :tie_goes_on(start, _)
-        and start < row.size
+      verdict is :tie_goes_on(start, rival)
+        and start < row.size < start + rival.size
         and verdict.spares_valid_rows(layout, input)
     }
 
