@@ -144,6 +144,7 @@ fn mend_all(edit mender: Mender, edit input: io.Reader, write: fn(Output) fails 
   wanted = mender.lookahead() + max(mender.lookahead(), min_batch_bytes)
   var output = Output()
   loop {
+    // What the mender left is still at the front of the buffer.
     invariant mender.can_resume(input.buffered())
 
     spec rest = input.buffered()

@@ -107,7 +107,6 @@ pub fn Mender.feed(edit self, input: [u8], is_last: Bool, edit output: Output) -
     // Each pass adds one part, which keeps to the rules.
     invariant rules.are_kept(@layout, input, first_row, output.parts)
     invariant 0 <= at <= input.size and source(output.parts) == input[..at]
-    invariant rules.keep_ties_whole(tied, output.parts)
     invariant @tied_size() == rules.tied_after(tied, output.parts)
     invariant @has_tied_row(input[at..]) and (is_last or @can_resume(input[at..]))
     invariant if @stage is :start {

@@ -189,11 +189,6 @@ fn weigh_rivals(
     invariant from <= at <= input.size
       and is_line_start(input, at)
       and layout.has_no_own_row(input, 1, at)
-    invariant if tie is some(verdict) {
-      verdict is :tie_goes_on(start, rival)
-        and start < row.size < start + rival.size
-        and verdict.spares_valid_rows(layout, input)
-    }
 
     // Until a tie is noted, each rival so far has cost more.
     invariant tie is not none

@@ -7,14 +7,10 @@ pub proof fn resumes_with_more(mender: Mender, rest: [u8], input: [u8]) {
 
   if mender.tied_row is some(row) {
     validity_is_local(mender.layout, rest, input[rest.size..])
-    prove rest + input[rest.size..] == input
     prove every at in 1..row.size {
       mender.layout.is_own_row(input[at..]) == mender.layout.is_own_row(rest[at..])
     } by {
       validity_is_local(mender.layout, rest[at..], input[rest.size..])
-      prove rest[at..] + input[rest.size..] == input[at..]
-      prove rest[at..].first_items(mender.layout.window)
-        == input[at..].first_items(mender.layout.window)
     }
   }
 }
