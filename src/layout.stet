@@ -189,6 +189,11 @@ pub fn Layout.begins_own_row(self, input: [u8], start: Int) -> Bool {
 fn Layout.begins_like_row(self, bytes: [u8]) -> Bool {
   claim result == @completes(Lead {}, bytes)
 
+  // Most of a description's lines fail at their first byte, and needn't pay for a list.
+  if @columns[0] is :typed(values, _) and bytes.first() is some(byte) and not @stops.has(byte) {
+    if values.step(recognizer.start, byte) == recognizer.dead { return false }
+  }
+
   var leads: List<Lead> = [Lead {}], at = 0
   while not leads.is_empty() {
     invariant 0 <= at <= bytes.size
