@@ -1,16 +1,14 @@
 # Notes
 
 ## Open questions about the spec
-- **With `--no-quotes`, is a line that begins `"DE0002",2026-11-02,` a row of its own?** It isn't,
-  since `"DE0002"` is then no more a code than `"5.00"` is an amount. So it can be joined to a
-  damaged row above it. Counting it would set more rows aside, but a quote would no longer be
-  ordinary text.
+None.
 
 ## Rules that must always hold
-1. A row that's already valid comes out byte for byte, and is never made part of another row.
+1. A row that's already valid comes out byte for byte, whatever limits it breaks, and is never made
+   part of another row.
 2. A repair only adds quotes, so no digit of any amount ever changes.
 3. When two repairs tie for the lowest cost, neither is written, and the row is set aside with its
-   original bytes.
+   original bytes. A split that's dropped for breaking a limit isn't a repair.
 4. A repair that's written is the cheapest one, and each of its values fits its column.
 5. Nothing is lost or written twice. Every byte of the input goes, in order, to the mended rows or
    to the unresolved ones.
@@ -18,6 +16,9 @@
    are described below.
 7. With `--no-quotes`, a quote never decides where a row's field ends.
 8. Memory is set by the window and the columns, however large or damaged the input is.
+9. Limits never decide a code, date or amount, or which lines make a row. A row that's repaired
+   without limits is, with them, written identically or set aside.
+10. A repair that's written keeps every limit, and is the only split of its lines that does.
 
 ## Other rules
 - A row is valid if it's quoted as in RFC 4180, has a fitting value for each column, and fits in the
@@ -49,11 +50,26 @@
 - However few fields it has, a line is also a row of its own if it begins with a fitting value,
   quoted or not, and a separator for every column before the first text. One of those values has to
   be a nonempty date, or a nonempty code with a pattern.
+- With `--no-quotes`, `"DE0002"` isn't a code, so it doesn't begin a row, and its line can be joined
+  to the one above.
 - Of two repairs that share a line, the cheaper is written, and both are set aside if they tie. A
   tie goes on through each later repair that shares a line with its last one and costs no more, and
   has one entry in the report. A repair that has a whole other one inside it doesn't count.
 - Every separator costs 1, be it a comma or a line break. Nothing is guessed from a space after a
-  comma, so two text columns side by side tie if either has one.
+  comma, so two text columns side by side tie if either has one, unless their limits settle it.
+- Limits have no say in the header. In a broken row, even one whose repair costs 0, they apply to
+  each text value as it would be read back, except a whole value that came in its own quotes.
+- Which lines make a row, `no_fit`, `too_long`, and the choice or tie between repairs that share a
+  line are all decided without limits. Then, of all the splits of the row's lines:
+  1. The row is a `tie` if two put a code, date or amount at different places in the input, if any
+     cuts a number, or if there's just one and it would be a `tie` without limits.
+  2. Otherwise each that breaks a limit is dropped. If several are left, it's a `tie`.
+  3. If one is left, it's `repaired` at the usual cost. But if there were others, and it makes a
+     quoted field part of a longer description, it's a `tie`.
+  4. If none is left, all of the lines are set aside, with one `over_limit` entry that has the cost.
+     Only then does the summary end with a count of such lines, as in `, 2 over a limit`.
+- For a limit, a space is just the byte 0x20, a lone CR isn't a line break, and CR LF is two
+  characters. If the separator is a space, `spaced` still wants a space or a line break after each.
 - A leftover line doesn't count against a repair. Of `A1,pipe,12` and then `long,5.00`, the first
   line is written and the second is set aside.
 - A line break in a first or last text column isn't repaired. The line with the typed values is
