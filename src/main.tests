@@ -151,6 +151,14 @@ test "with --no-quotes, only a well-formed header has quoted fields" with scenar
   })
 }
 
+test "with --no-quotes, a code in quotes doesn't begin a row" with scenarios {
+  with_tool("", () => {
+    write_file("columns", samples.readme)
+    expect mend_without_quotes("DE0001,2026-11-02,cod\n\"DE0002\",2026-11-02,9.00\n")
+      == ("DE0001,2026-11-02,\"cod\n\"\"DE0002\"\",2026-11-02\",9.00\n", "")
+  })
+}
+
 test "lines that end in CR alone are set aside, and not taken for a row or the header"
     with scenarios {
   with_tool("", () => {
