@@ -4,6 +4,7 @@
 // its limit.
 part proofs/layout
 
+import ./limits { Limits }
 import ./recognizer { State }
 import ./rfc4180 { field_size, first_row, line_ending_size, needs_quotes, value_of }
 import ./schema { Column, Columns, fits }
@@ -168,7 +169,7 @@ inline fn Layout.piece_of_valid_row(self, input: [u8], start: Int, limit: Int) -
 
 inline fn holds(column: Column, input: [u8], piece: Piece) -> Bool {
   match column {
-    :free_text => true
+    :free_text(_) => true
     :typed(recognizer, _) => recognizer.matches(piece.value(input))
   }
 }
@@ -259,8 +260,12 @@ pub fn Layout.header_end(self, input: [u8]) -> Int? {
   claim if @header_size(input) is some(size) { result == size }
   claim if result is some(end) { 0 <= end <= min(@window, input.size) }
 
-  titles =
-    Layout(List.filled(@columns.size, Column.free_text), @separator, @window, pairs_quotes: true)
+  titles = Layout(
+    List.filled(@columns.size, Column.free_text(Limits {})),
+    @separator,
+    @window,
+    pairs_quotes: true,
+  )
   titles.valid_row_end(input, 0)
 }
 

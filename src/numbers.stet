@@ -7,7 +7,7 @@ import ./quoting { Span }
 // Only a field that the repair quotes can, since any other with a comma has a quote at each end.
 pub spec fn cuts_number(layout: Layout, row: [u8], field: Span) -> Bool {
   layout.separator == ','
-    and layout.columns.get(field.column) is some(:free_text)
+    and layout.columns.get(field.column) is some(:free_text(_))
     and has_comma(row, field.start, field.end)
     and ((layout.columns.get(field.column - 1) is some(:typed(_, :amount))
         and is_in_number(row, field.start - 1))
@@ -43,7 +43,7 @@ pub fn cuts_any(layout: Layout, row: [u8], fields: [Span]) -> Bool {
 
   if layout.separator != ',' { return false }
   for field in fields {
-    if layout.columns[field.column] is not :free_text { continue }
+    if layout.columns[field.column] is not :free_text(_) { continue }
     is_cut = (is_amount(layout, field.column - 1) and joins_digits(row, field.start - 1))
       or (is_amount(layout, field.column + 1) and joins_digits(row, field.end))
     if is_cut and row[field.start..field.end].has(',') { return true }

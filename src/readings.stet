@@ -3,6 +3,7 @@
 part proofs/readings
 
 import ./layout { Layout, Piece, all_fit, piece_is_field }
+import ./limits { Limits }
 import ./quoting { Span, with_quotes }
 import ./rfc4180 { first_row, value_of }
 import ./schema { fits }

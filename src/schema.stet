@@ -3,8 +3,9 @@
 //     NAME [optional] code [PATTERN]
 //     NAME [optional] date [FORMAT]
 //     NAME [optional] amount [point=C] [group=C] [places=N]
-//     NAME text
+//     NAME text [max=N] [lines=N] [separators=N] [spaced] [trimmed]
 import scan
+import ./limits { Limits }
 import ./pattern { Unusable }
 import ./recognizer { Recognizer }
 
@@ -16,12 +17,13 @@ pub table Kind   | is_distinctive: Bool {
   amount         | false
 }
 
-pub type Column = free_text | typed(Recognizer, Kind)
+pub type Column = free_text(Limits) | typed(Recognizer, Kind)
 pub type Columns = List<Column> where it.size > 0
 
+// Limits have no say in this, as they only choose among repairs.
 pub spec fn fits(column: Column, value: [u8]) -> Bool {
   match column {
-    :free_text => true
+    :free_text(_) => true
     :typed(values, _) => values.recognizes(value)
   }
 }
@@ -44,14 +46,13 @@ fn parse_column(line: Str) -> Column {
   (first_word, after_first) = cut_word(description)
   is_optional = first_word == "optional"
   (type_name, details) = cut_word(if is_optional { after_first } else { description })
-  if type_name == "text" and details.is_empty() { return :free_text }
+  if type_name == "text" { return :free_text(parse_limits(details)) }
 
   (kind, source): (Kind, Text) = match type_name {
     "code" if details.is_empty() => (:plain_code, "[A-Za-z0-9]+")
     "code" => (:patterned_code, details)
     "date" => (:date, date_pattern(if details.is_empty() { "YYYY-MM-DD" } else { details }))
     "amount" => (:amount, amount_pattern(details))
-    "text" => fail Unusable { reason: "nothing may follow text" }
     else => fail Unusable { reason: "expected a name, and then code, date, amount or text" }
   }
 
@@ -63,6 +64,31 @@ fn cut_word(text: Str) -> (Str, Str) {
   trimmed = text.trim()
   end = trimmed.find_in_or_end(ascii_set(" \t"))
   (trimmed[..end], trimmed[end..].trim())
+}
+
+fn parse_limits(details: Str) -> Limits {
+  var limits = Limits {}, names = List<Str>()
+  for word in details.words() {
+    (name, number) = word.cut('=')
+    match (name, number) {
+      ("max", some(digits)) => limits.characters = parse_count(name, digits, 1)
+      ("lines", some(digits)) => limits.lines = parse_count(name, digits, 1)
+      ("separators", some(digits)) => limits.separators = parse_count(name, digits, 0)
+      ("spaced", none) => limits.is_spaced = true
+      ("trimmed", none) => limits.is_trimmed = true
+      else => fail Unusable { reason: "text can't have {word}" }
+    }
+
+    if names.has(name) { fail Unusable { reason: "{name} is given twice" } }
+    names.push(name)
+  }
+
+  limits
+}
+
+fn parse_count(name: Str, digits: Str, least: Int) -> Int {
+  if digits.size <= 9 and digits.parse_digits(10) is some(count) and count >= least { return count }
+  fail Unusable { reason: "{name} needs a number from {least} up, of at most nine digits" }
 }
 
 const multiple_of_four = "(0[48]|[2468][048]|[13579][26])"  // from 04 to 96

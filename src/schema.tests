@@ -59,7 +59,7 @@ test refusal {
   "# nothing"               => "no column is described"
   "id code\nvalue money"    => "line 2: expected a name, and then code, date, amount or text"
   "code"                    => "line 1: expected a name, and then code, date, amount or text"
-  "goods text 40"           => "line 1: nothing may follow text"
+  "goods text 40"           => "line 1: text can't have 40"
   "id code (A"              => "line 1: a ( has no )"
   "value amount places=two" => "line 1: an amount can't have places=two"
   "value amount group=."    => "line 1: the point and the group mark are the same"
@@ -68,4 +68,34 @@ test refusal {
 test "a date's format has each part once" {
   format = each("YYYY-MM", "YYYYYY-MM-DD", "YYYY-M-DD", "yyyy-mm-dd", "YYYY-MM-DD hh")
   expect refusal("day date {format}") == "line 1: {bad_date_format().reason}"
+}
+
+fn limits_of(description: Str) -> Limits {
+  :free_text(limits) = parse("name {description}")[0] else panic("the column is typed")
+  limits
+}
+
+test "limits follow text, in any order" {
+  expect limits_of("text") == Limits {}
+  expect limits_of("text max=999999999") == Limits { characters: 999_999_999 }
+  expect limits_of("text separators=0\tlines=02") == Limits { lines: 2, separators: 0 }
+  expect limits_of("optional text trimmed spaced") == Limits { is_spaced: true, is_trimmed: true }
+}
+
+test "a limit's number has one to nine digits, and is zero only for separators" {
+  digits = each("", "-1", "+1", "1.0", "1_0", "1=1", "x", "0000000001", "1000000000")
+  (name, least) = each(("max", 1), ("lines", 1), ("separators", 0))
+  message = "line 1: {name} needs a number from {least} up, of at most nine digits"
+  expect refusal("goods text {name}={digits}") == message
+  expect refusal("goods text {name}=00") == if least == 0 { "accepted" } else { message[..] }
+}
+
+test "no other word is a limit" {
+  word = each("max", "MAX=3", "spaced=1", "trimmed=", "places=2", "optional", "#")
+  expect refusal("id code\ngoods text {word}") == "line 2: text can't have {word}"
+}
+
+test "no limit is given twice" {
+  expect refusal("goods text max=3 spaced max=3") == "line 1: max is given twice"
+  expect refusal("goods text trimmed trimmed") == "line 1: trimmed is given twice"
 }

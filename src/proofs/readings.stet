@@ -48,7 +48,7 @@ proof fn writes_field(
 
   start = before.field_start
   if start == piece.start and piece.form is not :stray {
-    piece_is_field(layout, input, piece, :free_text)
+    piece_is_field(layout, input, piece, :free_text(Limits {}))
     rfc4180.field_stands_anywhere(input[start..], piece.end - start, rest, layout.separator)
     prove input[start..][..piece.end - start] == field
     quoting.rest_is_kept(input[..start], before.spans, input[start..piece.next])
