@@ -19,7 +19,8 @@ pub type Layout {
   pub readonly separator: Separator,
   pub readonly window: Window,
   pub readonly pairs_quotes: Bool,  // If not, each quote is ordinary text.
-  stops: AsciiSet,                  // the bytes that can't be in a field without quotes
+  pub readonly has_limits: Bool,
+  stops: AsciiSet,  // the bytes that can't be in a field without quotes
 }
   claim every byte: u8 { @stops.has(byte) == needs_quotes(byte, @separator) }
 
@@ -30,7 +31,8 @@ pub fn Layout.new(
   pairs_quotes: Bool = true,
 ) -> Layout {
   stops = ascii_set_where(byte => byte == separator or byte is '"' | '\r' | '\n')
-  Layout { columns, separator, window, pairs_quotes, stops }
+  has_limits = columns.any(column => column.limits() != Limits {})
+  Layout { columns, separator, window, pairs_quotes, has_limits, stops }
 }
 
 pub type Form =

@@ -183,6 +183,62 @@ test "an input with a CR and no LF may still be a row, a header or too long" wit
   })
 }
 
+test "the lines of a row that's over a limit have one entry, and are counted" with scenarios {
+  joined = "DE0001,2026-11-02,cod,\nTOTAL,,,1030.00\n"
+    + "DE0002,2026-11-02,cod,950.00DE0003,2026-11-02,tea,80.00\n"
+  three_lines = "DE0005,2026-11-02,a\nb\nc,6.00\n"
+  valid = "DE0006,2026-11-02,tea,7.00\n"
+  with_tool("{joined}DE0004,2026-11-02,a, b\r\nc, d,5.00\r\n{three_lines}{valid}", () => {
+    write_file("columns", samples.readme.replace("text", "text lines=2 separators=2"))
+    expect run_command("-c columns -u bad -r report in") == CommandResult {
+      exit_code: 1,
+      stdout: "DE0004,2026-11-02,\"a, b\r\nc, d\",5.00\r\n{valid}",
+      stderr: "rowmend: rows written: 1 valid, 1 repaired; "
+        + "lines set aside: 0 tied, 0 with no fit, 0 too long, 6 over a limit\n",
+    }
+
+    expect read_file("bad") == joined + three_lines
+    expect read_file("report") == """
+      first_line,last_line,outcome,cost
+      1,2,over_limit,4
+      3,3,over_limit,3
+      4,5,repaired,3
+      6,8,over_limit,2
+
+      """
+  })
+}
+
+test "limits count the separator that was chosen, and leave the header alone" with scenarios {
+  with_tool("", () => {
+    write_file(
+      "columns",
+      """
+        declaration code [A-Z]\{2}[0-9]\{4}
+        firm optional text spaced
+        goods text trimmed lines=1
+        marks text separators=0 lines=1
+        value amount places=2
+        """,
+    )
+    header = "id;firm;goods; marks ;value\n"
+    first = "DE0001;\"Alpha\";\nOslo;cod,dried;salted;box 1;5.00\n"
+    mended = "DE0001;\"\"\"Alpha\"\";\nOslo\";\"cod,dried;salted\";box 1;5.00\n"
+    expect mend_without_quotes("{header}{first}DE0002;Acme; Ltd;tea;;6.00\n", "-s ';' --header")
+      == ("{header}{mended}DE0002;\"Acme; Ltd\";tea;;6.00\n", "")
+  })
+}
+
+test "a limit that can't be used exits with 2, and names its line" with scenarios {
+  with_tool("A1,tea,5.00\n", () => {
+    write_file("columns", columns.replace("text", "text max=35 lines=0"))
+    expect run_command("-c columns -u bad in") == CommandResult {
+      exit_code: 2,
+      stderr: "rowmend: columns: line 2: lines needs a number from 1 up, of at most nine digits\n",
+    }
+  })
+}
+
 test "an output can't replace an input or another output" with scenarios {
   with_tool("A1,a,b,5\n", () => {
     outputs = each("-u in", "-u bad -o ./in", "-u columns", "-u bad -o ./bad", "-u bad -r bad")

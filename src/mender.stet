@@ -250,9 +250,9 @@ fn Mender.take_broken_lines(edit self, input: [u8], edit output: Output) -> Int 
   }
 
   match decided {
-    :repair(split, end) => {
+    :repair(repair, end) => {
       output.add_repair(input[..end], @fields)
-      @record(:repaired, @line, @last_line_of(input[..end]), split.cost, edit output)
+      @record(:repaired, @line, @last_line_of(input[..end]), repair.cost, edit output)
       end
     }
     :tie(cost, end) => {
@@ -266,6 +266,11 @@ fn Mender.take_broken_lines(edit self, input: [u8], edit output: Output) -> Int 
       output.add_tie(input[..end], rival.size)
       @tie_start = @tie_start else @line
       @tied_row = rival
+      end
+    }
+    :over_limit(cost, end) => {
+      output.set_aside(input[..end])
+      @record(:over_limit, @line, @last_line_of(input[..end]), cost, edit output)
       end
     }
     :no_fit(end) => @take_unfit_lines(input[..end], edit output)

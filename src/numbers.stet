@@ -52,6 +52,11 @@ pub fn cuts_any(layout: Layout, row: [u8], fields: [Span]) -> Bool {
   false
 }
 
+// Whether the column is an amount, and this separator beside it could be in a number.
+pub fn joins_amount(layout: Layout, row: [u8], column: Int, separator_at: Int) -> Bool {
+  layout.separator == ',' and is_amount(layout, column) and joins_digits(row, separator_at)
+}
+
 fn is_amount(layout: Layout, column: Int) -> Bool {
   layout.columns.get(column) is some(:typed(_, :amount))
 }

@@ -7,6 +7,7 @@ pub table Outcome | is_written: Bool {
   tie             | false
   no_fit          | false
   too_long        | false
+  over_limit      | false
 }
 
 // What became of some lines that weren't valid. Lines are counted from 1.

@@ -16,7 +16,9 @@ pub fn rows(entries: [Entry]) -> Text {
 }
 
 pub fn summary(mender: Mender) -> Text {
+  over_limit = mender.count(:over_limit)
   "rows written: {mender.count(:valid)} valid, {mender.count(:repaired)} repaired; "
     + "lines set aside: {mender.count(:tie)} tied, {mender.count(:no_fit)} with no fit, "
     + "{mender.count(:too_long)} too long"
+    + if over_limit > 0 { ", {over_limit} over a limit" } else { "" }
 }

@@ -20,6 +20,10 @@ pub table Kind   | is_distinctive: Bool {
 pub type Column = free_text(Limits) | typed(Recognizer, Kind)
 pub type Columns = List<Column> where it.size > 0
 
+pub fn Column.limits(self) -> Limits {
+  if self is :free_text(limits) { limits } else { Limits {} }
+}
+
 // Limits have no say in this, as they only choose among repairs.
 pub spec fn fits(column: Column, value: [u8]) -> Bool {
   match column {

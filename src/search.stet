@@ -2,16 +2,20 @@
 import ./layout { Layout }
 import ./numbers
 import ./quoting { Span }
-import ./readings
+import ./readings { Step }
+import ./sieve
 import ./splits { Split, Splits, is_best, untied_is_only_row }
 
 // Each `end` is where the lines that were decided end.
 pub type Verdict =
-  | repair(Split, end: Int)
+  | repair(Repair, end: Int)
   | tie(cost: Int, end: Int)
   | tie_goes_on(end: Int, Candidate)  // That repair begins at `end`, and is part of the tie.
+  | over_limit(cost: Int, end: Int)
   | no_fit(end: Int)
   | too_long  // The first line has no end within the window.
+
+pub data Repair { cost: Int, steps: ProofOnly<List<Step>> }
 
 // A repair that's yet to be weighed against its rivals.
 pub data Candidate { size: Int, cost: Int }
@@ -26,7 +30,7 @@ pub spec fn Candidate.spares_valid_rows(self, layout: Layout, input: [u8]) -> Bo
 // The lines that were decided have no valid row inside them, and are at most two windows long.
 pub spec fn Verdict.spares_valid_rows(self, layout: Layout, input: [u8]) -> Bool {
   match self {
-    :repair(_, end) | :tie(_, end) | :no_fit(end) =>
+    :repair(_, end) | :tie(_, end) | :over_limit(_, end) | :no_fit(end) =>
       0 <= end <= min(2 * layout.window, input.size) and layout.has_no_own_row(input, 1, end)
     :tie_goes_on(end, rival) => 0 <= end <= min(layout.window, input.size)
       and layout.has_no_own_row(input, 1, end)
@@ -68,13 +72,13 @@ pub fn decide(
 
   claim splits.is_for(layout.columns)
   claim result.spares_valid_rows(layout, input)
-  claim if result is :repair(split, end) {
-    readings.is_repair(layout, input, split.steps, end, fields)
-      and split.cost == split.steps.size - layout.columns.size
+  claim if result is :repair(repair, end) {
+    readings.is_repair(layout, input, repair.steps, end, fields)
+      and repair.cost == repair.steps.size - layout.columns.size
   }
 
   // A row that could be repaired in another way, at the same cost or less, is never repaired.
-  claim if result is :repair(split, _) { readings.is_only_row(layout, input, split.steps) }
+  claim if result is :repair(repair, _) { readings.is_only_row(layout, input, repair.steps) }
   claim if result is :repair(_, end) {
     every field in fields { not numbers.cuts_number(layout, input[..end], field) }
   }
@@ -117,19 +121,43 @@ pub fn decide(
 
       lines = input[..line.end]
       splits.list_quoted(row, edit fields)
-      if row.is_tied
-          or numbers.cuts_any(layout, lines, fields)
-          or quotes_hide_repair(layout, lines, fields) {
-        return :tie(row.cost, line.end)
+      is_unsure = if row.is_tied {
+        not layout.has_limits
+      } else {
+        numbers.cuts_any(layout, lines, fields) or quotes_hide_repair(layout, lines, fields)
       }
 
-      return :repair(row, line.end)
+      if is_unsure { return :tie(row.cost, line.end) }
+      if layout.has_limits {
+        return apply_limits(layout, input, row, line.end, edit fields)
+      }
+
+      return :repair(Repair { cost: row.cost, steps: row.steps }, line.end)
     }
 
     oldest = splits.live.min_by(split => split.row_start)?.row_start else line.end
     if oldest > 0 { return :no_fit(oldest) }
     line = read_continuation(layout, input, line.end, edit splits) else return :no_fit(line.end)
   }
+}
+
+// Gives the verdict on a row whose lines are settled, and end at `end`.
+fn apply_limits(
+  layout: Layout,
+  input: [u8],
+  row: Split,
+  end: Int,
+  edit fields: List<Span>,
+) -> Verdict {
+  path = sieve.sift(layout, input, end)
+  if path.risk.is_doubtful { return :tie(row.cost, end) }
+  if not path.keeps_limits { return :over_limit(row.cost, end) }
+  if path.rival is not none or (row.is_tied and path.joins_quoted_field) {
+    return :tie(row.cost, end)
+  }
+
+  fields = path.quoted
+  :repair(Repair { cost: path.cost, steps: path.steps }, end)
 }
 
 // Gives the verdict that comes after `:tie_goes_on`. The row's lines are read again, but only to

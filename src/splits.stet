@@ -118,7 +118,7 @@ pub fn Splits.advance(edit self, layout: Layout, input: [u8], piece: Piece) -> S
     prove (old self).is_current(layout, input, split, piece.start)
     proof takes_step(layout, input, split.steps, Step { piece, ends_field: false })
     proof takes_step(layout, input, split.steps, Step { piece, ends_field: true })
-    (can_end, state_if_continued) = read_piece(layout, input, piece, split)
+    (can_end, state_if_continued) = read_piece(layout, input, piece, split.column, split.state)
     if state_if_continued != recognizer.dead {
       spec steps = split.steps + [Step { piece, ends_field: false }]
       continued = Split {
@@ -148,20 +148,27 @@ pub fn Splits.advance(edit self, layout: Layout, input: [u8], piece: Piece) -> S
   finished
 }
 
-// Returns whether the split's field can end after the piece, and its state if it goes on instead.
-inline fn read_piece(layout: Layout, input: [u8], piece: Piece, split: Split) -> (Bool, State) {
+// Returns whether a field in this column can end after the piece, and its state if it goes on
+// instead.
+pub inline fn read_piece(
+  layout: Layout,
+  input: [u8],
+  piece: Piece,
+  column: Int,
+  from: State,
+) -> (Bool, State) {
   proved require layout.is_piece(input, piece)
 
-  claim 0 <= split.column < layout.columns.size
-  claim result.0 == can_end_in(layout.columns[split.column], split.state, input, piece)
-  claim result.1 == continued_state(layout.columns[split.column], split.state, input, piece)
+  claim 0 <= column < layout.columns.size
+  claim result.0 == can_end_in(layout.columns[column], from, input, piece)
+  claim result.1 == continued_state(layout.columns[column], from, input, piece)
 
-  :typed(values, _) = layout.columns[split.column] else return (true, split.state)
+  :typed(values, _) = layout.columns[column] else return (true, from)
   if piece.form is :quoted {
-    return (split.state == recognizer.start and values.matches(piece.value(input)), recognizer.dead)
+    return (from == recognizer.start and values.matches(piece.value(input)), recognizer.dead)
   }
 
-  state = values.run(split.state, piece.value(input))
+  state = values.run(from, piece.value(input))
   continued = if piece.ends_line { recognizer.dead } else { values.step(state, layout.separator) }
   (values.accepts(state), continued)
 }
