@@ -268,6 +268,62 @@ test "the mender agrees with the model on input that has no LF" (seed: u32) {
   }
 }
 
+test "the mender agrees with the model on damaged files with limits" (seed: u32) {
+  var rng = random.new(seed)
+  kinds = samples.wordy_kinds(edit rng)
+  for _ in 0..5 {
+    rules = samples.with_limits(edit rng, samples.rules(edit rng, kinds))
+    input = samples.file_start(edit rng, rules) + samples.damaged_rows(edit rng, rules)
+    expect mend_in_steps(rules, input, 1 + rng.below(3)) == model.mend(rules, input)
+  }
+}
+
+test "the mender agrees with the model on descriptions side by side" (seed: u32) {
+  var rng = random.new(seed)
+  kinds = samples.wordy_kinds(edit rng)
+  for _ in 0..30 {
+    plain = Rules { ..samples.rules(edit rng, kinds), window: 100, has_header: false }
+    rules = samples.with_limits(edit rng, plain)
+    input = samples.wordy_row(edit rng, rules)
+    expect mend_in_steps(rules, input, input.size) == model.mend(rules, input)
+  }
+}
+
+test "the mender agrees with the model on numbers beside limited descriptions" (seed: u32) {
+  var rng = random.new(seed)
+  kinds = [model.Kind.text, :text, :amount, :text, :text][rng.below(3)..3 + rng.below(3)]
+  for _ in 0..20 {
+    rules = samples.with_limits(edit rng, Rules { kinds, window: 100 })
+    input = samples.numbers(edit rng, rules)
+    expect mend_in_steps(rules, input, input.size) == model.mend(rules, input)
+  }
+}
+
+// The model isn't used, since it would share a mistake in the rules.
+test "limits change no row's lines, and no row that's written without them" (seed: u32) {
+  var rng = random.new(seed)
+  kinds = samples.wordy_kinds(edit rng)
+  for _ in 0..10 {
+    rules = Rules { ..samples.rules(edit rng, kinds), window: 100, has_header: false }
+    input = List.filled_by(3, _ => samples.wordy_row(edit rng, rules)).join("")
+    without = mend_in_steps(rules, input, input.size)
+    limited = mend_in_steps(samples.with_limits(edit rng, rules), input, input.size)
+    expect limited.report.size == without.report.size
+
+    var is_same = true
+    for index, note in limited.report {
+      before = without.report[index]
+      expect model.Note { ..note, outcome: before.outcome } == before
+      if note == before { continue }
+      expect (before.outcome, note.outcome) is ("tie", "repaired")
+        | ("tie" | "repaired", "over_limit")
+      is_same = false
+    }
+
+    if is_same { expect limited == without }
+  }
+}
+
 const short_rules = Rules { kinds: [:amount, :text, :amount], window: 100 }
 
 // None of these lines is a row, but each can be part of several.

@@ -10,7 +10,10 @@ pub data Rules {
   group_mark: u8 = ',',  // between an amount's thousands
   has_header: Bool = false,
   no_quotes: Bool = false,
+  limits: Map<Int, List<Limit>> = Map(),  // by column
 }
+
+pub type Limit = max(Int) | lines(Int) | separators(Int) | spaced | trimmed
 
 // What the three files should hold, apart from the report's heading.
 pub data Outcome { mended: Text = "", unresolved: Text = "", report: List<Note> = [] }
@@ -32,8 +35,13 @@ data Cell { text: Text, is_quoted: Bool, separator: Text }
 data Candidate { start: Int, end: Int, cost: Int, ways: List<Way> }
 
 // The row as it would be written, and as it came but with a ? for each quote that's taken as text.
-// Its fields are as they came.
-data Way { written: Text = "", plain: Text = "", fields: List<Text> = [] }
+// Its fields are as they came, and `cells` has the ones that each was made of.
+data Way {
+  written: Text = "",
+  plain: Text = "",
+  fields: List<Text> = [],
+  cells: List<List<Cell>> = [],
+}
 
 pub fn mend(rules: Rules, file: Str) -> Outcome {
   input = file.trim_prefix("\u{feff}")
@@ -70,15 +78,15 @@ pub fn mend(rules: Rules, file: Str) -> Outcome {
       if rivals(rules, input, row).all(rival => rival.cost >= row.cost) {
         last = last_in_tie(rules, input, row)
         end = last.end
-        if row.ways is [way]
-            and last == row
-            and is_one_row(rules, way.plain)
-            and not cuts_number(rules, way.fields) {
+        is_tie = last != row or ties_whatever_the_limits(rules, row.ways)
+        left = row.ways.filter(way => keeps_limits(rules, way))
+        if not is_tie and left is [way] and (row.ways.size == 1 or not joins_quoted_field(way)) {
           outcome.mended += way.written
           outcome.report.push(note(input, at, end, "repaired", row.cost))
         } else {
+          name = if not is_tie and left.is_empty() { "over_limit" } else { "tie" }
           outcome.unresolved += input[at..end]
-          outcome.report.push(note(input, at, end, "tie", last.cost))
+          outcome.report.push(note(input, at, end, name, last.cost))
         }
 
         at = end
@@ -119,6 +127,51 @@ fn note(input: Str, start: Int, end: Int, outcome: Str, cost: Int?) -> Note {
 }
 
 fn line_number(input: Str, at: Int) -> Int { 1 + input.bytes[..at].count(byte => byte == '\n') }
+
+fn ties_whatever_the_limits(rules: Rules, ways: [Way]) -> Bool {
+  ways.any(way => places(rules, way) != places(rules, ways[0]) or cuts_number(rules, way.fields))
+    or (ways is [only] and not is_one_row(rules, only.plain))
+}
+
+// Where in the row each code and amount begins and ends.
+fn places(rules: Rules, way: Way) -> List<(Int, Int)> {
+  var found = List<(Int, Int)>(), at = 0
+  for index, field in way.fields {
+    if rules.kinds[index] is not :text { found.push((at, at + field.size)) }
+    at += field.size + 1
+  }
+
+  found
+}
+
+fn joins_quoted_field(way: Way) -> Bool {
+  way.cells.any(cells => cells.size > 1 and cells.any(cell => cell.is_quoted))
+}
+
+fn keeps_limits(rules: Rules, way: Way) -> Bool {
+  rules.limits.all((column, limits) => {
+    (way.cells[column] is [cell] and cell.is_quoted)
+      or limits.all(limit => keeps(way.fields[column], limit, rules.separator))
+  })
+}
+
+fn keeps(value: Str, limit: Limit, separator: u8) -> Bool {
+  match limit {
+    :max(most) => value.char_count() <= most
+    :lines(most) => value.split('\n').count() <= most
+    :separators(most) => value.bytes.count(byte => byte == separator) <= most
+    :spaced => {
+      var rest = value.bytes
+      while rest.cut(separator).1 is some(after) {
+        if not [" ", "\n", "\r\n"].any(gap => after.starts_with(gap)) { return false }
+        rest = after
+      }
+
+      true
+    }
+    :trimmed => not value.starts_with(" ") and not value.ends_with(" ")
+  }
+}
 
 fn is_one_row(rules: Rules, lines: Str) -> Bool {
   candidate(rules, lines, 0) is some(row) and row.end == lines.size and row.ways.size == 1
@@ -212,6 +265,7 @@ fn splits(rules: Rules, kinds: [Kind], cells: [Cell]) -> List<Way> {
         written: written + last.separator + rest.written,
         plain: plain + last.separator + rest.plain,
         fields: [field] + rest.fields,
+        cells: [copy cells[..count]] + rest.cells,
       })
     }
   }

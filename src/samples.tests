@@ -1,6 +1,6 @@
 // Makes rules and damaged files, for comparing the program with the model.
 import random { Rng }
-import ./model { Kind, Rules }
+import ./model { Kind, Limit, Rules }
 
 // The columns in README.md.
 pub const readme =
@@ -31,9 +31,9 @@ pub fn rules(edit rng: Rng, kinds: [Kind]) -> Rules {
 pub fn columns(rules: Rules) -> Text {
   group = if rules.group_mark == ' ' { "space" } else { "," }
   var source = ""
-  for kind in rules.kinds {
+  for column, kind in rules.kinds {
     source.add(match kind {
-      :text => "name text\n"
+      :text => "name text {(rules.limits.get(column) else []).map(limit_word).join(" ")}\n"
       :plain_code => "name code\n"
       :letter => "name code [A-Z]\n"
       :optional_letter => "name optional code [A-Z]\n"
@@ -42,6 +42,64 @@ pub fn columns(rules: Rules) -> Text {
   }
 
   source
+}
+
+fn limit_word(limit: Limit) -> Text {
+  match limit {
+    :max(most) => "max={most}"
+    :lines(most) => "lines={most}"
+    :separators(most) => "separators={most}"
+    :spaced => "spaced"
+    :trimmed => "trimmed"
+  }
+}
+
+// Gives the descriptions limits that are often broken, and often kept.
+pub fn with_limits(edit rng: Rng, take rules: Rules) -> Rules {
+  for column, kind in copy rules.kinds {
+    if kind is not :text { continue }
+    choices: List<Limit> = [
+      :max(1 + rng.below(10)),
+      :lines(1 + rng.below(2)),
+      :separators(rng.below(3)),
+      :spaced,
+      :trimmed,
+    ]
+    var limits = List<Limit>()
+    for limit in choices {
+      if rng.below(3) == 0 { limits.push(limit) }
+    }
+
+    rules.limits[column] = limits
+  }
+
+  rules
+}
+
+// Columns that mostly have descriptions side by side.
+pub fn wordy_kinds(edit rng: Rng) -> List<Kind> {
+  List.filled_by(
+    2 + rng.below(4),
+    _ => [Kind.text, :text, :text, :text, :optional_letter, :amount][rng.below(6)],
+  )
+}
+
+// A row with a few too many separators, and all that a limit looks at.
+pub fn wordy_row(edit rng: Rng, rules: Rules) -> Text {
+  scraps: List<Text> = [
+    "", "x", "x", "xü", "xxxx", " x", " x", "x ", "A", "1", "$1", "234", "\nx", "x\r\n", "\r",
+    "x\"", "\" x|x\"", "\"x\nx\"",
+  ]
+  var cells = List<Text>()
+  for kind in rules.kinds {
+    match kind {
+      :text => for _ in 0..=rng.below(2) { cells.push(pick(edit rng, rules, scraps)) }
+      :amount => cells.push(pick(edit rng, rules, ["1", "234", "1_234"]))
+      else => cells.push(pick(edit rng, rules, ["A", ""]))
+    }
+  }
+
+  cells.join("{Char(rules.separator)}") + pick(edit rng, rules, ["\n", "\r\n", ""])
 }
 
 // Chooses one, and puts the separator in place of each `|`, and the group mark for each `_`.
