@@ -5,6 +5,7 @@ import io
 import os
 import random
 import subprocess
+import time
 
 COLUMNS = """
 declaration code [A-Z]{2}[0-9]{8}
@@ -72,6 +73,23 @@ def largest_window():
     assert mended == data[:22] + b'"' + data[22:-9] + b'"' + data[-9:]
 
 
+def a_window_of_separators_under_limits():
+    """The row has some 10^17 splits. It takes about 0.05 seconds."""
+    data = b"A" + b"," * 65_530 + b"5000\n"
+    only_split = b"A," + (b'"' + b"," * 13_105 + b'",') * 4 + b'"' + b"," * 13_104 + b'",5000\n'
+    for most, last, expected in [
+        (999_999_999, 999_999_999, (b"", data)),
+        (13_105, 13_105, (b"", data)),
+        (13_105, 13_104, (only_split, b"")),
+        (13_105, 13_103, (b"", data)),
+    ]:
+        texts = f"goods text max={most} trimmed\n" * 4 + f"marks text separators={last}\n"
+        began = time.monotonic()
+        assert mend(f"id code\n{texts}value amount", data) == expected, (most, last)
+        assert time.monotonic() - began < 1
+
+
 large_export()
 hostile_input()
 largest_window()
+a_window_of_separators_under_limits()

@@ -18,6 +18,8 @@ INPUTS = [
     ("a row that never ends", COLUMNS, b"A1,", b"x" * 99 + b"\n"),
     ("a row that may begin at each line", "goods text\nvalue amount", b"", b"a,b,c,d,e\n"),
     ("many splits at once", "goods text\nmass amount\n" * 3, b"", b"111," * 1000 + b"x\n"),
+    ("limits", "firm text max=3\ngoods text", b"", b"a,b,c\nab,cd,e\nabcd,e,f\n"),
+    ("long rows under limits", "goods text max=999\n" * 5, b"", b"xxx," * 15_000 + b"\n"),
 ]
 
 
