@@ -23,6 +23,7 @@ pub type Layout {
   stops: AsciiSet,  // the bytes that can't be in a field without quotes
 }
   claim every byte: u8 { @stops.has(byte) == needs_quotes(byte, @separator) }
+  claim @has_limits == any column in @columns { column.limits() != Limits {} }
 
 pub fn Layout.new(
   take columns: Columns,

@@ -77,7 +77,8 @@ pub fn Mender.feed(edit self, input: [u8], is_last: Bool, edit output: Output) -
 
   // Valid rows are copied, and none is made part of a repair or set aside. A row is only repaired
   // if it has no other repair that's as cheap, and the repair cuts no number in two and takes in no
-  // line that begins as a row does.
+  // line that begins as a row does. It keeps every limit, and limits chose none of its typed
+  // values.
   spec first_row = (old self).first_row(input)
   claim rules.are_kept(@layout, input, first_row, output.parts)
 

@@ -6,13 +6,16 @@ import ./quoting { Span }
 // Whether the field is a description with a comma, and shares a number with an amount beside it.
 // Only a field that the repair quotes can, since any other with a comma has a quote at each end.
 pub spec fn cuts_number(layout: Layout, row: [u8], field: Span) -> Bool {
-  layout.separator == ','
-    and layout.columns.get(field.column) is some(:free_text(_))
+  layout.columns.get(field.column) is some(:free_text(_))
     and has_comma(row, field.start, field.end)
-    and ((layout.columns.get(field.column - 1) is some(:typed(_, :amount))
-        and is_in_number(row, field.start - 1))
-      or (layout.columns.get(field.column + 1) is some(:typed(_, :amount))
-        and is_in_number(row, field.end)))
+    and (is_in_amount(layout, row, field.column - 1, field.start - 1)
+      or is_in_amount(layout, row, field.column + 1, field.end))
+}
+
+pub spec fn is_in_amount(layout: Layout, row: [u8], column: Int, comma: Int) -> Bool {
+  layout.separator == ','
+    and layout.columns.get(column) is some(:typed(_, :amount))
+    and is_in_number(row, comma)
 }
 
 // Whether the comma could be a decimal point or a group mark, with no letter on either side of it.
@@ -26,7 +29,7 @@ spec fn is_in_number(row: [u8], comma: Int) -> Bool {
     }
 }
 
-spec fn has_comma(row: [u8], from: Int, to: Int) -> Bool {
+pub spec fn has_comma(row: [u8], from: Int, to: Int) -> Bool {
   any at in from..to { row.get(at) == ',' }
 }
 
@@ -54,6 +57,8 @@ pub fn cuts_any(layout: Layout, row: [u8], fields: [Span]) -> Bool {
 
 // Whether the column is an amount, and this separator beside it could be in a number.
 pub fn joins_amount(layout: Layout, row: [u8], column: Int, separator_at: Int) -> Bool {
+  claim result == is_in_amount(layout, row, column, separator_at)
+
   layout.separator == ',' and is_amount(layout, column) and joins_digits(row, separator_at)
 }
 

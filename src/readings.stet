@@ -4,6 +4,7 @@ part proofs/readings
 
 import ./layout { Layout, Piece, all_fit, piece_is_field }
 import ./limits { Limits }
+import ./numbers { cuts_number }
 import ./quoting { Span, with_quotes }
 import ./rfc4180 { first_row, value_of }
 import ./schema { fits }
@@ -17,6 +18,8 @@ pub spec data Way { steps: List<Step> }
 pub spec data Reading {
   values: List<List<u8>>,  // of the fields that have ended
   spans: List<Span>,       // those of them that need quotes
+  places: List<Span>,      // those that are codes, dates or amounts
+  keeps_limits: Bool,      // A value that came in its own quotes has none to keep.
   field_start: Int,
   end: Int,
 }
@@ -31,8 +34,15 @@ pub spec fn read(layout: Layout, input: [u8], steps: [Step]) -> Reading? {
       }
   }
 
-  Step { piece, ends_field } = steps.last()
-    else return Reading { values: [], spans: [], field_start: 0, end: 0 }
+  Step { piece, ends_field } = steps.last() else return Reading {
+    values: [],
+    spans: [],
+    places: [],
+    keeps_limits: true,
+    field_start: 0,
+    end: 0,
+  }
+
   before = try read(layout, input, steps[..steps.size - 1])
   column = try layout.columns.get(before.values.size)
   if piece.start != before.end or not layout.is_piece(input, piece) { return none }
@@ -52,6 +62,10 @@ pub spec fn read(layout: Layout, input: [u8], steps: [Step]) -> Reading? {
   Reading {
     values: before.values + [value],
     spans: if is_well_formed { before.spans } else { before.spans + [span] },
+    places: if column is :typed(_, _) { before.places + [span] } else { before.places },
+    keeps_limits: before.keeps_limits
+      and ((is_well_formed and piece.form is :quoted)
+        or column.limits().allow(field, layout.separator)),
     field_start: piece.next,
     end: piece.next,
   }
@@ -94,6 +108,49 @@ pub spec fn is_only_row(layout: Layout, input: [u8], steps: [Step]) -> Bool {
       other.steps == steps
     }
   }
+}
+
+// Whether the steps keep every limit, and their pieces make a row in no other way that does. Any
+// other way costs the same, agrees on each code, date and amount, and cuts no number, so the limits
+// have only chosen where descriptions meet. With no limits, this is `is_only_row`.
+pub spec fn is_only_row_left(layout: Layout, input: [u8], steps: [Step]) -> Bool {
+  read(layout, input, steps) is some(chosen) and chosen.keeps_limits and every other: Way {
+    if pieces_of(other.steps).is_prefix_of(pieces_of(steps))
+        and is_row(layout, input, other.steps)
+        and other.steps != steps {
+      other.steps.size == steps.size
+        and read(layout, input, other.steps) is some(dropped)
+        and not dropped.keeps_limits
+        and dropped.places == chosen.places
+        and not has_cut(layout, input[..chosen.end], dropped.spans)
+    }
+  }
+}
+
+// Whether the first `size` bytes make a row at this cost, but only in ways that break a limit.
+pub spec fn has_no_row_left(layout: Layout, input: [u8], size: Int, cost: Int) -> Bool {
+  any way: Way {
+    row_size(layout, input, way.steps) == size
+      and cost == way.steps.size - layout.columns.size
+      and every other: Way {
+        if pieces_of(other.steps) == pieces_of(way.steps) and is_row(layout, input, other.steps) {
+          read(layout, input, other.steps)?.keeps_limits == false
+        }
+      }
+  }
+}
+
+pub spec fn has_cut(layout: Layout, row: [u8], spans: [Span]) -> Bool {
+  any span in spans { cuts_number(layout, row, span) }
+}
+
+// Without limits, no split is dropped.
+pub proof fn keeps_no_limits(layout: Layout, input: [u8], steps: [Step]) {
+  require not layout.has_limits
+  claim if read(layout, input, steps) is some(reading) { reading.keeps_limits }
+  decreases steps.size
+
+  if steps.size > 0 { keeps_no_limits(layout, input, steps[..steps.size - 1]) }
 }
 
 // A reader finds one row in what a repair writes, with just the values that were meant, and each of

@@ -78,13 +78,18 @@ pub fn decide(
   }
 
   // A row that could be repaired in another way, at the same cost or less, is never repaired.
-  claim if result is :repair(repair, _) { readings.is_only_row(layout, input, repair.steps) }
+  // Limits may drop other splits, but only if those agree on each code, date and amount.
+  claim if result is :repair(repair, _) { readings.is_only_row_left(layout, input, repair.steps) }
   claim if result is :repair(_, end) {
     every field in fields { not numbers.cuts_number(layout, input[..end], field) }
   }
 
-  // The rivals are always weighed before a repair, and a verdict that they give stands.
-  claim if result is :repair(_, _) { weigh_rivals returned none }
+  // A row is only said to be over a limit if each of its splits breaks one.
+  claim if result is :over_limit(cost, end) { readings.has_no_row_left(layout, input, end, cost) }
+
+  // The rivals are always weighed before a repair or its limits, and a verdict that they give
+  // stands.
+  claim if result is :repair(_, _) | :over_limit(_, _) { weigh_rivals returned none }
   claim every weigh_rivals(_, _, _, _, _, _) returned verdict {
     verdict is none or verdict == result
   }
@@ -132,6 +137,7 @@ pub fn decide(
         return apply_limits(layout, input, row, line.end, edit fields)
       }
 
+      proof readings.keeps_no_limits(layout, input, row.steps)
       return :repair(Repair { cost: row.cost, steps: row.steps }, line.end)
     }
 
@@ -149,9 +155,22 @@ fn apply_limits(
   end: Int,
   edit fields: List<Span>,
 ) -> Verdict {
+  proved require end <= min(layout.window, input.size)
+
+  claim match result {
+    :repair(repair, size) => size == end
+      and readings.is_repair(layout, input, repair.steps, end, fields)
+      and repair.cost == repair.steps.size - layout.columns.size
+      and readings.is_only_row_left(layout, input, repair.steps)
+      and not readings.has_cut(layout, input[..end], fields)
+    :tie(cost, size) => cost == row.cost and size == end
+    :over_limit(cost, size) => size == end and readings.has_no_row_left(layout, input, end, cost)
+    else => false
+  }
+
   path = sieve.sift(layout, input, end)
   if path.risk.is_doubtful { return :tie(row.cost, end) }
-  if not path.keeps_limits { return :over_limit(row.cost, end) }
+  if not path.keeps_limits { return :over_limit(path.cost, end) }
   if path.rival is not none or (row.is_tied and path.joins_quoted_field) {
     return :tie(row.cost, end)
   }

@@ -1,10 +1,12 @@
 // Looks at all the splits of a row's lines, and drops those that break a limit. The search has
 // already said which lines those are, and knows nothing of limits.
+part proofs/sieve
+
 import ./layout { Layout, Piece }
 import ./limits { Limits, Tally }
 import ./numbers
 import ./quoting { Span }
-import ./readings { Step }
+import ./readings { Step, Way, has_cut, is_row, pieces_of, read }
 import ./recognizer { State }
 import ./splits { read_piece }
 
@@ -33,77 +35,145 @@ pub data Risk {
   follows_number: Bool = false,  // The comma between that field and an amount may be in a number.
 }
 
+// Whether the path is a split of the first `size` bytes, and says enough of all the others.
+pub spec fn Path.tells_all(self, layout: Layout, input: [u8], size: Int) -> Bool {
+  readings.is_repair(layout, input, @steps, size, @quoted)
+    and @cost == @steps.size - layout.columns.size
+    and read(layout, input, @steps) is some(own)
+    and own.keeps_limits == @keeps_limits
+    and every way: Way {
+      if pieces_of(way.steps).is_prefix_of(pieces_of(@steps)) and is_row(layout, input, way.steps) {
+        way.steps.size == @steps.size
+          and read(layout, input, way.steps) is some(other)
+          and (@risk.is_doubtful
+            or (other.places == own.places and not has_cut(layout, input[..size], other.spans)))
+          and if other.keeps_limits {
+            @keeps_limits and (way.steps == @steps or @rival is not none)
+          }
+      }
+    }
+}
+
 // Returns the path that stands for every split of the first `size` bytes, which make a row.
 pub fn sift(layout: Layout, input: [u8], size: Int) -> Path {
+  proved require size <= layout.window
+
+  claim result.tells_all(layout, input, size)
+
+  spec scene = Scene { layout, input, size }
+  spec var pieces = List<Piece>()
   var paths: List<Path> = [Path {}], start = Tally(), line_start = 0
   loop {
+    invariant start.is_for(input, layout.separator) and start.at == (pieces.last()?.next else 0)
+    invariant 0 <= line_start <= start.at <= line_start + layout.window
+    invariant are_sound(paths, scene, pieces) and covers_every_way(paths, scene, pieces)
+    invariant makes_no_row(scene, pieces)
+
     piece = layout.piece_of_line(input, line_start, start.at) else panic("a row fits in the window")
     end = start.up_to(piece.end, input, layout.separator)
     start = end.up_to(piece.next, input, layout.separator)
-    paths = advance(layout, input, size, paths, Cell { piece, end, next: start })
-    if not piece.ends_line { continue }
-
+    cell = Cell { piece, end, next: start, row_size: size, earlier: proof_only(pieces) }
+    paths = advance(layout, input, paths, cell)
     if paths.find_where(path => path.slot.column == layout.columns.size) is some(index) {
       if piece.next != size { panic("the search found the shortest row") }
+      proof finished_path_tells_all(scene, pieces, piece, paths, index)
       return paths.swap_remove(index)
     }
 
-    line_start = piece.next
+    proof still_no_row(scene, pieces, piece, paths)
+    spec pieces = pieces + [piece]
+    if piece.ends_line { line_start = piece.next }
   }
 }
 
 // A piece, with the tallies at its end and after its separator.
-data Cell { piece: Piece, end: Tally, next: Tally }
+data Cell { piece: Piece, end: Tally, next: Tally, row_size: Int, earlier: ProofOnly<List<Piece>> }
 
-fn advance(
-  layout: Layout,
-  input: [u8],
-  size: Int,
-  take paths: List<Path>,
-  cell: Cell,
-) -> List<Path> {
+// Extends each path over the piece.
+fn advance(layout: Layout, input: [u8], take paths: List<Path>, cell: Cell) -> List<Path> {
+  spec scene = Scene { layout, input, size: cell.row_size }
+  proved require cell.is_next(scene) and are_sound(paths, scene, cell.earlier)
+  proved require covers_every_way(paths, scene, cell.earlier)
+
+  spec pieces = cell.earlier + [cell.piece]
+  claim have_own_slots(result) and are_sound(result, scene, pieces)
+  claim covers_every_way(result, scene, pieces)
+
+  progress: ProofOnly<Progress> = proof_only(Progress { scene, pieces })
   var next = List<Path>()
-  for path in take paths {
+  for index, path in take paths {
+    invariant have_own_slots(next) and are_sound(next, scene, pieces)
+    invariant every done in (old paths)[..index] { is_carried(done, scene, cell.piece, next) }
+
+    prove path.is_sound(scene, cell.earlier)
     (can_end, state) = read_piece(layout, input, cell.piece, path.slot.column, path.slot.state)
     if can_end and cell.piece.ends_line == (path.slot.column == layout.columns.size - 1) {
-      keep(edit next, path.ended(layout, input, size, cell))
+      keep(edit next, path.ended(layout, input, cell), progress)
     }
 
     if state != recognizer.dead {
-      keep(edit next, path.continued(layout, input, cell.piece, state))
+      keep(edit next, path.continued(layout, input, cell, state), progress)
     }
   }
 
+  proof carries_every_way(scene, cell.earlier, cell.piece, old paths, next)
   next
 }
 
 // The path with the piece, and the separator after it, as part of its field.
-fn Path.continued(take self, layout: Layout, input: [u8], piece: Piece, state: State) -> Path {
+fn Path.continued(take self, layout: Layout, input: [u8], cell: Cell, state: State) -> Path {
+  spec scene = Scene { layout, input, size: cell.row_size }
+  proved require cell.is_next(scene) and @is_sound(scene, cell.earlier) and state != recognizer.dead
+  proved require layout.columns.get(@slot.column) is some(column)
+    and state == splits.continued_state(column, @slot.state, input, cell.piece)
+
+  claim result.is_sound(scene, cell.earlier + [cell.piece])
+  claim every way: Trace {
+    if (old self).stands_for(way) and way.is_before(cell.piece) {
+      result.stands_for(way.continued(scene, cell.piece, state))
+    }
+  }
+
+  piece = cell.piece
+  proof traces_step(scene, @steps, Step { piece, ends_field: false })
+  has_comma = @risk.has_comma or input[..cell.row_size][piece.start..piece.next].has(',')
   begins_badly = layout.columns[@slot.column].limits().is_trimmed and input.get(@start.at) == ' '
   Path {
     ..self,
-    slot: Slot { column: @slot.column, state, has_piece: true },
+    slot: Slot { column: @slot.column, state, has_piece: @start.at < piece.next },
     cost: @cost + 1,
     joins_quoted_field: @joins_quoted_field or piece.form is :quoted,
     keeps_limits: @keeps_limits and not begins_badly,
-    risk: Risk { ..@risk, has_comma: @risk.has_comma or input[piece.start..piece.next].has(',') },
+    risk: Risk { ..@risk, has_comma },
     steps: proof_only(@steps + [Step { piece, ends_field: false }]),
   }
 }
 
 // The path with the piece as the last of its field.
-fn Path.ended(self, layout: Layout, input: [u8], size: Int, cell: Cell) -> Path {
+fn Path.ended(self, layout: Layout, input: [u8], cell: Cell) -> Path {
+  spec scene = Scene { layout, input, size: cell.row_size }
+  proved require cell.is_next(scene) and @is_sound(scene, cell.earlier)
+  proved require layout.columns.get(@slot.column) is some(column)
+    and splits.can_end_in(column, @slot.state, input, cell.piece)
+    and cell.piece.ends_line == (@slot.column == layout.columns.size - 1)
+
+  claim result.is_sound(scene, cell.earlier + [cell.piece])
+  claim every way: Trace {
+    if @stands_for(way) and way.is_before(cell.piece) {
+      result.stands_for(way.ended(scene, cell.piece))
+    }
+  }
+
   piece = cell.piece
+  proof traces_step(scene, @steps, Step { piece, ends_field: true })
+  proof later_starts_are_allowed(scene, @slot.column, @start.at, piece.end)
+  proof later_starts_are_allowed(scene, @slot.column, @rival?.at else @start.at, piece.end)
   column = @slot.column
   field = Span { start: @start.at, end: piece.end, column }
   is_text = layout.columns[column] is :free_text(_)
   needs_quotes = @slot.has_piece or piece.form is :stray
-  limits = if piece.form is :quoted and not needs_quotes {
-    Limits {}
-  } else {
-    layout.columns[column].limits()
-  }
-
+  has_own_quotes = piece.form is :quoted and not @slot.has_piece
+  limits = if has_own_quotes { Limits {} } else { layout.columns[column].limits() }
   has_rival = @rival is some(rival) and limits.are_kept(input, layout.separator, rival, cell.end)
   Path {
     slot: Slot { column: column + 1 },
@@ -111,10 +181,10 @@ fn Path.ended(self, layout: Layout, input: [u8], size: Int, cell: Cell) -> Path 
     quoted: if needs_quotes { @quoted + [field] } else { @quoted },
     places: if is_text { @places } else { @places + [field] },
     cost: @cost,
-    joins_quoted_field: @joins_quoted_field or (piece.form is :quoted and needs_quotes),
+    joins_quoted_field: @joins_quoted_field or (piece.form is :quoted and not has_own_quotes),
     keeps_limits: @keeps_limits and limits.are_kept(input, layout.separator, @start, cell.end),
     rival: if has_rival { cell.next } else { none },
-    risk: @risk.after_field(layout, input[..size], column, piece),
+    risk: @risk.after_field(layout, input[..cell.row_size], column, piece),
     steps: proof_only(@steps + [Step { piece, ends_field: true }]),
   }
 }
@@ -129,33 +199,48 @@ fn Risk.after_field(self, layout: Layout, row: [u8], column: Int, last: Piece) -
   }
 }
 
-fn keep(edit paths: List<Path>, take path: Path) {
-  index = paths.find_last_where(other => other.slot == path.slot) else return paths.push(path)
-  paths.push(merged(paths.swap_remove(index), path))
+fn keep(edit paths: List<Path>, take path: Path, progress: ProofOnly<Progress>) {
+  proved require have_own_slots(paths) and are_sound(paths, progress.scene, progress.pieces)
+  proved require path.is_sound(progress.scene, progress.pieces)
+
+  claim have_own_slots(paths) and are_sound(paths, progress.scene, progress.pieces)
+  claim every other: Trace {
+    if covers(old paths, other) or path.stands_for(other) { covers(paths, other) }
+  }
+
+  if paths.find_last_where(other => other.slot == path.slot) is some(index) {
+    paths[index].absorb(path, progress)
+  } else {
+    paths.push(path)
+  }
 }
 
 // A description that keeps its limits still does if it begins later, so long as it begins well. So
 // the latest start tells whether any split is left, and the next latest whether several are.
-fn merged(take first: Path, take second: Path) -> Path {
-  is_in_typed_value = first.slot.state != recognizer.start
+fn Path.absorb(edit self, take other: Path, progress: ProofOnly<Progress>) {
+  proved require @slot == other.slot
+    and @is_sound(progress.scene, progress.pieces)
+    and other.is_sound(progress.scene, progress.pieces)
+
+  claim @slot == old @slot and @is_sound(progress.scene, progress.pieces)
+  claim every way: Trace {
+    if (old self).stands_for(way) or (old other).stands_for(way) { @stands_for(way) }
+  }
+
+  is_in_typed_value = @slot.state != recognizer.start
   risk = Risk {
-    is_doubtful: first.risk.is_doubtful
-      or second.risk.is_doubtful
-      or first.places != second.places
-      or (is_in_typed_value and first.start.at != second.start.at),
-    has_comma: first.risk.has_comma or second.risk.has_comma,
-    follows_number: first.risk.follows_number or second.risk.follows_number,
+    is_doubtful: @risk.is_doubtful
+      or other.risk.is_doubtful
+      or @places != other.places
+      or (is_in_typed_value and @start.at != other.start.at),
+    has_comma: @risk.has_comma or other.risk.has_comma,
+    follows_number: @risk.follows_number or other.risk.follows_number,
   }
 
-  if not second.keeps_limits { return Path { ..first, risk } }
-  if not first.keeps_limits { return Path { ..second, risk } }
-  if first.start.at < second.start.at {
-    Path { ..second, rival: later(second.rival, first.start), risk }
-  } else {
-    Path { ..first, rival: later(first.rival, second.start), risk }
+  if other.keeps_limits and (not @keeps_limits or other.start.at > @start.at) {
+    swap(edit self, edit other)
   }
-}
 
-fn later(rival: Tally?, start: Tally) -> Tally {
-  if rival is some(other) and other.at > start.at { other } else { start }
+  if other.keeps_limits and (@rival?.at else -1) < other.start.at { @rival = other.start }
+  @risk = risk
 }

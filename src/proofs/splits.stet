@@ -92,16 +92,16 @@ spec fn has_kept(before: [Split], after: [Split], split: Split) -> Bool {
 // ## What the search keeps of some steps
 
 // All that a split's future depends on, and how it got there.
-spec data Standing { column: Int, state: State, cost: Int, is_tied: Bool, steps: List<Step> }
+pub spec data Standing { column: Int, state: State, cost: Int, is_tied: Bool, steps: List<Step> }
 
 spec fn Split.standing(self) -> Standing {
   Standing { column: @column, state: @state, cost: @cost, is_tied: @is_tied, steps: @steps }
 }
 
-spec fn end_of(steps: [Step]) -> Int { steps.last()?.piece.next else 0 }
+pub spec fn end_of(steps: [Step]) -> Int { steps.last()?.piece.next else 0 }
 
 // Where these steps stand, or none if no row can begin with them.
-spec fn standing(layout: Layout, input: [u8], steps: [Step]) -> Standing? {
+pub spec fn standing(layout: Layout, input: [u8], steps: [Step]) -> Standing? {
   reading = try read(layout, input, steps)
   column = reading.values.size
   state = if layout.columns.get(column) is some(:typed(values, _)) {
@@ -114,20 +114,20 @@ spec fn standing(layout: Layout, input: [u8], steps: [Step]) -> Standing? {
   Standing { column, state, cost: steps.size - column, is_tied: false, steps }
 }
 
-spec fn can_end_in(column: Column, state: State, input: [u8], piece: Piece) -> Bool {
+pub spec fn can_end_in(column: Column, state: State, input: [u8], piece: Piece) -> Bool {
   :typed(values, _) = column else return true
   if piece.form is :quoted and state != recognizer.start { return false }
   values.is_final(values.state_after(state, piece.inside(input)))
 }
 
-spec fn continued_state(column: Column, state: State, input: [u8], piece: Piece) -> State {
+pub spec fn continued_state(column: Column, state: State, input: [u8], piece: Piece) -> State {
   :typed(values, _) = column else return state
   if piece.ends_line or piece.form is :quoted { return recognizer.dead }
   values.state_after(values.state_after(state, piece.inside(input)), [input.get(piece.end) else 0])
 }
 
 // What the search makes of one more step.
-spec fn Standing.after(self, layout: Layout, input: [u8], step: Step) -> Standing? {
+pub spec fn Standing.after(self, layout: Layout, input: [u8], step: Step) -> Standing? {
   column = try layout.columns.get(@column)
   steps = @steps + [step]
   if step.ends_field {
@@ -176,7 +176,7 @@ proof fn state_stands_for_field(
 }
 
 // The search's step agrees with reading all of the steps again.
-proof fn takes_step(layout: Layout, input: [u8], steps: [Step], step: Step) {
+pub proof fn takes_step(layout: Layout, input: [u8], steps: [Step], step: Step) {
   claim standing(layout, input, steps + [step])
     == if standing(layout, input, steps) is some(before)
         and step.piece.start == end_of(steps)
