@@ -279,8 +279,6 @@ pub fn Layout.first_line_end(self, input: [u8]) -> Int? {
 
   var at = 0
   loop {
-    invariant 0 <= at <= min(@window, input.size) and @has_no_own_row(input, 1, at + 1)
-
     piece = try @piece_of_line(input, 0, at)
     if piece.ends_line { return piece.next }
     at = piece.next

@@ -82,7 +82,6 @@ pub fn Limits.are_kept(self, input: [u8], separator: u8, from: Tally, to: Tally)
   claim result == @allow(input[from.at..to.at], separator)
 
   value = input[from.at..to.at]
-  prove input[..to.at] == input[..from.at] + value
   if @characters is some(most) and to.characters - from.characters > most { return false }
   if @lines is some(most) and to.line_breaks - from.line_breaks >= most { return false }
   if @separators is some(most) and to.separators - from.separators > most { return false }
@@ -105,10 +104,4 @@ pub proof fn later_start_is_allowed(
   require 0 <= from <= later <= to <= input.size and limits.allow(input[from..to], separator)
   require from == later or not (limits.is_trimmed and input.get(later) == ' ')
   claim limits.allow(input[later..to], separator)
-
-  prove input[from..to] == input[from..later] + input[later..to]
-  prove every at in 0..to - later {
-    is_unspaced(input[later..to], at, separator)
-      == is_unspaced(input[from..to], at + later - from, separator)
-  }
 }

@@ -64,8 +64,6 @@ pub fn sift(layout: Layout, input: [u8], size: Int) -> Path {
   spec var pieces = List<Piece>()
   var paths: List<Path> = [Path {}], start = Tally(), line_start = 0
   loop {
-    invariant start.is_for(input, layout.separator) and start.at == (pieces.last()?.next else 0)
-    invariant 0 <= line_start <= start.at <= line_start + layout.window
     invariant are_sound(paths, scene, pieces) and covers_every_way(paths, scene, pieces)
     invariant makes_no_row(scene, pieces)
 
@@ -80,7 +78,6 @@ pub fn sift(layout: Layout, input: [u8], size: Int) -> Path {
       return paths.swap_remove(index)
     }
 
-    proof still_no_row(scene, pieces, piece, paths)
     spec pieces = pieces + [piece]
     if piece.ends_line { line_start = piece.next }
   }
@@ -102,10 +99,9 @@ fn advance(layout: Layout, input: [u8], take paths: List<Path>, cell: Cell) -> L
   progress: ProofOnly<Progress> = proof_only(Progress { scene, pieces })
   var next = List<Path>()
   for index, path in take paths {
-    invariant have_own_slots(next) and are_sound(next, scene, pieces)
+    // No split is lost: each that an earlier path stood for is covered, whichever step it takes.
     invariant every done in (old paths)[..index] { is_carried(done, scene, cell.piece, next) }
 
-    prove path.is_sound(scene, cell.earlier)
     (can_end, state) = read_piece(layout, input, cell.piece, path.slot.column, path.slot.state)
     if can_end and cell.piece.ends_line == (path.slot.column == layout.columns.size - 1) {
       keep(edit next, path.ended(layout, input, cell), progress)

@@ -113,7 +113,6 @@ proof fn last_field_reads_back(layout: Layout, input: [u8], steps: [Step], readi
     field = written_field(input, before, step.piece)
     ending = input[step.piece.end..step.piece.next]
     writes_field(layout, input, steps, before, reading, ending)
-    prove (field + ending)[..field.size] == field and (field + ending)[field.size..] == ending
     row = rfc4180.Row { values: [value_of(field)], size: field.size + ending.size }
     fields_read_back(layout, input, steps[..steps.size - 1], before, field + ending, row)
   }

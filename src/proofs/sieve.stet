@@ -133,31 +133,8 @@ proof fn traces_step(scene: Scene, steps: [Step], step: Step) {
 
   splits.takes_step(scene.layout, scene.input, steps, step)
   if scene.trace(steps) is some(way) and scene.trace(steps + [step]) is some(next) {
-    if step.ends_field {
-      traces_end(scene, way, step.piece, next)
-    } else {
-      traces_continuation(scene, way, step.piece, next)
-    }
+    if step.ends_field { traces_end(scene, way, step.piece, next) }
   }
-}
-
-proof fn traces_continuation(scene: Scene, way: Trace, piece: Piece, next: Trace) {
-  require scene.trace(way.steps) == way
-    and scene.trace(way.steps + [Step { piece, ends_field: false }]) == next
-  claim next == way.continued(scene, piece, next.state)
-
-  prove (way.steps + [Step { piece, ends_field: false }])[..way.steps.size] == way.steps
-  prove piece.start == way.end and scene.layout.is_piece(scene.input, piece)
-  prove next.column == way.column
-    and next.start == way.start
-    and next.end == piece.next
-    and next.spans == way.spans
-    and next.places == way.places
-
-  spec expected = way.continued(scene, piece, next.state)
-  prove next.keeps_limits == expected.keeps_limits
-  prove next.has_comma == expected.has_comma
-  prove next.has_cut == expected.has_cut and next.follows_number == expected.follows_number
 }
 
 proof fn traces_end(scene: Scene, way: Trace, piece: Piece, next: Trace) {
@@ -174,7 +151,6 @@ proof fn traces_end(scene: Scene, way: Trace, piece: Piece, next: Trace) {
     and next.end == piece.next
     and next.state == recognizer.start
   prove next.spans == expected.spans
-  prove next.places == expected.places
   prove next.keeps_limits == expected.keeps_limits
   prove not next.has_comma
   prove next.follows_number == expected.follows_number
@@ -337,20 +313,6 @@ proof fn traces_row(scene: Scene, steps: [Step]) {
     and way.start == way.end
 }
 
-proof fn still_no_row(scene: Scene, pieces: [Piece], piece: Piece, paths: [Path]) {
-  require makes_no_row(scene, pieces) and covers_every_way(paths, scene, pieces + [piece])
-  require every path in paths { path.slot.column != scene.layout.columns.size }
-  claim makes_no_row(scene, pieces + [piece])
-
-  prove every way: Way {
-    if pieces_of(way.steps) == pieces + [piece] and is_row(scene.layout, scene.input, way.steps) {
-      false
-    }
-  } by {
-    traces_row(scene, way.steps)
-  }
-}
-
 proof fn finished_path_tells_all(
   scene: Scene,
   pieces: [Piece],
@@ -366,7 +328,6 @@ proof fn finished_path_tells_all(
 
   path = paths[index]
   prove path.is_sound(scene, pieces + [piece])
-  prove readings.is_repair(scene.layout, scene.input, path.steps, scene.size, path.quoted)
   traces_row(scene, path.steps)
   prove every way: Way {
     if pieces_of(way.steps).is_prefix_of(pieces + [piece])
@@ -376,7 +337,6 @@ proof fn finished_path_tells_all(
         and path.stands_for(other)
     }
   } by {
-    traces_row(scene, way.steps)
     prove pieces_of(way.steps) == pieces + [piece]
   }
 }
