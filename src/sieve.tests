@@ -41,6 +41,11 @@ test "a row ties if several splits keep the limits" {
   expect outcome("firm text max=6; goods text", fields) == expected
 }
 
+test "two splits still tie when a longer one has been dropped" {
+  expect outcome("firm text; goods text max=6 trimmed", "a,b,c,d, e") == "tie"
+  expect outcome("firm text; goods text max=5 trimmed", "a,b,c,d, e") == `"a,b,c","d, e"`
+}
+
 const short_firm = "firm text max=4 spaced; goods text trimmed"
 
 test "limits hold for every repair, but not for a valid row or a value in its own quotes" {
@@ -61,6 +66,7 @@ test "limits never choose an amount" {
   columns = "firm text; goods text separators=0"
   expect outcome(columns, "Acme,shirts,1", "234.50") == "tie"
   expect outcome(columns, "Acme,bolts,$1", "234.50") == "tie"
+  expect outcome(columns, "Acme,bolts,-\n$1", "234.50") == "tie"
   expect outcome(columns, "Acme,Ltd,bolts M8", "234.50") == `"Acme,Ltd",bolts M8`
   expect outcome("mass amount; firm text separators=0; goods text", "12,50,Acme,tea") == "tie"
 }
@@ -68,6 +74,7 @@ test "limits never choose an amount" {
 test "nor a code, even an empty one" {
   expect outcome("firm text max=1; origin code [A-Z]+; goods text", "a,DE,FR,b") == "tie"
   expect outcome("firm text max=1; origin optional code [A-Z]; goods text", "a,,,b") == "tie"
+  expect outcome("firm text max=1; lands code [A-Z](,[A-Z])+", "a,A,B,C") == "tie"
 }
 
 test "a row that ties for another reason isn't called over a limit" {
