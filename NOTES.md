@@ -67,7 +67,7 @@ None.
   3. If one is left, it's `repaired` at the usual cost. But if there were others, and it makes a
      quoted field part of a longer description, it's a `tie`.
   4. If none is left, all of the lines are set aside, with one `over_limit` entry that has the cost.
-     Only then does the summary end with a count of such lines, as in `, 2 over a limit`.
+     If there are any such lines, the summary ends with their count, as in `, 2 over a limit`.
 - For a limit, a space is just the byte 0x20, a lone CR isn't a line break, and CR LF is two
   characters. If the separator is a space, `spaced` still wants a space or a line break after each.
 - A leftover line doesn't count against a repair. Of `A1,pipe,12` and then `long,5.00`, the first

@@ -51,7 +51,7 @@ first_line,last_line,outcome,cost
 | `-c`, `--columns PATH` | The description of the columns |
 | `-u`, `--unresolved PATH` | Gets the lines that are set aside, and nothing else |
 | `-o`, `--out PATH` | Gets the mended rows, which are otherwise printed |
-| `-r`, `--report PATH` | Lists the lines that were `repaired`, or set aside as `tie`, `no_fit` or `too_long` |
+| `-r`, `--report PATH` | Lists the lines that were `repaired`, or set aside as `tie`, `no_fit`, `too_long` or `over_limit` |
 | `--header` | Copies the first line as it is, with any quoted line breaks in its titles |
 | `--no-quotes` | For exports that never quote. Each quote in a row is then text, and pairs with nothing |
 | `-s`, `--separator CHAR` | A punctuation mark, a space, or `tab`. The default is a comma |
@@ -68,6 +68,7 @@ if the value may be empty, as text always may. A line that begins with `#` is a 
 | Type | Accepts |
 |-|-|
 | `text` | Anything |
+| `text LIMITS` | Anything too, but a repair has to keep the limits below |
 | `code` | ASCII letters and digits |
 | `code PATTERN` | A regular expression of characters, `[A-Z0-9]`, `( )`, `\|`, `?`, `*`, `+`, `{3}` and `{1,3}`. Write `\.` for a dot |
 | `date` | A date of the calendar, as `YYYY-MM-DD` |
@@ -76,6 +77,42 @@ if the value may be empty, as text always may. A line that begins with `#` is a 
 | `amount OPTIONS` | One with `places=2` decimals exactly, `point=,`, or another `group=`: `.`, `,`, `'`, `space` or `none` |
 
 The stricter the types, the fewer rows tie, and the less a description can pass for other columns.
+
+### Limits on text
+
+With two descriptions side by side, a comma in either is a tie, unless you say what they can hold:
+
+```text
+declaration  code [A-Z]{2}[0-9]{4}
+firm         text max=35 lines=1 spaced
+goods        text trimmed
+value        amount places=2
+```
+
+| Limit | The value |
+|-|-|
+| `max=N` | Has at most N characters. Every byte counts except 0x80 to 0xBF, so `ü` in UTF-8 is one |
+| `lines=N` | Has at most N lines. LF and CR LF each make one line break |
+| `separators=N` | Has at most N separator characters, not counting line breaks |
+| `spaced` | Has a space or a line break after each separator character in it |
+| `trimmed` | Neither begins nor ends with a space |
+
+Give them in any order, each at most once. N is one to nine digits, and may be zero only for
+`separators`. An empty value keeps every limit. Under those above:
+
+| This row | Becomes |
+|-|-|
+| `DE0001,Acme GmbH,bolts, nuts,5.00` | `DE0001,Acme GmbH,"bolts, nuts",5.00` |
+| `DE0002,Tools Co., Ltd,tea,6.00` | `DE0002,"Tools Co., Ltd",tea,6.00` |
+| `DE0004,Smith,Jones,tea,8.00` | `DE0004,Smith,"Jones,tea",8.00` |
+
+**A value that breaks its limits can be divided wrongly between two descriptions.** In the last row,
+the firm `Smith,Jones` isn't spaced, so it loses `Jones` to the goods. Nothing warns of it.
+
+Limits are only for repairs. They don't apply to a valid row, to the header, or to a whole value
+that came in its own quotes, and they never choose a code, a date, an amount or a row's lines. If
+every split of a broken row breaks one, the row is set aside as `over_limit`, even if it would be
+repaired without them.
 
 ## How a row is decided
 
@@ -87,7 +124,8 @@ joined to the one above. [NOTES.md](NOTES.md) has the exact rules.
 
 A row can still be written with a wrong amount:
 
-- A number with a letter beside it is still cut, so `bolts,EUR 1,234.50` gets 234.50.
+- A number with a letter beside it is still cut, so `bolts,EUR 1,234.50` gets 234.50. That goes for
+  a row whose tie was settled by limits, too.
 - A damaged line that doesn't begin as a row does can still be joined. `DE0001,2026-11-02,cod,n/a`
   and then `DE0002,950.00` become one row.
 - Without `--no-quotes`, two stray quotes can make one field of the rows between them.
@@ -95,22 +133,28 @@ A row can still be written with a wrong amount:
   set aside.
 
 On one core, an 850 MB export with 5% of its rows broken took 1 to 2 seconds, or about 3 when it was
-piped in and saved to disk. A 1 GB export with every row broken took about 6. Each used under 3 MB of
-memory.
+piped in and saved to disk. A 1 GB export with every row broken took about 6. Each used under 3 MB
+of memory. With limits, a broken row takes about four times as long, and one that fills the window
+with separators, under five limited descriptions, takes 0.05 seconds.
 
 ## What's proved and what's tested
 
 **Proved,** for any input, columns, separator and window:
 
 - **Valid rows are left alone.** Reading from the top, a row that's quoted as in RFC 4180, fits its
-  columns and fits in the window is copied byte for byte. None begins at any line of what's repaired
-  or set aside, except that a header is never judged as a row. With `--no-quotes`, this is about the
-  rows that have no quote.
+  columns and fits in the window is copied byte for byte, whatever limits it breaks. None begins at
+  any line of what's repaired or set aside, except that a header is never judged as a row. With
+  `--no-quotes`, this is about the rows that have no quote.
 - **A header is copied whole,** if it's quoted as in RFC 4180, has a title for each column and fits
   in the window.
-- **A row that can be split in two ways isn't repaired.** When a repair is written, its lines have
-  no other split that fits the columns, and no cheaper row begins where it does. This takes what's
-  between a pair of quotes as one piece.
+- **A row that has two possible repairs gets neither.** When a repair is written, its lines have
+  no other split that fits the columns and keeps their limits. No cheaper row begins where it does,
+  even one that breaks a limit. This, like the next three, takes what's between a pair of quotes as
+  one piece.
+- **A repair keeps every limit,** in each text value but one that came whole in its own quotes.
+- **Limits never choose a code, date or amount.** When a repair is written, each split that was
+  dropped has those at the same places in the input, and cuts no number.
+- **A row is only over a limit if each of its splits breaks one.**
 - **A tie takes in every line of its first repair.** They're all set aside, even if a batch ends
   among them.
 - **No repair cuts a number in two,** by the rule in NOTES.md.
@@ -126,9 +170,10 @@ memory.
 - **What's carried forward is bounded.** The columns alone limit the number of splits, and less than
   4 windows and 2 bytes of input are left undecided after a batch.
 
-The main claims are on `Mender.feed`, and the header's on `Mender.take_next`, in src/mender.stet.
-A tie's first repair is claimed on `decide`, in src/search.stet. Their terms are in src/rules.stet,
-src/readings.stet, src/numbers.stet, src/layout.stet, src/output.stet and src/rfc4180.stet.
+The main claims are on `Mender.feed`, and the header's on `Mender.take_next`, in src/mender.stet. A
+tie's first repair and a row that's over a limit are claimed on `decide`, in src/search.stet. Their
+terms are in src/rules.stet, src/readings.stet, src/limits.stet, src/numbers.stet, src/layout.stet,
+src/output.stet and src/rfc4180.stet.
 
 **Where the proofs stop.** They're about each batch that the mender is given, and calls that return,
 so they don't rule out a panic or a hang. The rest is **only tested:**
@@ -138,7 +183,9 @@ so they don't rule out a panic or a hang. The rest is **only tested:**
   row isn't written if a rival that was found costs the same or less. A tie is proved to take in each
   rival that it goes on with.
 - Which of a broken row's quotes make a pair, and that a pair which is kept as text hides no other
-  repair.
+  repair. Also that limits settle no tie with a split that keeps a pair as text.
+- That a file has the same rows' lines with limits as without, and that a row which is repaired
+  without them is written identically or set aside. The proofs never compare two runs.
 - That a line with enough fields and one fitting value before the first text is a row of its own.
 - That with `--no-quotes`, any other text in a quote's place would give the same fields.
 - What's done with an input that has a CR and no LF, a header that isn't well formed, the byte-order
@@ -146,7 +193,8 @@ so they don't rule out a panic or a hang. The rest is **only tested:**
 - That a batch's end doesn't change a repair or a tie. It's proved that it doesn't change which rows
   are valid.
 - What each column type accepts. In the proofs, a value fits if its column's recognizer says so, and
-  which columns are amounts, dates or codes with a pattern is taken as given.
+  the columns' limits, and which of them are amounts, dates or codes with a pattern, are taken as
+  given.
 - Reading the input, passing on each batch and saving the files, and the report and the exit code.
   test/places.py checks that no output shares its file or pipe with an input or another output.
 - Memory. test/memory.py checks that the built program's peak stays under a limit and stops growing,
@@ -154,7 +202,9 @@ so they don't rule out a panic or a hang. The rest is **only tested:**
 
 The mended rows, the unresolved ones and the report are compared with a slow model that tries every
 split (src/model.tests), with several separators, headers and byte-order marks, with and without
-`--no-quotes`, and in batches of many sizes. Repairs are also read back by two other CSV readers.
+`--no-quotes` and limits, and in batches of many sizes. Repairs are also read back by two other CSV
+readers.
 
 **Checked at run time:** that a recognizer's table is well formed and accepts no quote, once when
-it's built, and that the fields to be quoted are in order and inside their row.
+it's built, that the fields to be quoted are in order and inside their row, and that a row which is
+read again for its limits ends where it did before.
