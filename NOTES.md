@@ -1,7 +1,10 @@
 # Notes
 
 ## Open questions about the spec
-None.
+- Should `--exclude` take out a valid row? Its ticket excludes any line that begins with a TEXT, but
+  doesn't name rule 1 below, so that rule is kept. A valid row is copied even if it, or a line inside
+  its quotes, begins with a TEXT. So `TOTAL,,,1030.00` is still written if the columns are loose
+  enough for it to be valid, as `code`, `optional date`, `text` and `amount` are.
 
 ## Rules that must always hold
 1. A row that's already valid comes out byte for byte, whatever limits it breaks, and is never made
@@ -19,6 +22,7 @@ None.
 9. Limits never decide a code, date or amount, or which lines make a row. A row that's repaired
    without limits is, with them, written identically or set aside.
 10. A repair that's written keeps every limit, and is the only split of its lines that does.
+11. No repair begins at an excluded line or takes one in.
 
 ## Other rules
 - A row is valid if it's quoted as in RFC 4180, has a fitting value for each column, and fits in the
@@ -52,6 +56,16 @@ None.
   be a nonempty date, or a nonempty code with a pattern.
 - With `--no-quotes`, `"DE0002"` isn't a code, so it doesn't begin a row, and its line can be joined
   to the one above.
+- A line is excluded if it begins with the exact bytes of an `--exclude` TEXT, and isn't part of a
+  valid row or the header. The input's byte-order mark isn't part of its first line. A TEXT may begin
+  with a dash and needn't be UTF-8, but one that's empty or has a CR or LF exits with 2.
+- An excluded line ends at its first LF, whatever quotes it has. It's set aside with one `excluded`
+  entry that has no cost, and doesn't make the exit code 1. If there are any, the summary ends with
+  their count, as in `, 2 excluded`.
+- An excluded line is a row of its own to the lines around it. So a broken row's quotes don't hide
+  it, and nor do those of a header that isn't well formed.
+- A line that begins with a TEXT but is longer than the window is `too_long`. It's still a row of its
+  own, if the TEXT fits in the window. Nothing is excluded from an input that has a CR and no LF.
 - Of two repairs that share a line, the cheaper is written, and both are set aside if they tie. A
   tie goes on through each later repair that shares a line with its last one and costs no more, and
   has one entry in the report. A repair that has a whole other one inside it doesn't count.
@@ -67,7 +81,7 @@ None.
   3. If one is left, it's `repaired` at the usual cost. But if there were others, and it makes a
      quoted field part of a longer description, it's a `tie`.
   4. If none is left, all of the lines are set aside, with one `over_limit` entry that has the cost.
-     If there are any such lines, the summary ends with their count, as in `, 2 over a limit`.
+     If there are any such lines, the summary adds `, 2 over a limit`, before any excluded ones.
 - For a limit, a space is just the byte 0x20, a lone CR isn't a line break, and CR LF is two
   characters. If the separator is a space, `spaced` still wants a space or a line break after each.
 - A leftover line doesn't count against a repair. Of `A1,pipe,12` and then `long,5.00`, the first
