@@ -14,11 +14,15 @@ pub type Separator = u8 where it == '\t' or (' ' <= it <= '~' and it != '"')
 // The most bytes that a row may have, with its line ending.
 pub type Window = Int where 1 <= it <= 1 << 30
 
+// What an excluded line begins with.
+pub type Exclusion = List<u8> where not it.is_empty() and not it.has('\r') and not it.has('\n')
+
 pub type Layout {
   pub readonly columns: Columns,
   pub readonly separator: Separator,
   pub readonly window: Window,
   pub readonly pairs_quotes: Bool,  // If not, each quote is ordinary text.
+  pub readonly exclusions: List<Exclusion>,
   pub readonly has_limits: Bool,
   stops: AsciiSet,  // the bytes that can't be in a field without quotes
 }
@@ -30,10 +34,11 @@ pub fn Layout.new(
   separator: Separator,
   window: Window,
   pairs_quotes: Bool = true,
+  take exclusions: List<Exclusion> = [],
 ) -> Layout {
   stops = ascii_set_where(byte => byte == separator or byte is '"' | '\r' | '\n')
   has_limits = columns.any(column => column.limits() != Limits {})
-  Layout { columns, separator, window, pairs_quotes, has_limits, stops }
+  Layout { columns, separator, window, pairs_quotes, exclusions, has_limits, stops }
 }
 
 pub type Form =
@@ -186,7 +191,11 @@ pub fn Layout.begins_own_row(self, input: [u8], start: Int) -> Bool {
   if @valid_row_end(input, start) is not none { return true }
   rest = input[start..@limit(input, start)]
   (line, _) = rest.cut('\n')
-  @resembles_row(line) or @begins_like_row(rest)
+  @matches_exclusion(rest) or @resembles_row(line) or @begins_like_row(rest)
+}
+
+pub inline fn Layout.matches_exclusion(self, bytes: [u8]) -> Bool {
+  @exclusions.any(exclusion => bytes.first_items(@window).starts_with(exclusion))
 }
 
 // A value may hold separators, so this follows all the ways to read them at once.

@@ -3,7 +3,7 @@ import cli
 import file_details
 import io
 import system
-import ./layout { Layout, Separator, Window }
+import ./layout { Exclusion, Layout, Separator, Window }
 import ./mender { Mender, resumes_with_more }
 import ./output { Entry, Output }
 import ./pattern { Unusable }
@@ -12,15 +12,16 @@ import ./schema
 
 // Repairs delimited rows whose descriptions have bare separators and line breaks.
 data Options {
-  input: cli.File?,         // the export to mend, or else standard input
-  columns: cli.File,        // describes each column as a code, date, amount or text
-  unresolved: cli.File,     // gets the original bytes of the rows that are set aside
-  out: cli.File?,           // gets the mended rows, which are otherwise printed
-  report: cli.File?,        // lists the lines that were repaired or set aside, and why
-  header: Bool,             // copy the first line as it is
-  no_quotes: Bool,          // the export never quotes, so each quote in a row is text
-  separator: Text = ",",    // a punctuation mark, a space, or the word tab
-  window: Window = 65_536,  // the most bytes that a row may have
+  input: cli.File?,            // the export to mend, or else standard input
+  columns: cli.File,           // describes each column as a code, date, amount or text
+  unresolved: cli.File,        // gets the original bytes of the rows that are set aside
+  out: cli.File?,              // gets the mended rows, which are otherwise printed
+  report: cli.File?,           // lists the lines that were repaired or set aside, and why
+  header: Bool,                // copy the first line as it is
+  no_quotes: Bool,             // the export never quotes, so each quote in a row is text
+  exclude: List<cli.AnyText>,  // set aside each line that begins with this, unless it's a valid row
+  separator: Text = ",",       // a punctuation mark, a space, or the word tab
+  window: Window = 65_536,     // the most bytes that a row may have
 }
 
 Options is cli.Cli {
@@ -29,6 +30,7 @@ Options is cli.Cli {
   unresolved as "-u --unresolved",
   out as "-o --out",
   report as "-r --report",
+  exclude as "--exclude TEXT",
   separator as "-s --separator CHAR",
   window as "-w --window BYTES"
 }
@@ -44,7 +46,10 @@ fn main() -> u8 {
     return cli.report(cli.invalid("rowmend", message))
   }
 
-  run(options, separator) catch e {
+  exclusions = parse_exclusions(options.exclude)
+    else return cli.report(cli.invalid("rowmend", "--exclude can't be empty, or have a CR or LF"))
+
+  run(options, separator, exclusions) catch e {
     match e {
       Unusable(problem) => finish(2, "{options.columns.text()}: {problem.reason}")
       io.Error(error) => finish(2, "{error}")
@@ -60,6 +65,16 @@ fn parse_separator(text: Str) -> Separator? {
   if text == "tab" { return '\t' }
   [byte] = text.bytes else return none
   if byte.is_letter() or byte.is_digit() { none } else { Separator.of(byte) }
+}
+
+// The bytes are taken as they were typed, since an export needn't be in UTF-8.
+fn parse_exclusions(texts: [cli.AnyText]) -> List<Exclusion>? {
+  var exclusions = List<Exclusion>()
+  for text in texts {
+    exclusions.push(try Exclusion.of(system.raw_name_bytes(text.text())))
+  }
+
+  exclusions
 }
 
 // Whether an output leads to an input or another output, even through a link or a redirection.
@@ -92,7 +107,7 @@ fn is_same_place(output: Path, other: Path) -> Bool {
   io.is_within(file_details.resolve_link(output), file_details.resolve_link(other))
 }
 
-fn run(options: Options, separator: Separator) -> u8 {
+fn run(options: Options, separator: Separator, exclusions: [Exclusion]) -> u8 {
   files = Files {
     input: options.input?.path(),
     columns: options.columns.path(),
@@ -106,7 +121,13 @@ fn run(options: Options, separator: Separator) -> u8 {
   }
 
   columns = schema.parse(io.read_text(files.columns))
-  layout = Layout(columns, separator, options.window, pairs_quotes: not options.no_quotes)
+  layout = Layout(
+    columns,
+    separator,
+    options.window,
+    pairs_quotes: not options.no_quotes,
+    exclusions: exclusions,
+  )
   var mender = Mender(layout, options.header)
   var input = io.reader_or_stdin(files.input)
 
@@ -123,7 +144,7 @@ fn run(options: Options, separator: Separator) -> u8 {
     })
   })
 
-  finish(if mender.has_unresolved() { 1 } else { 0 }, report.summary(mender))
+  finish(if mender.has_problems() { 1 } else { 0 }, report.summary(mender))
 }
 
 fn with_report(path: Path?, fill: fn(fn([Entry]) fails io.Error) fails io.Error) {

@@ -53,6 +53,9 @@ test "a run that can't start exits with 2, and writes nothing" with scenarios {
       ("-c columns -u bad -s 5", "--separator must be"),
       ("-c columns -u bad -s '\"'", "--separator must be"),
       ("-c columns -u bad -w 0", "--window"),
+      ("-c columns -u bad --exclude TOTAL --exclude ''", "--exclude can't"),
+      ("-c columns -u bad --exclude 'TOTAL\r'", "--exclude can't"),
+      ("-c columns -u bad --exclude 'a\nb'", "--exclude can't"),
       ("-c columns", "--unresolved"),
     )
     result = run_command(arguments)
@@ -236,6 +239,138 @@ test "a limit that can't be used exits with 2, and names its line" with scenario
       exit_code: 2,
       stderr: "rowmend: columns: line 2: lines needs a number from 1 up, of at most nine digits\n",
     }
+  })
+}
+
+// What a run leaves in its three files, without the report's heading.
+data Run { exit_code: Int = 0, mended: Text = "", unresolved: Text = "", entries: Text = "" }
+
+fn mend_with(options: Str, input: Str) -> Run {
+  result = run_command("-c columns -u bad -r report {options}", input: input)
+  Run {
+    exit_code: result.exit_code,
+    mended: result.stdout,
+    unresolved: read_file("bad") else panic("the unresolved lines are saved"),
+    entries: (read_file("report") else panic("the report is saved")).trim_prefix(report.heading),
+  }
+}
+
+fn with_declarations(scene: fn()) {
+  scenarios.run(main, autostart: false, files: [("columns", samples.readme)], scene)
+}
+
+test "an unfinished row doesn't get an excluded total as its value" with scenarios {
+  with_declarations(() => {
+    unresolved = "DE0001,2026-11-02,cod,\nTOTAL,,,1030.00\n"
+    mended = "DE0002,2026-11-02,tea,80.00\n"
+    expect mend_with("--exclude TOTAL", unresolved + mended)
+      == Run { exit_code: 1, mended, unresolved, entries: "1,1,no_fit,\n2,2,excluded,\n" }
+  })
+}
+
+test "excluded lines keep their endings, and don't make the exit code 1" with scenarios {
+  with_declarations(() => {
+    input = "Page 1 of 2\r\nDE0001,2026-11-02,bolts, nuts,5.00\r\n"
+      + "Page 2 of 2\r\nDE0002,2026-11-02,tea,6.00\r\nTOTAL,,,11.00"
+    expect mend_with("--exclude TOTAL --exclude 'Page '", input) == Run {
+      mended: "DE0001,2026-11-02,\"bolts, nuts\",5.00\r\nDE0002,2026-11-02,tea,6.00\r\n",
+      unresolved: "Page 1 of 2\r\nPage 2 of 2\r\nTOTAL,,,11.00",
+      entries: "1,1,excluded,\n2,2,repaired,1\n3,3,excluded,\n5,5,excluded,\n",
+    }
+  })
+}
+
+test "a description isn't joined across a page line, which has to match exactly" with scenarios {
+  with_declarations(() => {
+    unresolved = "DE0001,2026-11-02,bolts\nPage 3 of 90\nand nuts,5.00\n"
+    goods = "atlas\npage size A4\n Page edges gilt, Page 1 signed\nPages uncut"
+    expect mend_with("--exclude 'Page '", "{unresolved}DE0002,2026-11-02,{goods},6.00\n") == Run {
+      exit_code: 1,
+      mended: "DE0002,2026-11-02,\"{goods}\",6.00\n",
+      unresolved,
+      entries: "1,1,no_fit,\n2,2,excluded,\n3,3,no_fit,\n4,7,repaired,4\n",
+    }
+  })
+}
+
+test "the header is copied, and its repeats are excluded" with scenarios {
+  with_declarations(() => {
+    header = "declaration,accepted,goods,value\n"
+    top = "{header}DE0001,2026-11-02,cod,5.00\n"
+    input = "{top}{header}DE0002,2026-11-02,tea\ngreen,6.00\n"
+    expect mend_with("--header --exclude declaration,", input) == Run {
+      mended: "{top}DE0002,2026-11-02,\"tea\ngreen\",6.00\n",
+      unresolved: header,
+      entries: "3,3,excluded,\n4,5,repaired,1\n",
+    }
+  })
+}
+
+test "an excluded line isn't repaired, even after a byte-order mark" with scenarios {
+  with_tool("", () => {
+    write_file("columns", "goods text\norigin code [A-Z]\{2}\nvalue amount places=2\n")
+    unresolved = "Übertrag, Kapitel 03,NO,950.00\n"
+    expect mend_with("--exclude Übertrag", "\u{feff}{unresolved}cod, dried,NO,50.00\n") == Run {
+      mended: "\u{feff}\"cod, dried\",NO,50.00\n",
+      unresolved,
+      entries: "1,1,excluded,\n2,2,repaired,1\n",
+    }
+  })
+}
+
+test "a line is only excluded if it fits in the window with its ending" with scenarios {
+  with_declarations(() => {
+    mended = "DE0001,2026-11-02,cod,5.00\n"
+    unresolved = "TOTAL of all declarations in November,,,5.00" + each("\n", "\r\n", "")
+    expect mend_with("--exclude TOTAL -w {unresolved.size}", mended + unresolved)
+      == Run { mended, unresolved, entries: "2,2,excluded,\n" }
+    expect mend_with("--exclude TOTAL -w {each(32, unresolved.size - 1)}", mended + unresolved)
+      == Run { exit_code: 1, mended, unresolved, entries: "2,2,too_long,\n" }
+  })
+}
+
+test "lines that end in CR alone aren't excluded along with the first" with scenarios {
+  with_declarations(() => {
+    unresolved = "Page 1\rDE0001,2026-11-02,cod,5.00\r"
+    expect mend_with("--exclude Page {each("", "--header")}", unresolved)
+      == Run { exit_code: 1, unresolved, entries: "1,1,no_fit,\n" }
+  })
+}
+
+test "no line of a valid row or a well-formed header is excluded" with scenarios {
+  with_tool("", () => {
+    mended = "id,\"goods\nPage\",value\nT1,tea,5\nA2,\"atlas\nPage 3 torn\",6\n"
+    expect mend_with("--header --exclude T --exclude Page", mended) == Run { mended }
+  })
+}
+
+test "a broken row's quotes don't hide an excluded line, and its own hide nothing" with scenarios {
+  with_tool("", () => {
+    (unresolved, entries) = each(
+      ("A1,\"a\nPage 3\nb\",c,5\n", "1,1,no_fit,\n2,2,excluded,\n3,3,no_fit,\n"),
+      ("Page 3,\"a\nb\"\n", "1,1,excluded,\n2,2,no_fit,\n"),
+    )
+    expect mend_with("--exclude Page", unresolved) == Run { exit_code: 1, unresolved, entries }
+  })
+}
+
+test "an exclusion may begin with a dash" with scenarios {
+  with_tool("", () => {
+    expect mend_with("--exclude ---", "-----\n")
+      == Run { unresolved: "-----\n", entries: "1,1,excluded,\n" }
+  })
+}
+
+test "the summary ends with the count of excluded lines, if there are any" with scenarios {
+  with_tool("", () => {
+    write_file("columns", columns.replace("text", "text max=2"))
+    (input, ending) = each(
+      ("", ""),
+      ("Page 1\nPage 2\n", ", 2 excluded"),
+      ("Page 1\nA1,a,b,5\n", ", 1 over a limit, 1 excluded"),
+    )
+    expect run_command("-c columns -u bad --exclude Page", input: input).stderr
+      .ends_with("0 with no fit, 0 too long{ending}\n")
   })
 }
 

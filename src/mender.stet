@@ -187,6 +187,10 @@ fn Mender.take_next(edit self, input: [u8], needed: Int, edit output: Output) ->
     :rows => {
       end = @count_valid_rows(input, needed)
       if end == 0 and @has_only_cr(input) { return @take_unfit_lines(input, edit output) }
+      if end == 0 and @layout.matches_exclusion(input) {
+        return @take_excluded_line(input, edit output)
+      }
+
       if end == 0 { return @take_broken_lines(input, edit output) }
       output.add_copy(input[..end])
       end
@@ -295,6 +299,17 @@ fn Mender.take_unfit_lines(edit self, lines: [u8], edit output: Output) -> Int {
   lines.size
 }
 
+// The line isn't a row, so its quotes can't carry it past a line break.
+fn Mender.take_excluded_line(edit self, input: [u8], edit output: Output) -> Int {
+  proved require @tied_row is none
+
+  end = if input.find('\n') is some(at) { at + 1 } else { input.size }
+  if end > @layout.window { return @take_long_line(input, edit output) }
+  output.set_aside(input[..end])
+  @record(:excluded, @line, @line, none, edit output)
+  end
+}
+
 fn Mender.take_long_line(edit self, input: [u8], edit output: Output) -> Int {
   proved require @tied_row is none
 
@@ -332,6 +347,6 @@ fn Mender.record(
 
 pub fn Mender.count(self, outcome: Outcome) -> Int { @counts[Int(outcome)] }
 
-pub fn Mender.has_unresolved(self) -> Bool {
-  Outcome.all.any(outcome => not outcome.is_written and @count(outcome) > 0)
+pub fn Mender.has_problems(self) -> Bool {
+  Outcome.all.any(outcome => outcome.is_problem and @count(outcome) > 0)
 }

@@ -202,7 +202,7 @@ fn mend_in_steps(rules: Rules, input: Str, step: Int) -> model.Outcome {
 
   expect at == input.size
   expect mender.count(:repaired) == entries.count(entry => entry.outcome is :repaired)
-  expect mender.has_unresolved() == not unresolved.is_empty()
+  expect mender.has_problems() == not unresolved.is_empty()
   model.Outcome {
     mended: mended.utf8_lossy(),
     unresolved: unresolved.utf8_lossy(),

@@ -1,13 +1,14 @@
 // What's ready to be written to each file, and which parts of the input it came from.
 import ./quoting { Span }
 
-pub table Outcome | is_written: Bool {
-  valid           | true
-  repaired        | true
-  tie             | false
-  no_fit          | false
-  too_long        | false
-  over_limit      | false
+pub table Outcome | is_written: Bool | is_problem: Bool {
+  valid           | true             | false
+  repaired        | true             | false
+  tie             | false            | true
+  no_fit          | false            | true
+  too_long        | false            | true
+  over_limit      | false            | true
+  excluded        | false            | false
 }
 
 // What became of some lines that weren't valid. Lines are counted from 1.

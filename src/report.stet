@@ -17,8 +17,10 @@ pub fn rows(entries: [Entry]) -> Text {
 
 pub fn summary(mender: Mender) -> Text {
   over_limit = mender.count(:over_limit)
+  excluded = mender.count(:excluded)
   "rows written: {mender.count(:valid)} valid, {mender.count(:repaired)} repaired; "
     + "lines set aside: {mender.count(:tie)} tied, {mender.count(:no_fit)} with no fit, "
     + "{mender.count(:too_long)} too long"
-    + if over_limit > 0 { ", {over_limit} over a limit" } else { "" }
+    + (if over_limit > 0 { ", {over_limit} over a limit" } else { "" })
+    + if excluded > 0 { ", {excluded} excluded" } else { "" }
 }
