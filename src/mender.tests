@@ -1,5 +1,6 @@
 import csv
 import random
+import ./layout { Exclusion }
 import ./model { Rules }
 import ./samples { readme }
 import ./schema
@@ -185,7 +186,14 @@ test "a repair has to fit in the window" {
 // Offers the mender `step` more bytes in each call.
 fn mend_in_steps(rules: Rules, input: Str, step: Int) -> model.Outcome {
   columns = schema.parse(samples.columns(rules))
-  layout = Layout(columns, rules.separator, rules.window, pairs_quotes: not rules.no_quotes)
+  exclusions = rules.exclude.map(text => Exclusion.of(text.bytes) else panic("it can begin a line"))
+  layout = Layout(
+    columns,
+    rules.separator,
+    rules.window,
+    pairs_quotes: not rules.no_quotes,
+    exclusions: exclusions,
+  )
   var mender = Mender(layout, rules.has_header), output = Output(), at = 0, read = 0
   var mended = List<u8>(), unresolved = List<u8>(), entries = List<Entry>()
   loop {
@@ -202,7 +210,9 @@ fn mend_in_steps(rules: Rules, input: Str, step: Int) -> model.Outcome {
 
   expect at == input.size
   expect mender.count(:repaired) == entries.count(entry => entry.outcome is :repaired)
-  expect mender.has_problems() == not unresolved.is_empty()
+  excluded = entries.count(entry => entry.outcome is :excluded)
+  expect mender.count(:excluded) == excluded
+  expect mender.has_problems() == (unresolved.utf8_lossy().lines().size > excluded)
   model.Outcome {
     mended: mended.utf8_lossy(),
     unresolved: unresolved.utf8_lossy(),
@@ -321,6 +331,37 @@ test "limits change no row's lines, and no row that's written without them" (see
     }
 
     if is_same { expect limited == without }
+  }
+}
+
+test "the mender agrees with the model on damaged files with excluded lines" (seed: u32) {
+  var rng = random.new(seed)
+  kinds = samples.kinds(edit rng)
+  for _ in 0..10 {
+    var rules = samples.with_exclusions(edit rng, samples.rules(edit rng, kinds))
+    if rng.below(3) == 0 { rules = samples.with_limits(edit rng, rules) }
+    input = samples.file_start(edit rng, rules) + samples.damaged_rows(edit rng, rules)
+    expected = model.mend(rules, input)
+    expect mend_in_steps(rules, input, 1 + rng.below(3)) == expected
+    expect mend_in_steps(rules, input, input.size) == expected
+  }
+}
+
+// The model isn't used, since it would share a mistake in the rules. Without its last field, the
+// page line is a valid row.
+test "the lines around an excluded one are judged as if a row were between them" (seed: u32) {
+  var rng = random.new(seed)
+  rules = Rules { kinds: [:letter, :text, :amount], window: 1000 }
+  (row, page) = ("P,page,1\n", "P,page,1,\n")
+  for _ in 0..10 {
+    lines = samples.damaged_rows(edit rng, rules).split('\n').list()
+    input = lines.map(line => "{line}\n{row.repeat(rng.below(2))}").join("")
+    with_rows = mend_in_steps(rules, input, input.size)
+    with_pages =
+      mend_in_steps(Rules { ..rules, exclude: ["P"] }, input.replace(row, page), input.size)
+    expect with_pages.report.filter(note => note.outcome != "excluded") == with_rows.report
+    expect with_pages.unresolved.replace(page, "") == with_rows.unresolved
+    expect with_pages.mended.replace(page, "") == with_rows.mended.replace(row, "")
   }
 }
 

@@ -10,6 +10,7 @@ pub data Rules {
   group_mark: u8 = ',',  // between an amount's thousands
   has_header: Bool = false,
   no_quotes: Bool = false,
+  exclude: List<Text> = [],
   limits: Map<Int, List<Limit>> = Map(),  // by column
 }
 
@@ -60,9 +61,14 @@ pub fn mend(rules: Rules, file: Str) -> Outcome {
   }
 
   while at < input.size {
-    first_line_end = line_end(rules, input, at)
+    is_header = rules.has_header and at == 0
+    is_excluded = not is_header and begins_with_excluded_text(rules, input.bytes[at..])
+
+    // An excluded line's quotes mean nothing.
+    first_line_end =
+      line_end(Rules { ..rules, no_quotes: rules.no_quotes or is_excluded }, input, at)
     is_too_long = first_line_end - at > rules.window
-    copied_end = if rules.has_header and at == 0 {
+    copied_end = if is_header {
       valid_end(titles, input, at) else if is_too_long { none } else { some(first_line_end) }
     } else {
       valid_end(rules, input, at)
@@ -74,7 +80,7 @@ pub fn mend(rules: Rules, file: Str) -> Outcome {
       continue
     }
 
-    if candidate(rules, input, at) is some(row) {
+    if not is_excluded and candidate(rules, input, at) is some(row) {
       if rivals(rules, input, row).all(rival => rival.cost >= row.cost) {
         last = last_in_tie(rules, input, row)
         end = last.end
@@ -97,6 +103,8 @@ pub fn mend(rules: Rules, file: Str) -> Outcome {
     outcome.unresolved += input[at..first_line_end]
     if is_too_long {
       outcome.report.push(note(input, at, first_line_end, "too_long", none))
+    } else if is_excluded {
+      outcome.report.push(note(input, at, first_line_end, "excluded", none))
     } else {
       for line in line_number(input, at)..=line_number(input, first_line_end - 1) {
         outcome.report.push(Note { first_line: line, last_line: line, outcome: "no_fit" })
@@ -303,6 +311,8 @@ fn valid_end(rules: Rules, input: Str, start: Int) -> Int? {
 
 fn is_own_row(rules: Rules, input: Str, start: Int) -> Bool {
   (line, _) = input.bytes[start..].first_items(rules.window).cut('\n')
+  if begins_with_excluded_text(rules, line) { return true }
+
   fields = line.split(rules.separator).list()
   leading = rules.kinds[..rules.kinds.find(:text) else rules.kinds.size]
   if fields.size >= rules.kinds.size {
@@ -314,6 +324,10 @@ fn is_own_row(rules: Rules, input: Str, start: Int) -> Bool {
   }
 
   begins_with_values(rules, leading, line, false) or valid_end(rules, input, start) is not none
+}
+
+fn begins_with_excluded_text(rules: Rules, line: [u8]) -> Bool {
+  rules.exclude.any(text => line.first_items(text.size) == text.bytes)
 }
 
 fn begins_with_values(rules: Rules, kinds: [Kind], line: [u8], has_pattern: Bool) -> Bool {

@@ -76,6 +76,13 @@ pub fn with_limits(edit rng: Rng, take rules: Rules) -> Rules {
   rules
 }
 
+// Texts that often begin a valid row, a broken one, or a later line of either.
+pub fn with_exclusions(edit rng: Rng, take rules: Rules) -> Rules {
+  texts: List<Text> = ["x", "xx", "A", "A|", "1", "1|", "1|1", "|", "\"", "\"x", "\u{feff}"]
+  exclude = List.filled_by(1 + rng.below(3), _ => pick(edit rng, rules, texts))
+  Rules { ..rules, exclude }
+}
+
 // Columns that mostly have descriptions side by side.
 pub fn wordy_kinds(edit rng: Rng) -> List<Kind> {
   List.filled_by(
