@@ -101,6 +101,14 @@ test "quotes around a line break are honored if they hide nothing, or enclose a 
   expect repaired(two_texts, "A1,a,3\",DE,\"b\nc\"") == "A1,\"a,3\"\"\",DE,\"b\nc\""
 }
 
+// The byte is € in Windows-1252.
+test "a quote that's kept as text doesn't match an exclusion of 0x80" {
+  layout = Layout(schema.parse(simple), ',', 100, exclusions: [[0x80]])
+  var mender = Mender(layout), output = Output()
+  _ = mender.feed("A1,nuts\n\"Best\" brand,5\n", true, edit output)
+  expect output.mended.utf8_lossy() == "A1,\"nuts\n\"\"Best\"\" brand\",5\n"
+}
+
 test "line breaks inside a description are quoted" {
   expect repaired(simple, "A1,a\r\n\r\nb, c,5\r\nA2,d\ne,6")
     == "A1,\"a\r\n\r\nb, c\",5\r\nA2,\"d\ne\",6"

@@ -182,7 +182,9 @@ fn keeps(value: Str, limit: Limit, separator: u8) -> Bool {
 }
 
 fn is_one_row(rules: Rules, lines: Str) -> Bool {
-  candidate(rules, lines, 0) is some(row) and row.end == lines.size and row.ways.size == 1
+  candidate(Rules { ..rules, exclude: [] }, lines, 0) is some(row)
+    and row.end == lines.size
+    and row.ways.size == 1
 }
 
 fn cuts_number(rules: Rules, fields: [Text]) -> Bool {

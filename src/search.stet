@@ -280,6 +280,12 @@ fn quotes_hide_repair(layout: Layout, lines: [u8], fields: [Span]) -> Bool {
     }
   }
 
+  // None of these lines is excluded, even if the byte in a quote's place makes it look so.
+  if not layout.exclusions.is_empty()
+      and plain.split('\n').any(line => layout.matches_exclusion(line)) {
+    return not has_one_repair(Layout(layout.columns, layout.separator, layout.window), plain)
+  }
+
   not has_one_repair(layout, plain)
 }
 
