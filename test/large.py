@@ -16,7 +16,7 @@ value       amount places=2
 """
 
 
-def mend(columns, data, *options):
+def mend(columns, data, *options, excluded=b""):
     """Pipes the data through the program, and returns the mended rows and the unresolved ones."""
     with open("columns", "w") as file:
         file.write(columns)
@@ -24,7 +24,7 @@ def mend(columns, data, *options):
     run = subprocess.run(command, input=data, capture_output=True, timeout=30)
     with open("unresolved", "rb") as file:
         unresolved = file.read()
-    assert run.returncode == (1 if unresolved else 0), run.stderr
+    assert run.returncode == (0 if unresolved == excluded else 1), run.stderr
     return run.stdout, unresolved
 
 
@@ -73,6 +73,18 @@ def largest_window():
     assert mended == data[:22] + b'"' + data[22:-9] + b'"' + data[-9:]
 
 
+def a_paged_export_in_latin_1():
+    """The exclusion isn't UTF-8, and the carried total would otherwise be repaired."""
+    row = b"DE00000001,2026-01-01,%s,CN,1.00\n"
+    foot = b"\xdcbertrag,,,CN,1,030.00\r\nPage 3 of 90\n"
+    data = (row % b"tea" + row % b"bolts,\nnuts" + foot) * 500_000
+    columns = "id text\nday optional date\ngoods text\norigin code [A-Z]{2}\nvalue amount"
+    options = ["--exclude", b"\xdcbertrag", "--exclude", "Page "]
+    mended = (row % b"tea" + row % b'"bolts,\nnuts"') * 500_000
+    excluded = foot * 500_000
+    assert mend(columns, data, *options, excluded=excluded) == (mended, excluded)
+
+
 def a_window_of_separators_under_limits():
     """The row has some 10^17 splits. It takes about 0.05 seconds."""
     data = b"A" + b"," * 65_530 + b"5000\n"
@@ -92,4 +104,5 @@ def a_window_of_separators_under_limits():
 large_export()
 hostile_input()
 largest_window()
+a_paged_export_in_latin_1()
 a_window_of_separators_under_limits()

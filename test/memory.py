@@ -73,6 +73,12 @@ def report_entries_are_let_go():
     assert late < 64 * MB, late
 
 
+def excluded_lines_are_let_go():
+    for part in (b"Page 3 of 90\n", b"Page with no end"):
+        early, late = piped_peaks(COLUMNS, b"", part, "--exclude", "Page ")
+        assert late - early < 1 * MB and late < 8 * MB, (part, early, late)
+
+
 def a_file_is_not_held_whole():
     with open("input", "wb") as file:
         file.write(b"A1,nuts,5\nA2,a,b,5\nA3,nuts,n/a\n" * 1_000_000)
@@ -92,4 +98,5 @@ if not os.path.exists("/proc/self/status"):
 memory_stops_growing()
 memory_follows_the_window()
 report_entries_are_let_go()
+excluded_lines_are_let_go()
 a_file_is_not_held_whole()
