@@ -66,7 +66,8 @@ pub spec fn Layout.allows_quotes_in(self, input: [u8], from: Int, to: Int) -> Bo
   @pairs_quotes or every at in from..to { input.get(at) != '"' }
 }
 
-// Whether no line that begins in `from..to`, after a line break, is a valid row or begins like one.
+// Whether no line that begins in `from..to`, after a line break, is a valid row, begins like one or
+// begins with an exclusion.
 pub spec fn Layout.has_no_own_row(self, input: [u8], from: Int, to: Int) -> Bool {
   every at in from..to {
     if input.get(at - 1) == '\n' { not @is_own_row(input[at..]) }
@@ -74,7 +75,21 @@ pub spec fn Layout.has_no_own_row(self, input: [u8], from: Int, to: Int) -> Bool
 }
 
 pub spec fn Layout.is_own_row(self, bytes: [u8]) -> Bool {
-  @valid_size(bytes) is not none or @completes(Lead {}, bytes.first_items(@window))
+  @valid_size(bytes) is not none
+    or @completes(Lead {}, bytes.first_items(@window))
+    or @has_excluded_start(bytes)
+}
+
+// An exclusion that's longer than the window could only match a line that's too long.
+pub spec fn Layout.has_excluded_start(self, bytes: [u8]) -> Bool {
+  any exclusion in @exclusions { exclusion.size <= @window and exclusion.is_prefix_of(bytes) }
+}
+
+// The size of the excluded line that the bytes begin with, if they do.
+pub spec fn Layout.excluded_size(self, bytes: [u8]) -> Int? {
+  if not @has_excluded_start(bytes) or @valid_size(bytes) is not none { return none }
+  size = if bytes.find('\n') is some(at) { at + 1 } else { bytes.size }
+  if size <= @window { size } else { none }
 }
 
 // How far a line has got through the columns before the first text.
@@ -195,6 +210,8 @@ pub fn Layout.begins_own_row(self, input: [u8], start: Int) -> Bool {
 }
 
 pub inline fn Layout.matches_exclusion(self, bytes: [u8]) -> Bool {
+  claim result == @has_excluded_start(bytes)
+
   @exclusions.any(exclusion => bytes.first_items(@window).starts_with(exclusion))
 }
 

@@ -78,7 +78,7 @@ pub fn Mender.feed(edit self, input: [u8], is_last: Bool, edit output: Output) -
   // Valid rows are copied, and none is made part of a repair or set aside. A row is only repaired
   // if it has no other repair that's as cheap, and the repair cuts no number in two and takes in no
   // line that begins as a row does. It keeps every limit, and limits chose none of its typed
-  // values.
+  // values. An excluded line is a part by itself, so no repair begins at one or takes one in.
   spec first_row = (old self).first_row(input)
   claim rules.are_kept(@layout, input, first_row, output.parts)
 
@@ -227,7 +227,7 @@ fn Mender.count_valid_rows(edit self, input: [u8], needed: Int) -> Int {
 
 fn Mender.take_broken_lines(edit self, input: [u8], edit output: Output) -> Int {
   proved require input.size > 0 and @stage is :rows and @layout.valid_size(input) is none
-  proved require @has_tied_row(input)
+  proved require @has_tied_row(input) and not @layout.has_excluded_start(input)
 
   claim adds_part(old output.parts, output.parts, input, result)
   claim @carries_tie((old self).tied_size(), output.parts)
@@ -305,7 +305,7 @@ fn Mender.take_excluded_line(edit self, input: [u8], edit output: Output) -> Int
 
   end = if input.find('\n') is some(at) { at + 1 } else { input.size }
   if end > @layout.window { return @take_long_line(input, edit output) }
-  output.set_aside(input[..end])
+  output.exclude(input[..end])
   @record(:excluded, @line, @line, none, edit output)
   end
 }

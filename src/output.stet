@@ -22,17 +22,18 @@ pub spec type Fate =
   | repaired(List<Span>)
   | tied(rest: Int)  // It's set aside in a tie, which also takes in this many bytes after it.
   | set_aside
+  | excluded
 
 pub spec fn mended_bytes(part: Part) -> [u8] {
   match part.fate {
     :copied => part.bytes
     :repaired(spans) => quoting.with_quotes(part.bytes, spans)
-    :tied(_) | :set_aside => []
+    :tied(_) | :set_aside | :excluded => []
   }
 }
 
 pub spec fn unresolved_bytes(part: Part) -> [u8] {
-  if part.fate is :tied(_) | :set_aside { part.bytes } else { [] }
+  if part.fate is :tied(_) | :set_aside | :excluded { part.bytes } else { [] }
 }
 
 // The input that the parts came from.
@@ -78,6 +79,13 @@ pub fn Output.set_aside(edit self, bytes: [u8]) {
 
   @unresolved.extend(bytes)
   @parts = proof_only(@parts + [Part { bytes, fate: :set_aside }])
+}
+
+pub fn Output.exclude(edit self, line: [u8]) {
+  claim @parts == old @parts + [Part { bytes: line, fate: :excluded }]
+
+  @unresolved.extend(line)
+  @parts = proof_only(@parts + [Part { bytes: line, fate: :excluded }])
 }
 
 pub fn Output.add_tie(edit self, bytes: [u8], rest: Int) {

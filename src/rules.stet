@@ -27,9 +27,15 @@ pub spec fn is_allowed(layout: Layout, rest: [u8], begins_row: Bool, part: Part)
     // Where no row begins, it's the header or the byte-order mark.
     :copied => not begins_row or are_valid_rows(layout, rest, size)
     :repaired(spans) => spares_valid_rows(layout, rest, begins_row, size)
+      and not layout.has_excluded_start(rest)
       and is_only_repair(layout, rest, size, spans)
       and every span in spans { not cuts_number(layout, part.bytes, span) }
+    // These take in no excluded line, unless the lines seem to end in CR alone.
     :tied(_) | :set_aside => spares_valid_rows(layout, rest, begins_row, size)
+      and if begins_row and layout.excluded_size(rest) is not none {
+        rest.has('\r') and not rest.has('\n')
+      }
+    :excluded => layout.excluded_size(rest) == size
   }
 }
 

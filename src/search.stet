@@ -1,4 +1,5 @@
-// Decides what becomes of the first lines of some input that doesn't begin with a valid row.
+// Decides what becomes of the first lines of some input that doesn't begin with a valid row or an
+// excluded line.
 import ./layout { Layout }
 import ./numbers
 import ./quoting { Span }
@@ -20,10 +21,11 @@ pub data Repair { cost: Int, steps: ProofOnly<List<Step>> }
 // A repair that's yet to be weighed against its rivals.
 pub data Candidate { size: Int, cost: Int }
 
-// Its lines are at the start of the input, and no valid row begins at any of them.
+// Its lines are at the start of the input, and no valid row or exclusion begins at any of them.
 pub spec fn Candidate.spares_valid_rows(self, layout: Layout, input: [u8]) -> Bool {
   0 < @size <= min(layout.window, input.size)
     and layout.valid_size(input) is none
+    and not layout.has_excluded_start(input)
     and layout.has_no_own_row(input, 1, @size)
 }
 
@@ -68,6 +70,7 @@ pub fn decide(
 ) -> Verdict {
   proved require input.size > 0
     and layout.valid_size(input) is none
+    and not layout.has_excluded_start(input)
     and splits.is_for(layout.columns)
 
   claim splits.is_for(layout.columns)
@@ -213,6 +216,7 @@ fn weigh_rivals(
   proved require layout.has_no_own_row(input, 1, max(row.size, from))
   proved require splits.are_current(layout, input, from) and splits.miss_nothing(layout, input)
   proved require is_line_start(input, from) and layout.valid_size(input) is none
+  proved require not layout.has_excluded_start(input)
 
   claim splits.extends(old splits)
   claim if result is some(verdict) {
