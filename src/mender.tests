@@ -220,7 +220,9 @@ fn mend_in_steps(rules: Rules, input: Str, step: Int) -> model.Outcome {
   expect mender.count(:repaired) == entries.count(entry => entry.outcome is :repaired)
   excluded = entries.count(entry => entry.outcome is :excluded)
   expect mender.count(:excluded) == excluded
-  expect mender.has_problems() == (unresolved.utf8_lossy().lines().size > excluded)
+  has_unended_line = unresolved.last() is some(last) and last != '\n'
+  unresolved_lines = unresolved.count(byte => byte == '\n') + Int(has_unended_line)
+  expect mender.has_problems() == (unresolved_lines > excluded)
   model.Outcome {
     mended: mended.utf8_lossy(),
     unresolved: unresolved.utf8_lossy(),
@@ -243,6 +245,10 @@ test "the mender agrees with the model, however its input arrives" (seed: u32) {
     expect mend_in_steps(rules, input, 1 + rng.below(3)) == expected
     expect mend_in_steps(rules, input, input.size) == expected
   }
+}
+
+test "a second byte-order mark is an unresolved line" {
+  expect mend_in_steps(short_rules, "\u{feff}\u{feff}", 1).unresolved == "\u{feff}"
 }
 
 test "the mender agrees with the model on every short input" {
