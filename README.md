@@ -51,14 +51,15 @@ first_line,last_line,outcome,cost
 | `-c`, `--columns PATH` | The description of the columns |
 | `-u`, `--unresolved PATH` | Gets the lines that are set aside, and nothing else |
 | `-o`, `--out PATH` | Gets the mended rows, which are otherwise printed |
-| `-r`, `--report PATH` | Lists the lines that were `repaired`, or set aside as `tie`, `no_fit`, `too_long` or `over_limit` |
+| `-r`, `--report PATH` | Lists the lines that were `repaired`, or set aside as `tie`, `no_fit`, `too_long`, `over_limit` or `excluded` |
 | `--header` | Copies the first line as it is, with any quoted line breaks in its titles |
 | `--no-quotes` | For exports that never quote. Each quote in a row is then text, and pairs with nothing |
+| `--exclude TEXT` | Sets aside each line that begins with TEXT, unless it's part of a valid row. It may be given several times |
 | `-s`, `--separator CHAR` | A punctuation mark, a space, or `tab`. The default is a comma |
 | `-w`, `--window BYTES` | The most that a row may have, with its line ending. The default is 65536 |
 
 It exits with 0 if every row was written, 1 if any was set aside, and 2 if it couldn't do the job.
-A summary goes to standard error.
+Excluded lines don't count. A summary goes to standard error.
 
 ## Describing the columns
 
@@ -114,6 +115,39 @@ that came in its own quotes, and they never choose a code, a date, an amount or 
 every split of a broken row breaks one, the row is set aside as `over_limit`, even if it would be
 repaired without them.
 
+## Excluding totals and page lines
+
+With the first example's columns:
+
+```sh
+cat > paged.csv <<'END'
+Page 1 of 1
+DE0001,2026-11-02,bolts, nuts,1030.00
+TOTAL,,,1030.00
+END
+
+./rowmend -c columns.txt -u unresolved.csv -r report.csv --exclude TOTAL --exclude 'Page ' paged.csv
+```
+
+This prints `DE0001,2026-11-02,"bolts, nuts",1030.00` and exits with 0. The other two lines go to
+unresolved.csv, the summary ends with `, 2 excluded`, and report.csv has:
+
+```text
+first_line,last_line,outcome,cost
+1,1,excluded,
+2,2,repaired,1
+3,3,excluded,
+```
+
+Bytes are compared exactly, so case, spaces and the encoding count. TEXT can't be empty, or have a CR
+or LF. An excluded line counts as a row of its own, so a broken description isn't joined across it.
+With `--header`, the header is still copied, so you can exclude its repeats. A line that's longer
+than the window is still `too_long`.
+
+**A valid row is never excluded,** and nor is a line inside its quotes. If a total fits your columns
+as it stands, it's written. To keep it out, make a column stricter, such as by giving a code a
+pattern.
+
 ## How a row is decided
 
 A valid row is copied. Otherwise each separator or line break that's taken as part of a value costs
@@ -161,6 +195,10 @@ with separators, under five limited descriptions, takes 0.05 seconds.
 - **No repair takes in a line that begins as a row does,** even between quotes. That's a fitting
   value and a separator for each column before the first text, with a nonempty date or code with a
   pattern among them.
+- **No repair begins at an excluded line or takes one in,** even between quotes.
+- **Just the right lines are excluded,** each whole and by itself. They're those that begin with a
+  TEXT, fit in the window, and aren't part of a valid row or the header. That such a line is excluded
+  if it's the last, and has a CR but no LF, is only tested.
 - **With `--no-quotes`, no quote pairs with another** in a row, and no row that has one is valid.
 - **A repair only adds quotes,** so no digit is changed, lost, added or moved. An RFC 4180 reader
   finds one row in it, with a fitting value for each column, and gets each value back as it was,
@@ -186,6 +224,8 @@ so they don't rule out a panic or a hang. The rest is **only tested:**
   repair. Also that limits settle no tie with a split that keeps a pair as text.
 - That a file has the same rows' lines with limits as without, and that a row which is repaired
   without them is written identically or set aside. The proofs never compare two runs.
+- That the lines around an excluded one get the same outcomes as they would around a valid row, and
+  reading each TEXT from the command line.
 - That a line with enough fields and one fitting value before the first text is a row of its own.
 - That with `--no-quotes`, any other text in a quote's place would give the same fields.
 - What's done with an input that has a CR and no LF, a header that isn't well formed, the byte-order
@@ -202,8 +242,8 @@ so they don't rule out a panic or a hang. The rest is **only tested:**
 
 The mended rows, the unresolved ones and the report are compared with a slow model that tries every
 split (src/model.tests), with several separators, headers and byte-order marks, with and without
-`--no-quotes` and limits, and in batches of many sizes. Repairs are also read back by two other CSV
-readers.
+`--no-quotes`, `--exclude` and limits, and in batches of many sizes. Repairs are also read back by two
+other CSV readers.
 
 **Checked at run time:** that a recognizer's table is well formed and accepts no quote, once when
 it's built, that the fields to be quoted are in order and inside their row, and that a row which is

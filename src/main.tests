@@ -337,6 +337,13 @@ test "lines that end in CR alone aren't excluded along with the first" with scen
   })
 }
 
+test "a last line with a lone CR is excluded if the input has an LF" with scenarios {
+  with_tool("", () => {
+    expect mend_with("--exclude Page", "A1,tea,5\nPage 1\r")
+      == Run { mended: "A1,tea,5\n", unresolved: "Page 1\r", entries: "2,2,excluded,\n" }
+  })
+}
+
 test "no line of a valid row or a well-formed header is excluded" with scenarios {
   with_tool("", () => {
     mended = "id,\"goods\nPage\",value\nT1,tea,5\nA2,\"atlas\nPage 3 torn\",6\n"
