@@ -39,6 +39,9 @@ data Files { input: Path?, columns: Path, unresolved: Path, out: Path?, report: 
 
 const min_batch_bytes = 1 << 17
 
+// The text of a whole batch's entries can take over a megabyte, and grows with the line numbers.
+const entries_per_write = 1024
+
 fn main() -> u8 {
   options = cli.read<Options>("rowmend") catch e { return cli.report(e) }
   separator = parse_separator(options.separator) else {
@@ -154,7 +157,9 @@ fn with_report(path: Path?, fill: fn(fn([Entry]) fails io.Error) fails io.Error)
 
   io.save_or_print(path, add => {
     add(report.heading)
-    fill(entries => add(report.rows(entries)))
+    fill(entries => {
+      for chunk in entries.chunks(entries_per_write) { add(report.rows(chunk)) }
+    })
   })
 }
 
