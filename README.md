@@ -139,10 +139,10 @@ first_line,last_line,outcome,cost
 3,3,excluded,
 ```
 
-Bytes are compared exactly, so case, spaces and the encoding count. TEXT can't be empty, or have a CR
-or LF. An excluded line counts as a row of its own, so a broken description isn't joined across it.
-With `--header`, the header is still copied, so you can exclude its repeats. A line that's longer
-than the window is still `too_long`.
+Bytes are compared exactly, so case, spaces and the encoding count. TEXT can't be empty, or have a
+CR or LF. An excluded line counts as a row of its own, so a broken description isn't joined across
+it. With `--header`, the header is still copied, so you can exclude its repeats. A line that's
+longer than the window is still `too_long`.
 
 **A valid row is never excluded,** and nor is a line inside its quotes. If a total fits your columns
 as it stands, it's written. To keep it out, make a column stricter, such as by giving a code a
@@ -242,8 +242,8 @@ so they don't rule out a panic or a hang. The rest is **only tested:**
 
 The mended rows, the unresolved ones and the report are compared with a slow model that tries every
 split (src/model.tests), with several separators, headers and byte-order marks, with and without
-`--no-quotes`, `--exclude` and limits, and in batches of many sizes. Repairs are also read back by two
-other CSV readers.
+`--no-quotes`, `--exclude` and limits, and in batches of many sizes. Repairs are also read back by
+two other CSV readers.
 
 **Checked at run time:** that a recognizer's table is well formed and accepts no quote, once when
 it's built, that the fields to be quoted are in order and inside their row, and that a row which is
