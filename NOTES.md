@@ -92,7 +92,7 @@
 - A line that's longer than the window is set aside up to its next line break, even if it's valid
   or the header. A repair of several lines that wouldn't fit is reported as `no_fit`.
 - Memory is about 8 windows of input and as much of output, plus what the splits and the report's
-  entries need. The entries need the most when every line is blank: about 30 MB with the default
+  entries need. The entries need the most when every line is blank: about 15 MB with the default
   window. Input from a pipe is held until 8 windows, and at least 128 KiB, have come.
 - Each output file is replaced whole or not at all, even if it's empty, and the mended one last. A
   run that's killed leaves a hidden `.saving~` file beside each, which the next run takes over.
