@@ -173,43 +173,48 @@ with separators, under five limited descriptions, takes 0.05 seconds.
 
 ## What's proved and what's tested
 
+A *split* is one way to divide a row's lines into values that fit the columns. A *batch* is the part
+of the input that's in memory at one time.
+
 **Proved,** for any input, columns, separator and window:
 
 - **Valid rows are left alone.** Reading from the top, a row that's quoted as in RFC 4180, fits its
-  columns and fits in the window is copied byte for byte, whatever limits it breaks. None begins at
-  any line of what's repaired or set aside, except that a header is never judged as a row. With
-  `--no-quotes`, this is about the rows that have no quote.
+  columns and fits in the window is copied byte for byte, whatever limits it breaks. It's never made
+  part of a repair or set aside. A header isn't judged as a row.
 - **A header is copied whole,** if it's quoted as in RFC 4180, has a title for each column and fits
-  in the window.
-- **A row that has two possible repairs gets neither.** When a repair is written, its lines have
-  no other split that fits the columns and keeps their limits. No cheaper row begins where it does,
-  even one that breaks a limit. This, like the next three, takes what's between a pair of quotes as
-  one piece.
+  in the window. That `--header` makes the first line a header is only tested.
+- **A row that has two possible repairs gets neither.** When a repair is written, the same lines
+  have no other split that keeps the limits, and no cheaper row begins where it does. Finding a
+  repair that shares just some of those lines is only tested.
 - **A repair keeps every limit,** in each text value but one that came whole in its own quotes.
 - **Limits never choose a code, date or amount.** When a repair is written, each split that was
   dropped has those at the same places in the input, and cuts no number.
 - **A row is only over a limit if each of its splits breaks one.**
-- **A tie takes in every line of its first repair.** They're all set aside, even if a batch ends
-  among them.
-- **No repair cuts a number in two,** by the rule in NOTES.md.
-- **No repair takes in a line that begins as a row does,** even between quotes. That's a fitting
-  value and a separator for each column before the first text, with a nonempty date or code with a
-  pattern among them.
+- **A `tie` sets aside all of its row's lines,** even if a batch ends among them.
+- **No repair cuts a number such as `$1,234.50` or `12,50` in two,** between an amount and a
+  description that holds a comma. That's only with commas as separators, and not for every number:
+  `EUR 1,234.50`, `12,50 €` and `12,5000` can still be cut. NOTES.md has the exact rule.
+- **A line that begins as a row does is never joined to the one above by a repair,** even between
+  quotes. It needs a fitting value and a separator for every column before the first text, and one
+  of them has to be a nonempty date or a nonempty code with a pattern. So this doesn't cover a line
+  with a bad date there, or any line if the first column is text.
 - **No repair begins at an excluded line or takes one in,** even between quotes.
-- **Just the right lines are excluded,** each whole and by itself. They're those that begin with a
-  TEXT, fit in the window, and aren't part of a valid row or the header. That such a line is excluded
-  if it's the last, and has a CR but no LF, is only tested.
+- **A line is excluded just when it begins with an `--exclude` TEXT,** fits in the window, and isn't
+  part of a valid row or the header. It's set aside whole and by itself. Whether a last line with a
+  CR and no LF gets excluded is only tested.
 - **With `--no-quotes`, no quote pairs with another** in a row, and no row that has one is valid.
 - **A repair only adds quotes,** so no digit is changed, lost, added or moved. An RFC 4180 reader
   finds one row in it, with a fitting value for each column, and gets each value back as it was,
   with its own quotes, separators and line breaks.
 - **Nothing is lost or written twice.** Each byte goes, in order, to the mended rows or to the
   unresolved ones, and they hold nothing else but a repair's quotes.
-- **What's carried forward is bounded.** The columns alone limit the number of splits, and less than
-  4 windows and 2 bytes of input are left undecided after a batch.
+- **What's carried forward is bounded.** The columns alone limit how many splits are followed at
+  once, and less than 4 windows and 2 bytes of input are left undecided after a batch.
 
-The main claims are on `Mender.feed`, and the header's on `Mender.take_next`, in src/mender.stet. A
-tie's first repair and a row that's over a limit are claimed on `decide`, in src/search.stet. Their
+In these rules, a split never divides what's between a pair of quotes.
+
+The main claims are on `Mender.feed`, and the header's on `Mender.take_next`, in src/mender.stet.
+The ones on a tied row and a row that's over a limit are on `decide`, in src/search.stet. Their
 terms are in src/rules.stet, src/readings.stet, src/limits.stet, src/numbers.stet, src/layout.stet,
 src/output.stet and src/rfc4180.stet.
 
@@ -218,8 +223,8 @@ so they don't rule out a panic or a hang. The rest is **only tested:**
 
 - That a row with one cheapest repair does get it. The proofs would let it be set aside.
 - Finding a rival, which is a repair that begins at one of a row's later lines. It's proved that a
-  row isn't written if a rival that was found costs the same or less. A tie is proved to take in each
-  rival that it goes on with.
+  row isn't written if a rival that was found costs the same or less, and that a rival which joins
+  a tie is set aside whole.
 - Which of a broken row's quotes make a pair, and that a pair which is kept as text hides no other
   repair. Also that limits settle no tie with a split that keeps a pair as text.
 - That a file has the same rows' lines with limits as without, and that a row which is repaired
@@ -227,6 +232,7 @@ so they don't rule out a panic or a hang. The rest is **only tested:**
 - That the lines around an excluded one get the same outcomes as they would around a valid row, and
   reading each TEXT from the command line.
 - That a line with enough fields and one fitting value before the first text is a row of its own.
+  This can fail if a value there holds a separator, as [REVIEWS.md](REVIEWS.md) shows.
 - That with `--no-quotes`, any other text in a quote's place would give the same fields.
 - What's done with an input that has a CR and no LF, a header that isn't well formed, the byte-order
   mark and the rest of a line that's too long.
