@@ -1,10 +1,7 @@
 # Notes
 
 ## Open questions about the spec
-- Should `--exclude` take out a valid row? Its ticket excludes any line that begins with a TEXT, but
-  doesn't name rule 1 below, so that rule is kept. A valid row is copied even if it, or a line inside
-  its quotes, begins with a TEXT. So `TOTAL,,,1030.00` is still written if the columns are loose
-  enough for it to be valid, as `code`, `optional date`, `text` and `amount` are.
+None.
 
 ## Rules that must always hold
 1. A row that's already valid comes out byte for byte, whatever limits it breaks, and is never made
@@ -59,6 +56,8 @@
 - A line is excluded if it begins with the exact bytes of an `--exclude` TEXT, and isn't part of a
   valid row or the header. The input's byte-order mark isn't part of its first line. A TEXT may begin
   with a dash and needn't be UTF-8, but one that's empty or has a CR or LF exits with 2.
+- `--exclude` never takes out a valid row. So `TOTAL,,,1030.00` is still written if the columns are
+  loose enough for it to be valid, as `code`, `optional date`, `text` and `amount` are.
 - An excluded line ends at its first LF, whatever quotes it has. It's set aside with one `excluded`
   entry that has no cost, and doesn't make the exit code 1. If there are any, the summary ends with
   their count, as in `, 2 excluded`.
