@@ -381,6 +381,53 @@ test "the summary ends with the count of excluded lines, if there are any" with 
   })
 }
 
+test "rows that end in CR aren't made one row by an LF" with scenarios {
+  with_declarations(() => {
+    write_file("columns", samples.readme.replace("text", each("text", "text max=20")))
+    (middle, entries) = each(
+      ("", "1,1,tie,3\n2,2,repaired,1\n"),
+      ("DE0002,2026-11-02,bolts\nnuts,5.00\r", "1,2,tie,7\n3,3,repaired,1\n"),
+    )
+    unresolved = "DE0001,2026-11-02,cod,950.00\r{middle}DE0003,2026-11-02,tea,80.00\n"
+    mended = "DE0004,2026-11-02,\"bolts\rnuts, washers\",6.00\n"
+    expect mend_with("", unresolved + mended.replace("\"", ""))
+      == Run { exit_code: 1, mended, unresolved, entries }
+  })
+}
+
+test "nor are they if they begin with a description" with scenarios {
+  with_tool("", () => {
+    write_file("columns", "goods text\norigin code\nvalue amount places=2\n")
+    unresolved = "cod,NO,950.00\rtea,IN,80.00\n"
+    expect mend_with("", "{unresolved}green\rtea,CN,7.00\r\n") == Run {
+      exit_code: 1,
+      mended: "\"green\rtea\",CN,7.00\r\n",
+      unresolved,
+      entries: "1,1,tie,2\n2,2,repaired,0\n",
+    }
+  })
+}
+
+test "a header that ends in CR isn't copied with the row after it" with scenarios {
+  with_declarations(() => {
+    unresolved = "declaration,accepted,goods,value\rDE0001,2026-11-02,cod, frozen,950.00\n"
+    expect mend_with("--header", "{unresolved}DE0002,2026-11-02,tea, green,80.00\n") == Run {
+      exit_code: 1,
+      mended: "DE0002,2026-11-02,\"tea, green\",80.00\n",
+      unresolved,
+      entries: "1,1,no_fit,\n2,2,repaired,1\n",
+    }
+  })
+}
+
+test "a valid row or a well-formed header is copied, whatever is around a CR in it" with scenarios {
+  with_declarations(() => {
+    mended = "id,day,\"a,b\rc,d,e\",value\n"
+      + "DE0001,2026-11-02,\"cod,950.00\rDE0002,2026-11-02,tea\",80.00\n"
+    expect mend_with("--header", mended) == Run { mended }
+  })
+}
+
 test "an output can't replace an input or another output" with scenarios {
   with_tool("A1,a,b,5\n", () => {
     outputs = each("-u in", "-u bad -o ./in", "-u columns", "-u bad -o ./bad", "-u bad -r bad")
