@@ -2,6 +2,7 @@
 part proofs/mender
 
 import ./layout { Layout, validity_is_local }
+import ./merged
 import ./output { Entry, Outcome, Output, Part, source }
 import ./quoting { Span }
 import ./rules
@@ -79,6 +80,7 @@ pub fn Mender.feed(edit self, input: [u8], is_last: Bool, edit output: Output) -
   // if it has no other repair that's as cheap, and the repair cuts no number in two and takes in no
   // line that begins as a row does. It keeps every limit, and limits chose none of its typed
   // values. An excluded line is a part by itself, so no repair begins at one or takes one in.
+  // No row is repaired that shows signs of being two.
   spec first_row = (old self).first_row(input)
   claim rules.are_kept(@layout, input, first_row, output.parts)
 
@@ -157,6 +159,11 @@ fn Mender.take_next(edit self, input: [u8], needed: Int, edit output: Output) ->
   // A well-formed header is copied whole, whatever its lines look like.
   claim if old @stage is :header and @layout.header_size(input) is some(size) {
     result == size and output.parts.last()?.fate == :copied
+  }
+
+  // Any other isn't copied if it has a lone CR with enough separators for a row on each side.
+  claim if old @stage is :header and output.parts.last()?.fate == :copied {
+    @layout.header_size(input) == result or not merged.has_cr_between_rows(@layout, input[..result])
   }
 
   claim @stage is not :start

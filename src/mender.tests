@@ -292,6 +292,18 @@ test "the mender agrees with the model on input that has no LF" (seed: u32) {
   }
 }
 
+test "the mender agrees with the model on rows that may end in CR" (seed: u32) {
+  var rng = random.new(seed)
+  kinds = samples.wordy_kinds(edit rng)
+  for _ in 0..10 {
+    var rules = Rules { ..samples.rules(edit rng, kinds), window: 100 }
+    if rng.below(2) == 0 { rules = samples.with_limits(edit rng, rules) }
+    rows = List.filled_by(2, _ => samples.wordy_row(edit rng, rules))
+    input = rows.map(row => row.first_bytes(rng.below(20))).join("\r") + "\n"
+    expect mend_in_steps(rules, input, input.size) == model.mend(rules, input)
+  }
+}
+
 test "the mender agrees with the model on damaged files with limits" (seed: u32) {
   var rng = random.new(seed)
   kinds = samples.wordy_kinds(edit rng)

@@ -69,7 +69,8 @@ pub fn mend(rules: Rules, file: Str) -> Outcome {
       line_end(Rules { ..rules, no_quotes: rules.no_quotes or is_excluded }, input, at)
     is_too_long = first_line_end - at > rules.window
     copied_end = if is_header {
-      valid_end(titles, input, at) else if is_too_long { none } else { some(first_line_end) }
+      is_refused = is_too_long or has_cr_between_rows(rules, input[at..first_line_end])
+      valid_end(titles, input, at) else if is_refused { none } else { some(first_line_end) }
     } else {
       valid_end(rules, input, at)
     }
@@ -80,11 +81,13 @@ pub fn mend(rules: Rules, file: Str) -> Outcome {
       continue
     }
 
-    if not is_excluded and candidate(rules, input, at) is some(row) {
+    if not is_header and not is_excluded and candidate(rules, input, at) is some(row) {
       if rivals(rules, input, row).all(rival => rival.cost >= row.cost) {
         last = last_in_tie(rules, input, row)
         end = last.end
-        is_tie = last != row or ties_whatever_the_limits(rules, row.ways)
+        is_tie = last != row
+          or has_cr_between_rows(rules, input[at..end])
+          or ties_whatever_the_limits(rules, row.ways)
         left = row.ways.filter(way => keeps_limits(rules, way))
         if not is_tie and left is [way] and (row.ways.size == 1 or not joins_quoted_field(way)) {
           outcome.mended += way.written
@@ -135,6 +138,15 @@ fn note(input: Str, start: Int, end: Int, outcome: Str, cost: Int?) -> Note {
 }
 
 fn line_number(input: Str, at: Int) -> Int { 1 + input.bytes[..at].count(byte => byte == '\n') }
+
+fn has_cr_between_rows(rules: Rules, row: Str) -> Bool {
+  counts = row.replace("\r\n", "\n").split('\r').map(part => part.count("{Char(rules.separator)}"))
+  for cut in 1..counts.size {
+    if min(counts[..cut].sum(), counts[cut..].sum()) >= rules.kinds.size - 1 { return true }
+  }
+
+  false
+}
 
 fn ties_whatever_the_limits(rules: Rules, ways: [Way]) -> Bool {
   ways.any(way => places(rules, way) != places(rules, ways[0]) or cuts_number(rules, way.fields))

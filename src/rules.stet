@@ -1,5 +1,6 @@
 // What may become of each part of the input, which is what `Mender.feed` is proved to keep to.
 import ./layout { Layout }
+import ./merged
 import ./numbers { cuts_number }
 import ./output { Part, source }
 import ./quoting { Span }
@@ -29,6 +30,7 @@ pub spec fn is_allowed(layout: Layout, rest: [u8], begins_row: Bool, part: Part)
     :repaired(spans) => spares_valid_rows(layout, rest, begins_row, size)
       and not layout.has_excluded_start(rest)
       and is_only_repair(layout, rest, size, spans)
+      and not merged.has_cr_between_rows(layout, part.bytes)
       and every span in spans { not cuts_number(layout, part.bytes, span) }
     // These take in no excluded line, unless the lines seem to end in CR alone.
     :tied(_) | :set_aside => spares_valid_rows(layout, rest, begins_row, size)

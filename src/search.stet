@@ -1,6 +1,7 @@
 // Decides what becomes of the first lines of some input that doesn't begin with a valid row or an
 // excluded line.
 import ./layout { Layout }
+import ./merged
 import ./numbers
 import ./quoting { Span }
 import ./readings { Step }
@@ -86,6 +87,9 @@ pub fn decide(
   claim if result is :repair(_, end) {
     every field in fields { not numbers.cuts_number(layout, input[..end], field) }
   }
+
+  // Nor is one that may be two rows.
+  claim if result is :repair(_, end) { not merged.has_cr_between_rows(layout, input[..end]) }
 
   // A row is only said to be over a limit if each of its splits breaks one.
   claim if result is :over_limit(cost, end) { readings.has_no_row_left(layout, input, end, cost) }
