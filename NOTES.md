@@ -20,6 +20,7 @@ None.
    without limits is, with them, written identically or set aside.
 10. A repair that's written keeps every limit, and is the only split of its lines that does.
 11. No repair begins at an excluded line or takes one in.
+12. No repair is written for a row that shows signs of being two, as described below.
 
 ## Other rules
 - A row is valid if it's quoted as in RFC 4180, has a fitting value for each column, and fits in the
@@ -27,10 +28,14 @@ None.
 - Lines end with LF or CR LF, and keep their endings. A last line needn't have one.
 - Bytes outside ASCII are text, in any encoding that extends ASCII. A byte-order mark is copied.
 - Spaces around a code, date or amount aren't trimmed, so such a value doesn't fit.
-- A quote or a lone CR in an unquoted description is text, and is quoted at no cost.
 - An input that has a CR and no LF is set aside whole as `no_fit`, unless all of it is one valid row
   or, with `--header`, one well-formed header. Its byte-order mark is still copied, and it's
   `too_long` if it's longer than the window.
+- A broken row shows signs of being two if it has a lone CR with enough separators for a row on each
+  side. They're counted from its start and to its end, in quotes or not, and line breaks don't
+  count. It keeps its lines, and is a `tie` at its cost, with limits or without.
+- A header that isn't well formed and has such a CR is `no_fit`, and what follows it is rows.
+- Any other lone CR in an unquoted description is text, as a quote is, and is quoted at no cost.
 - A broken row's quoted field is never split. If it becomes part of a longer description, its quotes
   are kept as text and what's between them costs nothing, but the row is set aside as a tie if its
   lines would have another repair without those quotes. If the field would hide a line that's a row

@@ -286,7 +286,7 @@ fn Layout.resembles_row(self, line: [u8]) -> Bool {
 
 // Returns where the header ends, if it's well formed.
 pub fn Layout.header_end(self, input: [u8]) -> Int? {
-  claim if @header_size(input) is some(size) { result == size }
+  claim result == @header_size(input)
   claim if result is some(end) { 0 <= end <= min(@window, input.size) }
 
   titles = Layout(
@@ -301,10 +301,13 @@ pub fn Layout.header_end(self, input: [u8]) -> Int? {
 // Returns where a line that isn't a valid row ends, or none if it's longer than the window.
 pub fn Layout.first_line_end(self, input: [u8]) -> Int? {
   claim if result is some(end) { 0 <= end <= min(@window, input.size) }
+  claim if result is some(end) { @has_no_own_row(input, 1, end) }
   claim if result is none { @is_too_long(input, 0) }
 
   var at = 0
   loop {
+    invariant @has_no_own_row(input, 1, at + 1)
+
     piece = try @piece_of_line(input, 0, at)
     if piece.ends_line { return piece.next }
     at = piece.next

@@ -187,6 +187,10 @@ fn Mender.take_next(edit self, input: [u8], needed: Int, edit output: Output) ->
       end = header_end
         else @layout.first_line_end(input)
         else return @take_long_line(input, edit output)
+      if header_end is none and merged.finds_cr_between_rows(@layout, input[..end]) {
+        return @take_unfit_lines(input[..end], edit output)
+      }
+
       output.add_copy(input[..end])
       end
     }

@@ -114,7 +114,7 @@ test "line breaks inside a description are quoted" {
     == "A1,\"a\r\n\r\nb, c\",5\r\nA2,\"d\ne\",6"
 }
 
-test "a lone CR is text if the input has an LF anywhere" {
+test "a lone CR inside one row is text if the input has an LF anywhere" {
   expect repaired(simple, "A1,a\rb,5\nA2,c\rd,6") == "A1,\"a\rb\",5\nA2,\"c\rd\",6"
 }
 

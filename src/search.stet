@@ -132,6 +132,8 @@ pub fn decide(
       }
 
       lines = input[..line.end]
+      if merged.finds_cr_between_rows(layout, lines) { return :tie(row.cost, line.end) }
+
       splits.list_quoted(row, edit fields)
       is_unsure = if row.is_tied {
         not layout.has_limits
