@@ -428,6 +428,20 @@ test "a valid row or a well-formed header is copied, whatever is around a CR in 
   })
 }
 
+test "two rows that lost the line ending between them aren't made one" with scenarios {
+  with_declarations(() => {
+    unresolved = "DE0001,2026-11-02,cod,950.00DE0002,2026-11-02,tea,80.00\n"
+    goods = "returned, see DE0002, 2026-11-02, damaged"
+    valid = "DE0004,2026-11-02,\"see DE0002,2026-11-02,tea\",6.00\n"
+    expect mend_with("", "{unresolved}DE0003,2026-11-02,{goods},5.00\n{valid}") == Run {
+      exit_code: 1,
+      mended: "DE0003,2026-11-02,\"{goods}\",5.00\n{valid}",
+      unresolved,
+      entries: "1,1,tie,3\n2,2,repaired,3\n",
+    }
+  })
+}
+
 test "an output can't replace an input or another output" with scenarios {
   with_tool("A1,a,b,5\n", () => {
     outputs = each("-u in", "-u bad -o ./in", "-u columns", "-u bad -o ./bad", "-u bad -r bad")
