@@ -117,6 +117,11 @@ spec fn Layout.completes(self, lead: Lead, bytes: [u8]) -> Bool {
       and @completes(continued, bytes[size + 1..]))
 }
 
+// The value that a code, a date or an amount would have, if these bytes were its field.
+pub spec fn Layout.unquoted(self, field: [u8]) -> [u8] {
+  if @pairs_quotes and field is ['"', .., '"'] { field[1..field.size - 1] } else { field }
+}
+
 pub spec fn all_fit(columns: [Column], values: [List<u8>]) -> Bool {
   values.size == columns.size
     and every index in 0..columns.size { fits(columns[index], values[index]) }

@@ -304,6 +304,17 @@ test "the mender agrees with the model on rows that may end in CR" (seed: u32) {
   }
 }
 
+test "the mender agrees with the model on rows that may hold the start of another" (seed: u32) {
+  var rng = random.new(seed)
+  kinds = samples.dated_kinds(edit rng)
+  for _ in 0..20 {
+    var rules = Rules { ..samples.rules(edit rng, kinds), window: 200, has_header: false }
+    if rng.below(2) == 0 { rules = samples.with_limits(edit rng, rules) }
+    input = samples.merged_row(edit rng, rules)
+    expect mend_in_steps(rules, input, input.size) == model.mend(rules, input)
+  }
+}
+
 test "the mender agrees with the model on damaged files with limits" (seed: u32) {
   var rng = random.new(seed)
   kinds = samples.wordy_kinds(edit rng)

@@ -1,7 +1,7 @@
 // A slow and plain version of the rules, which tries every split of every run of lines. It must
 // call none of the program's code.
 
-pub type Kind = text | plain_code | letter | optional_letter | amount
+pub type Kind = text | plain_code | letter | optional_letter | date | amount
 
 pub data Rules {
   kinds: List<Kind>,
@@ -150,10 +150,32 @@ fn has_cr_between_rows(rules: Rules, row: Str) -> Bool {
 
 fn ties_whatever_the_limits(rules: Rules, ways: [Way]) -> Bool {
   ways.any(way => places(rules, way) != places(rules, ways[0]) or cuts_number(rules, way.fields))
+    or ways.any(way => holds_row_start(rules, way))
     or (ways is [only] and not is_one_row(rules, only.plain))
 }
 
-// Where in the row each code and amount begins and ends.
+fn holds_row_start(rules: Rules, way: Way) -> Bool {
+  for column, field in way.fields {
+    if rules.kinds[column] is not :text { continue }
+    description: Text = if way.cells[column] is [cell] and cell.is_quoted {
+      field[1..field.size - 1].replace("\"\"", "\"")
+    } else {
+      field
+    }
+
+    for from in 0..description.size {
+      for filled in filled_kinds(rules, leading_kinds(rules), description.bytes[from..]) {
+        if filled.has(:date) and (filled.has(:letter) or filled.has(:optional_letter)) {
+          return true
+        }
+      }
+    }
+  }
+
+  false
+}
+
+// Where in the row each code, date and amount begins and ends.
 fn places(rules: Rules, way: Way) -> List<(Int, Int)> {
   var found = List<(Int, Int)>(), at = 0
   for index, field in way.fields {
@@ -301,6 +323,13 @@ fn fits(rules: Rules, kind: Kind, value: Str) -> Bool {
     :plain_code => value != "" and value.bytes.all(byte => byte.is_letter() or byte.is_digit())
     :letter => value.size == 1 and value[0] is 'A'..='Z'
     :optional_letter => value.is_empty() or fits(rules, :letter, value)
+    :date => {
+      [some(day), some(month), some(year)] = value.split('.')
+          .map(part => if part.size == 2 { part.parse_digits(10) } else { none })
+        else return false
+      days = [31, 28 + Int(year % 4 == 0), 31, 30, 31, 30, 31, 31, 30, 31, 30, 31]
+      1 <= month <= 12 and 1 <= day <= days[month - 1]
+    }
     :amount => {
       digits = if value.starts_with("-") { value[1..] } else { value }
       groups = digits.bytes.split(rules.group_mark).list()
@@ -328,7 +357,7 @@ fn is_own_row(rules: Rules, input: Str, start: Int) -> Bool {
   if begins_with_excluded_text(rules, line) { return true }
 
   fields = line.split(rules.separator).list()
-  leading = rules.kinds[..rules.kinds.find(:text) else rules.kinds.size]
+  leading = leading_kinds(rules)
   if fields.size >= rules.kinds.size {
     for index, kind in leading {
       if rules.no_quotes and fields[index].has('"') { continue }
@@ -337,28 +366,40 @@ fn is_own_row(rules: Rules, input: Str, start: Int) -> Bool {
     }
   }
 
-  begins_with_values(rules, leading, line, false) or valid_end(rules, input, start) is not none
+  filled_kinds(rules, leading, line)
+      .join([])
+      .any(kind => kind is :letter | :optional_letter | :date)
+    or valid_end(rules, input, start) is not none
+}
+
+pub fn leading_kinds(rules: Rules) -> [Kind] {
+  rules.kinds[..rules.kinds.find(:text) else rules.kinds.size]
 }
 
 fn begins_with_excluded_text(rules: Rules, line: [u8]) -> Bool {
   rules.exclude.any(text => line.first_items(text.size) == text.bytes)
 }
 
-fn begins_with_values(rules: Rules, kinds: [Kind], line: [u8], has_pattern: Bool) -> Bool {
-  kind = kinds.first() else return has_pattern
+// For each way that the line begins with a value and a separator for each of these kinds, the kinds
+// whose values aren't empty.
+fn filled_kinds(rules: Rules, kinds: [Kind], line: [u8]) -> List<List<Kind>> {
+  kind = kinds.first() else return [[]]
+  var ways = List<List<Kind>>()
   for end, byte in line {
     if byte != rules.separator { continue }
-    field = line[..end].utf8_lossy()
-    value = if is_in_quotes(rules, field) { field[1..field.size - 1] } else { field[..] }
-
-    is_pattern = kind is :letter | :optional_letter and value != ""
-    if fits(rules, kind, value)
-        and begins_with_values(rules, kinds[1..], line[end + 1..], has_pattern or is_pattern) {
-      return true
+    value = unquoted(rules, line[..end])
+    if not fits(rules, kind, value) { continue }
+    for rest in filled_kinds(rules, kinds[1..], line[end + 1..]) {
+      ways.push(if value == "" { rest } else { [kind] + rest })
     }
   }
 
-  false
+  ways
+}
+
+fn unquoted(rules: Rules, bytes: [u8]) -> Text {
+  field = bytes.utf8_lossy()
+  if is_in_quotes(rules, field) { field[1..field.size - 1] } else { field }
 }
 
 fn size_of(cells: [Cell]) -> Int { cells.sum(cell => cell.text.size + cell.separator.size) }

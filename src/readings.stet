@@ -4,6 +4,7 @@ part proofs/readings
 
 import ./layout { Layout, Piece, all_fit, piece_is_field }
 import ./limits { Limits }
+import ./merged
 import ./numbers { cuts_number }
 import ./quoting { Span, with_quotes }
 import ./rfc4180 { first_row, value_of }
@@ -20,6 +21,7 @@ pub spec data Reading {
   spans: List<Span>,       // those of them that need quotes
   places: List<Span>,      // those that are codes, dates or amounts
   keeps_limits: Bool,      // A value that came in its own quotes has none to keep.
+  holds_row_start: Bool,   // in any one of its descriptions
   field_start: Int,
   end: Int,
 }
@@ -39,6 +41,7 @@ pub spec fn read(layout: Layout, input: [u8], steps: [Step]) -> Reading? {
     spans: [],
     places: [],
     keeps_limits: true,
+    holds_row_start: false,
     field_start: 0,
     end: 0,
   }
@@ -66,6 +69,8 @@ pub spec fn read(layout: Layout, input: [u8], steps: [Step]) -> Reading? {
     keeps_limits: before.keeps_limits
       and ((is_well_formed and piece.form is :quoted)
         or column.limits().allow(field, layout.separator)),
+    holds_row_start: before.holds_row_start
+      or (column is :free_text(_) and merged.holds_row_start(layout, value)),
     field_start: piece.next,
     end: piece.next,
   }
@@ -123,6 +128,15 @@ pub spec fn is_only_row_left(layout: Layout, input: [u8], steps: [Step]) -> Bool
         and not dropped.keeps_limits
         and dropped.places == chosen.places
         and not has_cut(layout, input[..chosen.end], dropped.spans)
+    }
+  }
+}
+
+// Whether no description holds the start of a row, in any split of these pieces.
+pub spec fn holds_no_row_start(layout: Layout, input: [u8], pieces: [Piece]) -> Bool {
+  every way: Way {
+    if pieces_of(way.steps) == pieces and is_row(layout, input, way.steps) {
+      read(layout, input, way.steps)?.holds_row_start == false
     }
   }
 }

@@ -65,12 +65,13 @@ pub spec fn spares_valid_rows(layout: Layout, bytes: [u8], begins_row: Bool, siz
   (not begins_row or layout.valid_size(bytes) is none) and layout.has_no_own_row(bytes, 1, size)
 }
 
-// Whether quoting these spans repairs the first `size` bytes within the limits, and no other repair
-// is as cheap.
+// Whether quoting these spans repairs the first `size` bytes within the limits, no other repair is
+// as cheap, and no split of them has the start of a row in a description.
 pub spec fn is_only_repair(layout: Layout, bytes: [u8], size: Int, spans: [Span]) -> Bool {
   any way: Way {
     readings.is_repair(layout, bytes, way.steps, size, spans)
       and readings.is_only_row_left(layout, bytes, way.steps)
+      and readings.holds_no_row_start(layout, bytes, readings.pieces_of(way.steps))
   }
 }
 

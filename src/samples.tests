@@ -37,6 +37,7 @@ pub fn columns(rules: Rules) -> Text {
       :plain_code => "name code\n"
       :letter => "name code [A-Z]\n"
       :optional_letter => "name optional code [A-Z]\n"
+      :date => "name date DD.MM.YY\n"
       :amount => "name amount places=0 group={group}\n"
     })
   }
@@ -131,6 +132,7 @@ pub fn damaged_rows(edit rng: Rng, rules: Rules) -> Text {
       match if rng.below(8) == 0 { Kind.text } else { kind } {
         :plain_code | :letter => input += pick(edit rng, rules, ["A", "A", "\"B\""])
         :optional_letter => input += pick(edit rng, rules, ["A", "", "\"\""])
+        :date => input += pick(edit rng, rules, ["31.12.26", "\"31.12.26\""])
         :amount => input += pick(edit rng, rules, ["1", "1", "-1", "234", "1_234", "\"1_234\""])
         :text => for _ in 0..rng.below(5) {
           input += pick(edit rng, rules, [
@@ -193,4 +195,52 @@ pub fn short_row(edit rng: Rng, rules: Rules) -> Text {
   }
 
   "{first}x\n{second}1\n"
+}
+
+// Columns that begin with two or three typed ones, mostly with a date and a pattern among them.
+pub fn dated_kinds(edit rng: Rng) -> List<Kind> {
+  typed = [Kind.letter, :letter, :optional_letter, :optional_letter, :plain_code, :amount]
+  var leading: List<Kind> = [:date, typed[rng.below(typed.size)]]
+  if rng.below(2) == 0 {
+    leading.push([Kind.optional_letter, :plain_code, :amount][rng.below(3)])
+  }
+
+  rng.shuffle(edit leading)
+  leading
+    + [:text]
+    + List.filled_by(rng.below(4), _ => [Kind.text, :text, :letter, :date, :amount][rng.below(5)])
+}
+
+// A field that mostly fits a typed column.
+fn typed_field(edit rng: Rng, rules: Rules, kind: Kind) -> Text {
+  value = pick(edit rng, rules, match kind {
+    :date => ["31.12.26", "31.12.26", "31.12.26", "29.02.28", "29.02.28", "31.11.26"]
+    :amount => ["1", "-1", "1_234"]
+    :optional_letter => ["A", ""]
+    else => ["A"]
+  })
+
+  if rng.below(4) > 0 { return value }
+  pick(edit rng, rules, [`"?"`, `"?"`, `"?"`, `"?"`, `?"`, `"?`, `""?""`]).replace("?", value)
+}
+
+// A row whose descriptions may have the start of another, or nearly.
+pub fn merged_row(edit rng: Rng, rules: Rules) -> Text {
+  separator = "{Char(rules.separator)}"
+  leading = model.leading_kinds(rules)
+  var fields = List<Text>()
+  for kind in rules.kinds {
+    if kind is not :text {
+      fields.push(typed_field(edit rng, rules, kind))
+      continue
+    }
+
+    start = leading.map(column => typed_field(edit rng, rules, column)).join(separator)
+    description = pick(edit rng, rules, ["x", "x", "x\"", "?", "?|", "x|1?|x", "x\n?|x", "?\nx"])
+      .replace("?", start)
+    is_quoted = rng.below(5) == 0
+    fields.push(if is_quoted { "\"{description.replace("\"", "\"\"")}\"" } else { description })
+  }
+
+  fields.join(separator) + "\n"
 }

@@ -90,6 +90,9 @@ pub fn decide(
 
   // Nor is one that may be two rows.
   claim if result is :repair(_, end) { not merged.has_cr_between_rows(layout, input[..end]) }
+  claim if result is :repair(repair, _) {
+    readings.holds_no_row_start(layout, input, readings.pieces_of(repair.steps))
+  }
 
   // A row is only said to be over a limit if each of its splits breaks one.
   claim if result is :over_limit(cost, end) { readings.has_no_row_left(layout, input, end, cost) }
