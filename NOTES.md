@@ -36,6 +36,10 @@ None.
   count. It keeps its lines, and is a `tie` at its cost, with limits or without.
 - A header that isn't well formed and has such a CR is `no_fit`, and what follows it is rows.
 - Any other lone CR in an unquoted description is text, as a quote is, and is quoted at no cost.
+- A broken row also shows signs of being two, and ties in the same way, if a description holds
+  anywhere a fitting value, quoted or not, and a separator for every column before the first text.
+  Those values have to include a nonempty date and a nonempty code with a pattern. Every split
+  counts, even one that breaks a limit. So does a description in its own quotes, as it's read back.
 - A broken row's quoted field is never split. If it becomes part of a longer description, its quotes
   are kept as text and what's between them costs nothing, but the row is set aside as a tie if its
   lines would have another repair without those quotes. If the field would hide a line that's a row

@@ -197,14 +197,14 @@ test "the lines of a row that's over a limit have one entry, and are counted" wi
       exit_code: 1,
       stdout: "DE0004,2026-11-02,\"a, b\r\nc, d\",5.00\r\n{valid}",
       stderr: "rowmend: rows written: 1 valid, 1 repaired; "
-        + "lines set aside: 0 tied, 0 with no fit, 0 too long, 6 over a limit\n",
+        + "lines set aside: 1 tied, 0 with no fit, 0 too long, 5 over a limit\n",
     }
 
     expect read_file("bad") == joined + three_lines
     expect read_file("report") == """
       first_line,last_line,outcome,cost
       1,2,over_limit,4
-      3,3,over_limit,3
+      3,3,tie,3
       4,5,repaired,3
       6,8,over_limit,2
 

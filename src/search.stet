@@ -141,7 +141,10 @@ pub fn decide(
       is_unsure = if row.is_tied {
         not layout.has_limits
       } else {
-        numbers.cuts_any(layout, lines, fields) or quotes_hide_repair(layout, lines, fields)
+        numbers.cuts_any(layout, lines, fields)
+          or row.quotes_row_start
+          or merged.finds_row_start(layout, input, fields)
+          or quotes_hide_repair(layout, lines, fields)
       }
 
       if is_unsure { return :tie(row.cost, line.end) }
@@ -174,6 +177,7 @@ fn apply_limits(
       and readings.is_repair(layout, input, repair.steps, end, fields)
       and repair.cost == repair.steps.size - layout.columns.size
       and readings.is_only_row_left(layout, input, repair.steps)
+      and readings.holds_no_row_start(layout, input, readings.pieces_of(repair.steps))
       and not readings.has_cut(layout, input[..end], fields)
     :tie(cost, size) => cost == row.cost and size == end
     :over_limit(cost, size) => size == end and readings.has_no_row_left(layout, input, end, cost)

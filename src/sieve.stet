@@ -4,10 +4,12 @@ part proofs/sieve
 
 import ./layout { Layout, Piece }
 import ./limits { Limits, Tally }
+import ./merged
 import ./numbers
 import ./quoting { Span }
 import ./readings { Step, Way, has_cut, is_row, pieces_of, read }
 import ./recognizer { State }
+import ./rfc4180
 import ./splits { read_piece }
 
 // One split of the pieces so far, which also stands for all the others in its slot.
@@ -30,9 +32,11 @@ pub data Slot { column: Int = 0, state: State = recognizer.start, has_piece: Boo
 
 // What's true of any of the splits that a path stands for, whatever limits they break.
 pub data Risk {
-  is_doubtful: Bool = false,     // Two have different places, or one has cut a number.
-  has_comma: Bool = false,       // in its field so far
+  is_doubtful: Bool = false,  // Two have different places, or one has cut a number or merged rows.
+  has_comma: Bool = false,  // in its field so far
   follows_number: Bool = false,  // The comma between that field and an amount may be in a number.
+  clear_end: Int = 0,  // If it has a piece, and goes past here, it holds the start of a row.
+  first_start: ProofOnly<Int> = proof_only(0),  // the earliest that it begins
 }
 
 // Whether the path is a split of the first `size` bytes, and says enough of all the others.
@@ -46,7 +50,9 @@ pub spec fn Path.tells_all(self, layout: Layout, input: [u8], size: Int) -> Bool
         way.steps.size == @steps.size
           and read(layout, input, way.steps) is some(other)
           and (@risk.is_doubtful
-            or (other.places == own.places and not has_cut(layout, input[..size], other.spans)))
+            or (other.places == own.places
+              and not other.holds_row_start
+              and not has_cut(layout, input[..size], other.spans)))
           and if other.keeps_limits {
             @keeps_limits and (way.steps == @steps or @rival is not none)
           }
@@ -62,16 +68,24 @@ pub fn sift(layout: Layout, input: [u8], size: Int) -> Path {
 
   spec scene = Scene { layout, input, size }
   spec var pieces = List<Piece>()
-  var paths: List<Path> = [Path {}], start = Tally(), line_start = 0
+  var paths: List<Path> = [Path {}], start = Tally(), line_start = 0, clear_ends = List<Int>()
   loop {
     invariant are_sound(paths, scene, pieces) and covers_every_way(paths, scene, pieces)
     invariant makes_no_row(scene, pieces)
+    invariant every column, end in clear_ends { scene.is_clear(column, start.at, end) }
+
+    // The first split to reach a description can go on to end it wherever any other does. So one
+    // look from there does for all of them.
+    if paths.any(path => path.slot.column == clear_ends.size) {
+      is_text = layout.columns[clear_ends.size] is :free_text(_)
+      clear_ends.push(if is_text { merged.clear_end(layout, input, start.at, size) } else { size })
+    }
 
     piece = layout.piece_of_line(input, line_start, start.at) else panic("a row fits in the window")
     end = start.up_to(piece.end, input, layout.separator)
     start = end.up_to(piece.next, input, layout.separator)
     cell = Cell { piece, end, next: start, row_size: size, earlier: proof_only(pieces) }
-    paths = advance(layout, input, paths, cell)
+    paths = advance(layout, input, paths, cell, clear_ends)
     if paths.find_where(path => path.slot.column == layout.columns.size) is some(index) {
       if piece.next != size { panic("the search found the shortest row") }
       proof finished_path_tells_all(scene, pieces, piece, paths, index)
@@ -87,10 +101,17 @@ pub fn sift(layout: Layout, input: [u8], size: Int) -> Path {
 data Cell { piece: Piece, end: Tally, next: Tally, row_size: Int, earlier: ProofOnly<List<Piece>> }
 
 // Extends each path over the piece.
-fn advance(layout: Layout, input: [u8], take paths: List<Path>, cell: Cell) -> List<Path> {
+fn advance(
+  layout: Layout,
+  input: [u8],
+  take paths: List<Path>,
+  cell: Cell,
+  clear_ends: [Int],
+) -> List<Path> {
   spec scene = Scene { layout, input, size: cell.row_size }
   proved require cell.is_next(scene) and are_sound(paths, scene, cell.earlier)
   proved require covers_every_way(paths, scene, cell.earlier)
+  proved require every column, end in clear_ends { scene.is_clear(column, cell.piece.start, end) }
 
   spec pieces = cell.earlier + [cell.piece]
   claim have_own_slots(result) and are_sound(result, scene, pieces)
@@ -108,7 +129,8 @@ fn advance(layout: Layout, input: [u8], take paths: List<Path>, cell: Cell) -> L
     }
 
     if state != recognizer.dead {
-      keep(edit next, path.continued(layout, input, cell, state), progress)
+      clear_end = clear_ends[path.slot.column]
+      keep(edit next, path.continued(layout, input, cell, state, clear_end), progress)
     }
   }
 
@@ -117,11 +139,19 @@ fn advance(layout: Layout, input: [u8], take paths: List<Path>, cell: Cell) -> L
 }
 
 // The path with the piece, and the separator after it, as part of its field.
-fn Path.continued(take self, layout: Layout, input: [u8], cell: Cell, state: State) -> Path {
+fn Path.continued(
+  take self,
+  layout: Layout,
+  input: [u8],
+  cell: Cell,
+  state: State,
+  clear_end: Int,
+) -> Path {
   spec scene = Scene { layout, input, size: cell.row_size }
   proved require cell.is_next(scene) and @is_sound(scene, cell.earlier) and state != recognizer.dead
   proved require layout.columns.get(@slot.column) is some(column)
     and state == splits.continued_state(column, @slot.state, input, cell.piece)
+  proved require scene.is_clear(@slot.column, cell.piece.start, clear_end)
 
   claim result.is_sound(scene, cell.earlier + [cell.piece])
   claim every way: Trace {
@@ -140,7 +170,11 @@ fn Path.continued(take self, layout: Layout, input: [u8], cell: Cell, state: Sta
     cost: @cost + 1,
     joins_quoted_field: @joins_quoted_field or piece.form is :quoted,
     keeps_limits: @keeps_limits and not begins_badly,
-    risk: Risk { ..@risk, has_comma },
+    risk: Risk {
+      ..@risk,
+      has_comma,
+      clear_end: if @slot.has_piece { @risk.clear_end } else { clear_end },
+    },
     steps: proof_only(@steps + [Step { piece, ends_field: false }]),
   }
 }
@@ -171,6 +205,14 @@ fn Path.ended(self, layout: Layout, input: [u8], cell: Cell) -> Path {
   has_own_quotes = piece.form is :quoted and not @slot.has_piece
   limits = if has_own_quotes { Limits {} } else { layout.columns[column].limits() }
   has_rival = @rival is some(rival) and limits.are_kept(input, layout.separator, rival, cell.end)
+  risk = @risk.after_field(layout, input[..cell.row_size], column, piece)
+  holds_row_start = is_text
+    and if @slot.has_piece {
+      piece.end > @risk.clear_end
+    } else {
+      merged.quotes_row_start(layout, input, piece)
+    }
+
   Path {
     slot: Slot { column: column + 1 },
     start: cell.next,
@@ -180,7 +222,7 @@ fn Path.ended(self, layout: Layout, input: [u8], cell: Cell) -> Path {
     joins_quoted_field: @joins_quoted_field or (piece.form is :quoted and not has_own_quotes),
     keeps_limits: @keeps_limits and limits.are_kept(input, layout.separator, @start, cell.end),
     rival: if has_rival { cell.next } else { none },
-    risk: @risk.after_field(layout, input[..cell.row_size], column, piece),
+    risk: Risk { ..risk, is_doubtful: risk.is_doubtful or holds_row_start },
     steps: proof_only(@steps + [Step { piece, ends_field: true }]),
   }
 }
@@ -192,6 +234,7 @@ fn Risk.after_field(self, layout: Layout, row: [u8], column: Int, last: Piece) -
   Risk {
     is_doubtful: @is_doubtful or cuts_number,
     follows_number: not last.ends_line and numbers.joins_amount(layout, row, column, last.end),
+    first_start: proof_only(last.next),
   }
 }
 
@@ -231,6 +274,8 @@ fn Path.absorb(edit self, take other: Path, progress: ProofOnly<Progress>) {
       or (is_in_typed_value and @start.at != other.start.at),
     has_comma: @risk.has_comma or other.risk.has_comma,
     follows_number: @risk.follows_number or other.risk.follows_number,
+    clear_end: min(@risk.clear_end, other.risk.clear_end),
+    first_start: proof_only(min(@risk.first_start, other.risk.first_start)),
   }
 
   if other.keeps_limits and (not @keeps_limits or other.start.at > @start.at) {

@@ -5,6 +5,7 @@
 part proofs/splits
 
 import ./layout { Layout, Piece }
+import ./merged
 import ./quoting { Span }
 import ./readings { Step, Way, is_row, pieces_of, read }
 import ./recognizer { State }
@@ -18,6 +19,7 @@ pub data Split {
   column: Int = 0,
   state: State = recognizer.start,  // Free text never leaves this state.
   field_start: Int,
+  quotes_row_start: Bool = false,                 // in a description that has its own quotes
   last_quoted: Int? = none,                       // a position in the trail
   steps: ProofOnly<List<Step>> = proof_only([]),  // how it got here
 }
@@ -135,7 +137,7 @@ pub fn Splits.advance(edit self, layout: Layout, input: [u8], piece: Piece) -> S
     is_last_column = split.column == layout.columns.size - 1
     if not can_end or piece.ends_line != is_last_column { continue }
 
-    ended = @end_field(split, piece)
+    ended = @end_field(layout, input, split, piece)
     prove @is_current(layout, input, ended, piece.next)
     if is_last_column {
       finished = if finished is some(other) { cheaper(other, ended) } else { ended }
@@ -173,8 +175,15 @@ pub inline fn read_piece(
   (values.accepts(state), continued)
 }
 
-inline fn Splits.end_field(edit self, split: Split, piece: Piece) -> Split {
+inline fn Splits.end_field(
+  edit self,
+  layout: Layout,
+  input: [u8],
+  split: Split,
+  piece: Piece,
+) -> Split {
   proved require if split.last_quoted is some(position) { 0 <= position < @trail.size }
+  proved require layout.is_piece(input, piece)
 
   var last_quoted = split.last_quoted
   if split.field_start < piece.start or piece.form is :stray {
@@ -184,6 +193,9 @@ inline fn Splits.end_field(edit self, split: Split, piece: Piece) -> Split {
     last_quoted = @trail.size - 1
   }
 
+  quotes_row_start = split.field_start == piece.start
+    and layout.columns[split.column] is :free_text(_)
+    and merged.quotes_row_start(layout, input, piece)
   column = split.column + 1
   spec steps = split.steps + [Step { piece, ends_field: true }]
   Split {
@@ -191,6 +203,7 @@ inline fn Splits.end_field(edit self, split: Split, piece: Piece) -> Split {
     column,
     state: recognizer.start,
     field_start: piece.next,
+    quotes_row_start: split.quotes_row_start or quotes_row_start,
     last_quoted,
     steps: proof_only(steps),
   }

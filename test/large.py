@@ -101,8 +101,26 @@ def a_window_of_separators_under_limits():
         assert time.monotonic() - began < 1
 
 
+def rows_with_no_lf_between_them():
+    row = b"DE00000001,2026-01-01,%s,CN,1.00"
+    for ending in (b"\r", b""):
+        data = ending.join([row % b"tea"] * 500 + [row % b"bolts\nnuts"] + [row % b"tea"] * 499)
+        assert mend(COLUMNS, data) == (b"", data), ending
+
+
+def descriptions_that_nearly_hold_a_row():
+    """Looking afresh from each byte or separator of one of these would take hours."""
+    columns = "id code [A-Z]+[0-9]\nmass amount\nday date\ngoods text\nvalue amount"
+    for part in (b"A", b"111,", b"A1,5,", b"5,2026-01-01,"):
+        goods = part * 1_000_000 + b" ,5,2026-01-01,x"
+        row = b"A1,5,2026-01-01,%s,5\n"
+        assert mend(columns, row % goods, "-w", str(1 << 24)) == (row % (b'"%s"' % goods), b""), part
+
+
 large_export()
 hostile_input()
 largest_window()
 a_paged_export_in_latin_1()
 a_window_of_separators_under_limits()
+rows_with_no_lf_between_them()
+descriptions_that_nearly_hold_a_row()

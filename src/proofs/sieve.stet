@@ -19,6 +19,12 @@ spec fn Scene.allows(self, column: Int, start: Int, end: Int) -> Bool {
   @limits(column).allow(@input.slice(start, end) else [], @layout.separator)
 }
 
+spec fn Scene.is_clear(self, column: Int, start: Int, end: Int) -> Bool {
+  if @layout.columns.get(column) is some(:free_text(_)) {
+    merged.is_clear(@layout, @input, start, end)
+  }
+}
+
 // A split of the input up to `end`, whose field so far begins at `start`.
 spec data Trace {
   column: Int,
@@ -29,6 +35,7 @@ spec data Trace {
   places: List<Span>,
   keeps_limits: Bool,
   has_cut: Bool,
+  holds_row_start: Bool,
   has_comma: Bool,
   follows_number: Bool,
   steps: List<Step>,
@@ -61,6 +68,7 @@ spec fn Scene.trace(self, steps: [Step]) -> Trace? {
     keeps_limits: reading.keeps_limits
       and not (start < reading.end and @begins_badly(column, start)),
     has_cut: has_cut(@layout, @row(), reading.spans),
+    holds_row_start: reading.holds_row_start,
     has_comma: numbers.has_comma(@row(), start, reading.end),
     follows_number: column < @layout.columns.size
       and numbers.is_in_amount(@layout, @row(), column - 1, start - 1),
@@ -89,6 +97,8 @@ spec fn Trace.ended(self, scene: Scene, piece: Piece) -> Trace {
   cuts_number = is_text
     and (@has_comma or numbers.has_comma(scene.row(), piece.start, piece.end))
     and (@follows_number or numbers.is_in_amount(scene.layout, scene.row(), @column + 1, piece.end))
+  bytes = scene.input.slice(@start, piece.end) else []
+  value = if needs_quotes { bytes } else { rfc4180.value_of(bytes) }
   Trace {
     column: @column + 1,
     state: recognizer.start,
@@ -100,6 +110,7 @@ spec fn Trace.ended(self, scene: Scene, piece: Piece) -> Trace {
       and ((piece.form is :quoted and not needs_quotes)
         or scene.allows(@column, @start, piece.end)),
     has_cut: @has_cut or (needs_quotes and cuts_number),
+    holds_row_start: @holds_row_start or (is_text and merged.holds_row_start(scene.layout, value)),
     has_comma: false,
     follows_number: not piece.ends_line
       and numbers.is_in_amount(scene.layout, scene.row(), @column, piece.end),
@@ -157,6 +168,7 @@ proof fn traces_end(scene: Scene, way: Trace, piece: Piece, next: Trace) {
   prove numbers.has_comma(scene.row(), way.start, piece.end)
     == (way.has_comma or numbers.has_comma(scene.row(), piece.start, piece.end))
   prove next.has_cut == expected.has_cut
+  prove next.holds_row_start == expected.holds_row_start
 }
 
 proof fn later_starts_are_allowed(scene: Scene, column: Int, later: Int, end: Int) {
@@ -203,6 +215,11 @@ spec fn Path.is_sound(self, scene: Scene, pieces: [Piece]) -> Bool {
     and own.keeps_limits == @keeps_limits
     and @cost == pieces.size - own.column
     and @start.is_for(scene.input, scene.layout.separator)
+    and (if @slot.has_piece {
+      scene.is_clear(own.column, @risk.first_start, @risk.clear_end)
+    } else {
+      @risk.first_start == @start.at
+    })
     and if @rival is some(rival) {
       rival.is_for(scene.input, scene.layout.separator)
         and rival.at <= @start.at
@@ -221,8 +238,10 @@ spec fn Path.stands_for(self, way: Trace) -> Bool {
     and (@risk.is_doubtful
       or (way.places == @places
         and not way.has_cut
+        and not way.holds_row_start
         and (way.state == recognizer.start or way.start == @start.at)))
     and (if way.has_comma { @risk.has_comma })
+    and @risk.first_start <= way.start
     and (if way.follows_number { @risk.follows_number })
     and if way.keeps_limits {
       @keeps_limits

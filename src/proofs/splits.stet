@@ -17,6 +17,9 @@ pub spec fn Splits.is_sound(self, layout: Layout, input: [u8], split: Split) -> 
     or (read(layout, input, split.steps) is some(reading)
       and standing(layout, input, split.steps) == Standing { ..split.standing(), is_tied: false }
       and reading.field_start == split.field_start
+      and (if reading.holds_row_start {
+        split.quotes_row_start or merged.has_row_start(layout, input, reading.spans)
+      })
       and reading.spans == fields_at(@trail, split.last_quoted))
 }
 
