@@ -442,6 +442,42 @@ test "two rows that lost the line ending between them aren't made one" with scen
   })
 }
 
+test "a row with a bad date isn't swallowed if an early field has a comma" with scenarios {
+  with_tool("", () => {
+    write_file(
+      "columns",
+      """
+        accepted date
+        value amount places=2
+        declaration code [A-Z]\{2}[0-9]\{4}
+        goods text
+        duty amount places=2
+        """,
+    )
+    start = each(`2026-11-31,"1,234.50"`, "2026-11-31,1,234.50", `"Nov 2, 2026",n/a`)
+    unresolved = "2026-11-02,950.00,DE0001,cod,n/a\n{start},DE0002,tea,80.00\n"
+    expect mend_with("", "{unresolved}2026-11-02,\"1,234.50\",DE0007,bolts\nnuts,5.00\n") == Run {
+      exit_code: 1,
+      mended: "2026-11-02,\"1,234.50\",DE0007,\"bolts\nnuts\",5.00\n",
+      unresolved,
+      entries: "1,1,no_fit,\n2,2,no_fit,\n3,4,repaired,1\n",
+    }
+  })
+}
+
+test "nor is it if its optional code is empty" with scenarios {
+  with_tool("", () => {
+    write_file("columns", samples.readme.replace("code", "optional code"))
+    unresolved = "DE0001,2026-11-02,cod,n/a\n{each("", `""`)},2026-11-31,tea,80.00\n"
+    expect mend_with("", "{unresolved}DE0003,2026-11-02,bolts\n, nuts,5.00\n") == Run {
+      exit_code: 1,
+      mended: "DE0003,2026-11-02,\"bolts\n, nuts\",5.00\n",
+      unresolved,
+      entries: "1,1,no_fit,\n2,2,no_fit,\n3,4,repaired,2\n",
+    }
+  })
+}
+
 test "an output can't replace an input or another output" with scenarios {
   with_tool("A1,a,b,5\n", () => {
     outputs = each("-u in", "-u bad -o ./in", "-u columns", "-u bad -o ./bad", "-u bad -r bad")

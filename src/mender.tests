@@ -170,6 +170,11 @@ test "a line with only some of a row's first values is still joined" {
     == "DE0003,2026-11-02,\"parts for\nDE0002\",80.00\n"
 }
 
+test "separators in quotes count towards a row's fields" {
+  second = each(`DE0002,"1,234,567.00"`, "\"a,b,c\",2026-11-02\r\nnuts,5.00")
+  expect is_set_aside(readme, "DE0003,2026-11-02,parts for\n{second}\n")
+}
+
 test "of two repairs that share a line, only a cheaper one is written" {
   numbers = "id amount\ngoods text\nvalue amount"
   expect is_set_aside(numbers, "1,a\n2,3\nb,4\n")
