@@ -175,6 +175,13 @@ test "separators in quotes count towards a row's fields" {
   expect is_set_aside(readme, "DE0003,2026-11-02,parts for\n{second}\n")
 }
 
+test "a word with a quote after it isn't a code, so it doesn't begin a row" {
+  quoted = "A1,\"shirts,38,blue\ncotton\",950.00"
+  expect repaired("{loose}\nremarks text", "{quoted},urgent, fragile\n")
+    == "{quoted},\"urgent, fragile\"\n"
+  expect repaired(loose, "A1,pipe\n3\", zinc,5.00\n") == "A1,\"pipe\n3\"\", zinc\",5.00\n"
+}
+
 test "of two repairs that share a line, only a cheaper one is written" {
   numbers = "id amount\ngoods text\nvalue amount"
   expect is_set_aside(numbers, "1,a\n2,3\nb,4\n")
