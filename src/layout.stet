@@ -5,7 +5,7 @@
 part proofs/layout
 
 import ./limits { Limits }
-import ./recognizer { State }
+import ./recognizer { Recognizer, State }
 import ./rfc4180 { field_size, first_row, line_ending_size, needs_quotes, value_of }
 import ./schema { Column, Columns, fits }
 
@@ -66,7 +66,7 @@ pub spec fn Layout.allows_quotes_in(self, input: [u8], from: Int, to: Int) -> Bo
   @pairs_quotes or every at in from..to { input.get(at) != '"' }
 }
 
-// Whether no line that begins in `from..to`, after a line break, is a valid row, begins like one or
+// Whether no line that begins in `from..to`, after a line break, is a valid row, looks like one or
 // begins with an exclusion.
 pub spec fn Layout.has_no_own_row(self, input: [u8], from: Int, to: Int) -> Bool {
   every at in from..to {
@@ -76,8 +76,53 @@ pub spec fn Layout.has_no_own_row(self, input: [u8], from: Int, to: Int) -> Bool
 
 pub spec fn Layout.is_own_row(self, bytes: [u8]) -> Bool {
   @valid_size(bytes) is not none
+    or @looks_like_row(first_line(bytes.first_items(@window)))
     or @completes(Lead {}, bytes.first_items(@window))
     or @has_excluded_start(bytes)
+}
+
+// Without its line ending.
+spec fn first_line(bytes: [u8]) -> [u8] {
+  end = bytes.find('\n') else return bytes
+  bytes[..if bytes.get(end - 1) == '\r' { end - 1 } else { end }]
+}
+
+// Whether the line has enough separators for a row, in quotes or not, and a fitting value in any
+// column before the first text.
+spec fn Layout.looks_like_row(self, line: [u8]) -> Bool {
+  opaque
+
+  line.count(byte => byte == @separator) + 1 >= @columns.size and @has_fitting_value(0, line)
+}
+
+// Whether there's such a value in this column, whose field begins the bytes, or in a later one.
+spec fn Layout.has_fitting_value(self, column: Int, bytes: [u8]) -> Bool {
+  decreases bytes.size
+
+  some(:typed(values, _)) = @columns.get(column) else return false
+  size = @first_field_size(bytes)
+  @has_first_value(values, bytes)
+    or (size < bytes.size and @has_fitting_value(column + 1, bytes[size + 1..]))
+}
+
+// The value may end at any separator, or with the line.
+spec fn Layout.has_first_value(self, values: Recognizer, line: [u8]) -> Bool {
+  any size in 0..line.size + 1 {
+    @may_end_field(line, size) and values.recognizes(@unquoted(line[..size]))
+  }
+}
+
+// A quoted field that closes on the line is one field.
+spec fn Layout.first_field_size(self, line: [u8]) -> Int {
+  if @pairs_quotes and line.first() == '"' and field_size(line, @separator) is some(size) {
+    if @may_end_field(line, size) { return size }
+  }
+
+  line.find(@separator) else line.size
+}
+
+spec fn Layout.may_end_field(self, line: [u8], at: Int) -> Bool {
+  at == line.size or line.get(at) == @separator
 }
 
 // An exclusion that's longer than the window could only match a line that's too long.
@@ -206,7 +251,7 @@ inline fn holds(column: Column, input: [u8], piece: Piece) -> Bool {
 pub fn Layout.begins_own_row(self, input: [u8], start: Int) -> Bool {
   proved require 0 <= start <= input.size
 
-  claim result or not @is_own_row(input[start..])
+  claim result == @is_own_row(input[start..])
 
   if @valid_row_end(input, start) is not none { return true }
   rest = input[start..@limit(input, start)]
@@ -354,6 +399,17 @@ inline fn Layout.piece_of_broken_row(self, input: [u8], start: Int, limit: Int) 
     every at in start..limit + 1 { not @ends_piece(input, at) }
   }
 
+  // A quoted field that hides no row is never split.
+  claim if @pairs_quotes
+      and input.get(start) == '"'
+      and field_size(input[start..], @separator) is some(size) {
+    if start + size <= limit
+        and @ends_piece(input, start + size)
+        and @has_no_own_row(input, start + 1, start + size + 1) {
+      result is some(piece) and piece.form is :quoted and piece.end == start + size
+    }
+  }
+
   if @quoted_piece(input, start, limit) is some(piece) and not @hides_row(input, piece) {
     return piece
   }
@@ -364,7 +420,7 @@ inline fn Layout.piece_of_broken_row(self, input: [u8], start: Int, limit: Int) 
 fn Layout.hides_row(self, input: [u8], piece: Piece) -> Bool {
   proved require @is_piece(input, piece)
 
-  claim result or @has_no_own_row(input, piece.start + 1, piece.end + 1)
+  claim result == not @has_no_own_row(input, piece.start + 1, piece.end + 1)
 
   var at = piece.start
   while input[at..piece.end].find('\n') is some(offset) {

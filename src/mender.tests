@@ -293,6 +293,16 @@ test "the mender agrees with the model on lines that might begin a row" (seed: u
   }
 }
 
+test "the mender agrees with the model on lines with few fitting values" (seed: u32) {
+  var rng = random.new(seed)
+  kinds = samples.dated_kinds(edit rng).filter(kind => kind is not :text) + [:text, :amount]
+  for _ in 0..20 {
+    rules = Rules { ..samples.rules(edit rng, kinds), window: 200, has_header: false }
+    input = samples.doubtful_row(edit rng, rules)
+    expect mend_in_steps(rules, input, input.size) == model.mend(rules, input)
+  }
+}
+
 test "the mender agrees with the model on input that has no LF" (seed: u32) {
   var rng = random.new(seed)
   kinds = samples.kinds(edit rng)

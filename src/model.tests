@@ -353,23 +353,30 @@ fn valid_end(rules: Rules, input: Str, start: Int) -> Int? {
 }
 
 fn is_own_row(rules: Rules, input: Str, start: Int) -> Bool {
-  (line, _) = input.bytes[start..].first_items(rules.window).cut('\n')
+  (line, after) = input.bytes[start..].first_items(rules.window).cut('\n')
   if begins_with_excluded_text(rules, line) { return true }
 
-  fields = line.split(rules.separator).list()
   leading = leading_kinds(rules)
-  if fields.size >= rules.kinds.size {
-    for index, kind in leading {
-      if rules.no_quotes and fields[index].has('"') { continue }
-      value = fields[index].trim_chars("\"").utf8_lossy()
-      if value != "" and fits(rules, kind, value) { return true }
-    }
+  if line.split(rules.separator).count() >= rules.kinds.size {
+    without_ending = if after is none { line } else { line.strip_suffix("\r") else line }
+    if has_fitting_value(rules, leading, without_ending) { return true }
   }
 
   filled_kinds(rules, leading, line)
       .join([])
       .any(kind => kind is :letter | :optional_letter | :date)
     or valid_end(rules, input, start) is not none
+}
+
+fn has_fitting_value(rules: Rules, kinds: [Kind], line: [u8]) -> Bool {
+  kind = kinds.first() else return false
+  ends = List
+    .filled_by(line.size + 1, at => at)
+    .filter(at => at == line.size or line[at] == rules.separator)
+  if ends.any(end => fits(rules, kind, unquoted(rules, line[..end]))) { return true }
+
+  field_end = ends.first_where(end => is_in_quotes(rules, line[..end].utf8_lossy())) else ends[0]
+  field_end < line.size and has_fitting_value(rules, kinds[1..], line[field_end + 1..])
 }
 
 pub fn leading_kinds(rules: Rules) -> [Kind] {

@@ -244,3 +244,25 @@ pub fn merged_row(edit rng: Rng, rules: Rules) -> Text {
 
   fields.join(separator) + "\n"
 }
+
+// A row that stops in its description, perhaps in quotes, and then a line that has about enough
+// fields for a row, of which few fit. The last two columns are a text and an amount.
+pub fn doubtful_row(edit rng: Rng, rules: Rules) -> Text {
+  scraps: List<Text> = ["?", "?", "", `"?|?"`, `"?|A|?"`, `"?""|1"`, `"?|?"?`, `"?`, `A"`]
+  var first = "", second = ""
+  for kind in model.leading_kinds(rules) {
+    first += "{typed_field(edit rng, rules, kind)}{Char(rules.separator)}"
+    second += if rng.below(3) == 0 {
+      typed_field(edit rng, rules, kind)
+    } else {
+      pick(edit rng, rules, scraps)
+    }
+
+    second += pick(edit rng, rules, ["|", "|", "|", "|", "|", "|", "|", "\n", "\r\n"])
+  }
+
+  first
+    + pick(edit rng, rules, ["x\n", "x\n", "\"x|1\n"])
+    + second
+    + pick(edit rng, rules, ["x|1\n", "1\n"])
+}
