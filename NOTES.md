@@ -41,9 +41,9 @@ None.
   Those values have to include a nonempty date and a nonempty code with a pattern. Every split
   counts, even one that breaks a limit. So does a description in its own quotes, as it's read back.
 - A broken row's quoted field is never split. If it becomes part of a longer description, its quotes
-  are kept as text and what's between them costs nothing, but the row is set aside as a tie if its
-  lines would have another repair without those quotes. If the field would hide a line that's a row
-  of its own, its opening quote is text.
+  are kept as text and what's between them costs nothing. But the row is a tie if, without those
+  quotes, its lines would have another repair, or one would be a row of its own. If the field would
+  hide a line that's a row of its own, its opening quote is text.
 - With `--no-quotes`, each quote in a row is ordinary text. A row that has one isn't valid: its
   description is quoted and the quote doubled, at no cost, and `"5.00"` isn't an amount. A
   well-formed header is still copied whole, and any other ends at its first line break.
@@ -57,6 +57,12 @@ None.
   then set aside, as a `tie` at the repair's cost.
 - A line is a row of its own, and is never joined to the one above, if a valid row begins there. So
   is one that has enough fields for a row, and a fitting value in any column before the first text.
+  - Every separator on the line counts towards enough fields, even in quotes.
+  - A column's value begins after one field for each earlier column. A quoted field that closes on
+    that line is one field, except with `--no-quotes`.
+  - The value may be quoted, hold a separator that its type allows, or be empty if it's optional.
+    `cotton"` and `3"` aren't codes.
+  - Of a line that's longer than the window, only what fits in the window is read.
 - However few fields it has, a line is also a row of its own if it begins with a fitting value,
   quoted or not, and a separator for every column before the first text. One of those values has to
   be a nonempty date, or a nonempty code with a pattern.

@@ -255,7 +255,8 @@ pub fn Layout.begins_own_row(self, input: [u8], start: Int) -> Bool {
 
   if @valid_row_end(input, start) is not none { return true }
   rest = input[start..@limit(input, start)]
-  (line, _) = rest.cut('\n')
+  (before, after) = rest.cut('\n')
+  line = if after is none { before } else { before.strip_suffix("\r") else before }
   @matches_exclusion(rest) or @resembles_row(line) or @begins_like_row(rest)
 }
 
@@ -323,15 +324,60 @@ fn Layout.begins_like_row(self, bytes: [u8]) -> Bool {
 // amounts might be given to the row above. So a line counts as a row if it has enough fields for
 // one, and any of those before the first text column holds a value that fits there.
 fn Layout.resembles_row(self, line: [u8]) -> Bool {
+  proved require not line.has('\n')
+
+  claim result == @looks_like_row(line)
+
   if line.count(byte => byte == @separator) < @columns.size - 1 { return false }
 
-  for index, field in line.split(@separator) {
-    some(:typed(values, _)) = @columns.get(index) else return false
-    value = if @pairs_quotes { field.trim_chars("\"") } else { field }
-    if not value.is_empty() and values.matches(value) { return true }
+  var start = 0
+  for index, column in @columns {
+    invariant 0 <= start <= line.size
+    invariant @has_fitting_value(0, line) == @has_fitting_value(index, line[start..])
+
+    :typed(values, _) = column else return false
+    rest = line[start..]
+    quoted = @quoted_piece(rest, 0, rest.size)
+    is_fitting = if quoted is some(piece) {
+      values.matches(piece.value(rest))
+    } else {
+      @begins_with_bare_value(values, rest)
+    }
+
+    prove is_fitting == @has_first_value(values, rest) by {
+      quoted_value_is_field(self, values, rest)
+    }
+
+    if is_fitting { return true }
+
+    size = quoted?.end else rest.find_or_end(@separator)
+    prove size == @first_field_size(rest)
+    if size == rest.size { return false }
+    start += size + 1
   }
 
   false
+}
+
+// The value may hold separators, so it can end at any of them, or with the line.
+fn Layout.begins_with_bare_value(self, values: Recognizer, line: [u8]) -> Bool {
+  claim result == any size in 0..line.size + 1 {
+    @may_end_field(line, size) and values.recognizes(line[..size])
+  }
+
+  var state = recognizer.start
+  for at, byte in line {
+    invariant state == values.state_after(recognizer.start, line[..at])
+    invariant every size in 0..at {
+      not (line[size] == @separator and values.recognizes(line[..size]))
+    }
+
+    if byte == @separator and values.accepts(state) { return true }
+    state = values.step(state, byte)
+    if state == recognizer.dead { return false }
+  }
+
+  values.accepts(state)
 }
 
 // Returns where the header ends, if it's well formed.

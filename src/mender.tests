@@ -182,6 +182,10 @@ test "a word with a quote after it isn't a code, so it doesn't begin a row" {
   expect repaired(loose, "A1,pipe\n3\", zinc,5.00\n") == "A1,\"pipe\n3\"\", zinc\",5.00\n"
 }
 
+test "quotes that are kept as text don't hide a value that would make their line a row" {
+  expect is_set_aside(readme, "DE0001,2026-11-02,cod\n\"?,2026-11-02,3\",pipe,5.00\n")
+}
+
 test "of two repairs that share a line, only a cheaper one is written" {
   numbers = "id amount\ngoods text\nvalue amount"
   expect is_set_aside(numbers, "1,a\n2,3\nb,4\n")

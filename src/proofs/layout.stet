@@ -22,6 +22,21 @@ proof fn reads_quote(input: [u8], at: Int) {
     == if input.get(at + 1) == '"' { quote_end(input, at + 2) } else { some(at + 1) }
 }
 
+// A value that fits has no quote, so the first one after it closes its field.
+proof fn quoted_value_is_field(layout: Layout, values: Recognizer, line: [u8]) {
+  claim every size in 2..line.size + 1 {
+    if line[0] == '"'
+        and line[size - 1] == '"'
+        and layout.may_end_field(line, size)
+        and values.recognizes(line[1..size - 1]) {
+      field_size(line, layout.separator) == size
+    }
+  } by {
+    passes_text(line, 1, size - 1)
+    reads_quote(line, size - 1)
+  }
+}
+
 // ## Valid rows
 
 // Where the row ends, if its fields from `at` on fit the columns from `column` on.
