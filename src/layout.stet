@@ -332,7 +332,6 @@ fn Layout.resembles_row(self, line: [u8]) -> Bool {
 
   var start = 0
   for index, column in @columns {
-    invariant 0 <= start <= line.size
     invariant @has_fitting_value(0, line) == @has_fitting_value(index, line[start..])
 
     :typed(values, _) = column else return false
@@ -351,7 +350,6 @@ fn Layout.resembles_row(self, line: [u8]) -> Bool {
     if is_fitting { return true }
 
     size = quoted?.end else rest.find_or_end(@separator)
-    prove size == @first_field_size(rest)
     if size == rest.size { return false }
     start += size + 1
   }

@@ -142,9 +142,6 @@ fn undouble(bytes: [u8]) -> List<u8> {
 
   var value = List<u8>(), at = 0
   while at < bytes.size {
-    invariant 0 <= at <= bytes.size
-      and value + rfc4180.undoubled(bytes[at..]) == rfc4180.undoubled(bytes)
-
     value.push(bytes[at])
     at += if bytes[at] == '"' and at + 1 < bytes.size { 2 } else { 1 }
   }
@@ -215,7 +212,6 @@ fn scan(layout: Layout, input: [u8], from: Int, to: Int, first: Progress) -> Int
     next.live.clear()
     if next.carry(layout, input, start, at, Attempt { progress: first }) { return at }
     for index, attempt in attempts {
-      invariant are_incomplete(next.live, layout)
       invariant every end: Int {
         if Attempt { progress: first }.finishes(layout, input, start, end)
             or any_finishes(attempts[..index], layout, input, start, end) {

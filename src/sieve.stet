@@ -71,8 +71,10 @@ pub fn sift(layout: Layout, input: [u8], size: Int) -> Path {
   var paths: List<Path> = [Path {}], start = Tally(), line_start = 0, clear_ends = List<Int>()
   loop {
     invariant are_sound(paths, scene, pieces) and covers_every_way(paths, scene, pieces)
-    invariant makes_no_row(scene, pieces)
     invariant every column, end in clear_ends { scene.is_clear(column, start.at, end) }
+
+    // The first row that's found is the shortest.
+    invariant makes_no_row(scene, pieces)
 
     // The first split to reach a description can go on to end it wherever any other does. So one
     // look from there does for all of them.

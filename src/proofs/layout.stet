@@ -33,7 +33,6 @@ proof fn quoted_value_is_field(layout: Layout, values: Recognizer, line: [u8]) {
     }
   } by {
     passes_text(line, 1, size - 1)
-    reads_quote(line, size - 1)
   }
 }
 

@@ -107,15 +107,6 @@ proof fn misses_nothing(
       end,
     )
     if value.size < stop - at {
-      prove value == input[at + 1..stop - 1]
-      state = values.state_after(recognizer.start, value)
-      prove Attempt { progress: assumed, state, quotes: :closed }.finishes(layout, input, stop, end)
-      prove Attempt { progress: assumed, state, quotes: :open }.finishes(
-        layout,
-        input,
-        stop - 1,
-        end,
-      )
       reads_value(
         layout,
         input,
@@ -154,7 +145,6 @@ proof fn finds_each_part(layout: Layout, input: [u8], from: Int, end: Int) {
       else 0)
   prove description[at - from..] == input[at..end]
   misses_nothing(layout, input, Progress {}, Progress {}, at, end)
-  prove is_found(layout, input, Progress {}, at, end)
 
   stop = at + field_size(layout, Progress {}, input[at..end])
   second = Progress {}.next(layout, layout.unquoted(input[at..stop]).size > 0)
