@@ -26,7 +26,8 @@ None.
 - A row is valid if it's quoted as in RFC 4180, has a fitting value for each column, and fits in the
   window. Rows are read from the top, so a line inside a valid row's quotes is part of that row.
 - Lines end with LF or CR LF, and keep their endings. A last line needn't have one.
-- Bytes outside ASCII are text, in any encoding that extends ASCII. A byte-order mark is copied.
+- Bytes outside ASCII are text, and no ASCII byte is taken for part of another character. A
+  byte-order mark is copied.
 - Spaces around a code, date or amount aren't trimmed, so such a value doesn't fit.
 - An input that has a CR and no LF is set aside whole as `no_fit`, unless all of it is one valid row
   or, with `--header`, one well-formed header. Its byte-order mark is still copied, and it's
@@ -69,8 +70,8 @@ None.
 - With `--no-quotes`, `"DE0002"` isn't a code, so it doesn't begin a row, and its line can be joined
   to the one above.
 - A line is excluded if it begins with the exact bytes of an `--exclude` TEXT, and isn't part of a
-  valid row or the header. The input's byte-order mark isn't part of its first line. A TEXT may begin
-  with a dash and needn't be UTF-8, but one that's empty or has a CR or LF exits with 2.
+  valid row or the header. The input's byte-order mark isn't part of its first line. A TEXT may
+  begin with a dash and needn't be UTF-8, but one that's empty or has a CR or LF exits with 2.
 - `--exclude` never takes out a valid row. So `TOTAL,,,1030.00` is still written if the columns are
   loose enough for it to be valid, as `code`, `optional date`, `text` and `amount` are.
 - An excluded line ends at its first LF, whatever quotes it has. It's set aside with one `excluded`
@@ -78,8 +79,9 @@ None.
   their count, as in `, 2 excluded`.
 - An excluded line is a row of its own to the lines around it. So a broken row's quotes don't hide
   it, and nor do those of a header that isn't well formed.
-- A line that begins with a TEXT but is longer than the window is `too_long`. It's still a row of its
-  own, if the TEXT fits in the window. Nothing is excluded from an input that has a CR and no LF.
+- A line that begins with a TEXT but is longer than the window is `too_long`. It's still a row of
+  its own, if the TEXT fits in the window. Nothing is excluded from an input that has a CR and no
+  LF.
 - Of two repairs that share a line, the cheaper is written, and both are set aside if they tie. A
   tie goes on through each later repair that shares a line with its last one and costs no more, and
   has one entry in the report. A repair that has a whole other one inside it doesn't count.
@@ -89,8 +91,9 @@ None.
   each text value as it would be read back, except a whole value that came in its own quotes.
 - Which lines make a row, `no_fit`, `too_long`, and the choice or tie between repairs that share a
   line are all decided without limits. Then, of all the splits of the row's lines:
-  1. The row is a `tie` if two put a code, date or amount at different places in the input, if any
-     cuts a number, or if there's just one and it would be a `tie` without limits.
+  1. The row is a `tie` if it shows signs of being two, if two splits put a code, date or amount at
+     different places in the input, if any cuts a number, or if there's just one and it would be a
+     `tie` without limits.
   2. Otherwise each that breaks a limit is dropped. If several are left, it's a `tie`.
   3. If one is left, it's `repaired` at the usual cost. But if there were others, and it makes a
      quoted field part of a longer description, it's a `tie`.

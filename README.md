@@ -61,6 +61,9 @@ first_line,last_line,outcome,cost
 It exits with 0 if every row was written, 1 if any was set aside, and 2 if it couldn't do the job.
 Excluded lines don't count. A summary goes to standard error.
 
+The input may be in UTF-8, Latin-1 or the like. Encodings such as Shift-JIS, where a separator's
+byte can be inside a character, aren't supported.
+
 ## Describing the columns
 
 Give each column a line, in order, with a one-word name and a type. Put `optional` before the type
@@ -153,23 +156,53 @@ pattern.
 A valid row is copied. Otherwise each separator or line break that's taken as part of a value costs
 1, and the cheapest split that fits every column is written. If two tie, the row is set aside.
 So is a row whose repair would cut a number such as `$1,234.50` in two, and a file whose lines end
-in CR alone. A line that begins as a row does, with a date or a code that has a pattern, is never
-joined to the one above. [NOTES.md](NOTES.md) has the exact rules.
+in CR alone. A line is never joined to the one above if it begins as a row does, with a date or a
+code that has a pattern, or if it has enough fields for a row and a fitting value in any column
+before the first text. [NOTES.md](NOTES.md) has the exact rules.
 
-A row can still be written with a wrong amount:
+A broken row is also set aside, as a `tie`, if it shows either sign of being two:
 
-- A number with a letter beside it is still cut, so `bolts,EUR 1,234.50` gets 234.50. That goes for
-  a row whose tie was settled by limits, too.
-- A damaged line that doesn't begin as a row does can still be joined. `DE0001,2026-11-02,cod,n/a`
-  and then `DE0002,950.00` become one row.
-- Without `--no-quotes`, two stray quotes can make one field of the rows between them.
-- If a description's first line happens to end as a row does, that line is written and the rest is
-  set aside.
+- It has a lone CR with enough separators for a row on each side. A header that isn't well formed
+  and has such a CR is set aside too, as `no_fit`.
+- A description holds the start of a row, which is a fitting value and a separator for every column
+  before the first text, as in `DE0001,2026-11-02,cod,950.00DE0002,2026-11-02,tea,80.00`. Those
+  values must include both a nonempty date and a nonempty code with a pattern. **Other layouts get
+  no such check,** so there a lost line ending can still merge two rows.
+
+### What can still go wrong
+
+These can write a wrong amount or leave a declaration out, and still exit with 0:
+
+- **A number is cut** if it has a letter beside it or an unusual form, or if its comma isn't next
+  to a description. `bolts,EUR 1,234.50` gets 234.50, `bolts,12,5000` gets 5000, and `12,50 €,bolts`
+  gets 12. Under a text, a plain code and an amount, `bolts,DE,12,50` gets 50. Limits don't help,
+  and with any separator but a comma there's no check.
+- **An extra field becomes the amount.** `cod,950.00,19.00` gets 19.00, and the last comma of
+  `cod,950.00,` empties an optional amount.
+- **A damaged row is joined to an unfinished one,** if none of its lines looks like a row. After
+  `DE0001,2026-11-02,cod,n/a`, that happens to `DE0002,950.00`, and to a row with both a bad date
+  and a line break. If the first column is text, a bad date is enough.
+- **Two stray quotes make one field** of the rows between them, without `--no-quotes`.
+- **A file that's cut short passes for a whole one,** as when it ends with `"bolts M8,12.50`.
+- **`--exclude` takes out a broken row** that begins with its TEXT, such as `TOTAL Quartz oil, 5 l`,
+  and any row that follows an excluded line with no LF between them. A total that's a valid row is
+  written as a declaration.
+- **`--header` takes the first line for the header,** even if it's a page line or has a row run on
+  to it with no line ending.
+
+These exit with 1, but part of a row is written, perhaps with a wrong amount:
+
+- A description's first or last line happens to make a row by itself.
+- A quoted description is longer than the window, and its first line ends as a row does.
+
+### Speed
 
 On one core, an 850 MB export with 5% of its rows broken took 1 to 2 seconds, or about 3 when it was
 piped in and saved to disk. A 1 GB export with every row broken took about 6. Each used under 3 MB
 of memory. With limits, a broken row takes about four times as long, and one that fills the window
-with separators, under five limited descriptions, takes 0.05 seconds.
+with separators, under five limited descriptions, takes 0.05 seconds. A description that has all of
+a row's start but the first value is read byte by byte, which takes about a millisecond if it fills
+the window, or more if that value's pattern has a count such as `{1,35}`.
 
 ## What's proved and what's tested
 
@@ -196,8 +229,12 @@ of the input that's in memory at one time.
   `EUR 1,234.50`, `12,50 €` and `12,5000` can still be cut. NOTES.md has the exact rule.
 - **A line that begins as a row does is never joined to the one above by a repair,** even between
   quotes. It needs a fitting value and a separator for every column before the first text, and one
-  of them has to be a nonempty date or a nonempty code with a pattern. So this doesn't cover a line
-  with a bad date there, or any line if the first column is text.
+  of them has to be a nonempty date or a nonempty code with a pattern.
+- **Nor is a line with enough fields for a row,** and a fitting value in any column before the first
+  text. Neither rule covers any line if the first column is text.
+- **No row is repaired that shows either sign of being two.** That covers the descriptions in each
+  of its splits, even one that breaks a limit. Nor is a header copied with such a CR, unless it's
+  well formed.
 - **No repair begins at an excluded line or takes one in,** even between quotes.
 - **A line is excluded just when it begins with an `--exclude` TEXT,** fits in the window, and isn't
   part of a valid row or the header. It's set aside whole and by itself. Whether a last line with a
@@ -211,12 +248,14 @@ of the input that's in memory at one time.
 - **What's carried forward is bounded.** The columns alone limit how many splits are followed at
   once, and less than 4 windows and 2 bytes of input are left undecided after a batch.
 
-In these rules, a split never divides what's between a pair of quotes.
+In these rules, a split never divides what's between a pair of quotes. `Layout.piece_of_broken_row`
+is proved to take a quoted field for such a pair, if it closes within the window and hides no row of
+its own. That every field is read through it is only tested.
 
 The main claims are on `Mender.feed`, and the header's on `Mender.take_next`, in src/mender.stet.
 The ones on a tied row and a row that's over a limit are on `decide`, in src/search.stet. Their
-terms are in src/rules.stet, src/readings.stet, src/limits.stet, src/numbers.stet, src/layout.stet,
-src/output.stet and src/rfc4180.stet.
+terms are in src/rules.stet, src/readings.stet, src/limits.stet, src/numbers.stet, src/merged.stet,
+src/layout.stet, src/output.stet and src/rfc4180.stet.
 
 **Where the proofs stop.** They're about each batch that the mender is given, and calls that return,
 so they don't rule out a panic or a hang. The rest is **only tested:**
@@ -225,17 +264,16 @@ so they don't rule out a panic or a hang. The rest is **only tested:**
 - Finding a rival, which is a repair that begins at one of a row's later lines. It's proved that a
   row isn't written if a rival that was found costs the same or less, and that a rival which joins
   a tie is set aside whole.
-- Which of a broken row's quotes make a pair, and that a pair which is kept as text hides no other
-  repair. Also that limits settle no tie with a split that keeps a pair as text.
+- That a pair of quotes which is kept as text hides no other repair, and that limits settle no tie
+  with a split that keeps a pair as text.
 - That a file has the same rows' lines with limits as without, and that a row which is repaired
   without them is written identically or set aside. The proofs never compare two runs.
 - That the lines around an excluded one get the same outcomes as they would around a valid row, and
   reading each TEXT from the command line.
-- That a line with enough fields and one fitting value before the first text is a row of its own.
-  This can fail if a value there holds a separator, as [REVIEWS.md](REVIEWS.md) shows.
+- That a row which shows a sign of being two is reported as a `tie`, and such a header as `no_fit`.
 - That with `--no-quotes`, any other text in a quote's place would give the same fields.
-- What's done with an input that has a CR and no LF, a header that isn't well formed, the byte-order
-  mark and the rest of a line that's too long.
+- What else is done with an input that has a CR and no LF, a header that isn't well formed, the
+  byte-order mark and the rest of a line that's too long.
 - That a batch's end doesn't change a repair or a tie. It's proved that it doesn't change which rows
   are valid.
 - What each column type accepts. In the proofs, a value fits if its column's recognizer says so, and

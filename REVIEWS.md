@@ -1,5 +1,7 @@
 # Reviews
 
+The bugs below have been fixed. README.md says what can still go wrong.
+
 ## 2027-01-08, at 509c474
 
 One bug was found. The columns below are those of README.md's first example, unless others are given.
