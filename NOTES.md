@@ -20,94 +20,90 @@ None.
    without limits is, with them, written identically or set aside.
 10. A repair that's written keeps every limit, and is the only split of its lines that does.
 11. No repair begins at an excluded line or takes one in.
-12. No repair is written for a row that shows signs of being two, as described below.
+12. No repair is written for a row that shows signs of being two, as README.md lists them.
 
 ## Other rules
+
+### Reading rows
 - A row is valid if it's quoted as in RFC 4180, has a fitting value for each column, and fits in the
   window. Rows are read from the top, so a line inside a valid row's quotes is part of that row.
 - Lines end with LF or CR LF, and keep their endings. A last line needn't have one.
-- Bytes outside ASCII are text, and no ASCII byte is taken for part of another character. A
-  byte-order mark is copied.
-- Spaces around a code, date or amount aren't trimmed, so such a value doesn't fit.
-- An input that has a CR and no LF is set aside whole as `no_fit`, unless all of it is one valid row
-  or, with `--header`, one well-formed header. Its byte-order mark is still copied, and it's
-  `too_long` if it's longer than the window.
-- A broken row shows signs of being two if it has a lone CR with enough separators for a row on each
-  side. They're counted from its start and to its end, in quotes or not, and line breaks don't
-  count. It keeps its lines, and is a `tie` at its cost, with limits or without.
-- A header that isn't well formed and has such a CR is `no_fit`, and what follows it is rows.
-- Any other lone CR in an unquoted description is text, as a quote is, and is quoted at no cost.
-- A broken row also shows signs of being two, and ties in the same way, if a description holds
-  anywhere a fitting value, quoted or not, and a separator for every column before the first text.
-  Those values have to include a nonempty date and a nonempty code with a pattern. Every split
-  counts, even one that breaks a limit. So does a description in its own quotes, as it's read back.
-- A broken row's quoted field is never split. If it becomes part of a longer description, its quotes
-  are kept as text and what's between them costs nothing. But the row is a tie if, without those
-  quotes, its lines would have another repair, or one would be a row of its own. If the field would
-  hide a line that's a row of its own, its opening quote is text.
-- With `--no-quotes`, each quote in a row is ordinary text. A row that has one isn't valid: its
-  description is quoted and the quote doubled, at no cost, and `"5.00"` isn't an amount. A
-  well-formed header is still copied whole, and any other ends at its first line break.
-- A code, date or amount may hold a separator that its type allows, at the usual cost, but never a
-  line break or a quote.
+- Bytes outside ASCII are text. A byte-order mark is always copied, and isn't part of the first line.
+- A header is well formed if it's quoted as in RFC 4180, has a title for each column and fits in the
+  window. It's then copied whole, even with `--no-quotes`. Any other ends as a broken row's line does.
+- A blank line is set aside, unless it's inside a description or is a valid row of one column.
+- A line that's longer than the window is set aside up to its next line break, even if it's valid
+  or the header. A repair of several lines that wouldn't fit is reported as `no_fit`.
+- An excluded line ends at its first LF, whatever quotes it has. Its TEXT may begin with a dash, and
+  needn't be UTF-8.
+- **A lone CR** in an unquoted description is text, and is quoted at no cost, with two exceptions:
+  - An input that has a CR and no LF is set aside whole, and nothing is excluded from it, unless all
+    of it is one valid row or one well-formed header. It's `no_fit`, or `too_long` if it's longer
+    than the window.
+  - A CR with enough separators for a row on each side is a sign of two rows. They're counted from
+    the start of the row or header and to its end, in quotes or not, and line breaks don't count.
+    What follows a header that's set aside for this is read as rows.
+
+### Codes, dates and amounts
+- Spaces around one aren't trimmed, so such a value doesn't fit.
+- One may hold a separator that its type allows, at the usual cost, but never a line break or a quote.
 - An amount is only known by its declared form. `places=2` sets `bolts,12,50` aside.
-- With commas as separators, a repair may put a description that holds a comma next to an amount,
-  in either order. The input on each side of the comma between them is then read, to the next comma
-  or the row's edge. The repair cuts a number if neither side has an ASCII letter, the left ends in
-  a digit, and the right is just one or two digits or begins with exactly three. The whole row is
-  then set aside, as a `tie` at the repair's cost.
-- A line is a row of its own, and is never joined to the one above, if a valid row begins there. So
-  is one that has enough fields for a row, and a fitting value in any column before the first text.
-  - Every separator on the line counts towards enough fields, even in quotes.
-  - A column's value begins after one field for each earlier column. A quoted field that closes on
-    that line is one field, except with `--no-quotes`.
-  - The value may be quoted, hold a separator that its type allows, or be empty if it's optional.
-    `cotton"` and `3"` aren't codes.
-  - Of a line that's longer than the window, only what fits in the window is read.
-- However few fields it has, a line is also a row of its own if it begins with a fitting value,
-  quoted or not, and a separator for every column before the first text. One of those values has to
-  be a nonempty date, or a nonempty code with a pattern.
-- With `--no-quotes`, `"DE0002"` isn't a code, so it doesn't begin a row, and its line can be joined
-  to the one above.
-- A line is excluded if it begins with the exact bytes of an `--exclude` TEXT, and isn't part of a
-  valid row or the header. The input's byte-order mark isn't part of its first line. A TEXT may
-  begin with a dash and needn't be UTF-8, but one that's empty or has a CR or LF exits with 2.
-- `--exclude` never takes out a valid row. So `TOTAL,,,1030.00` is still written if the columns are
-  loose enough for it to be valid, as `code`, `optional date`, `text` and `amount` are.
-- An excluded line ends at its first LF, whatever quotes it has. It's set aside with one `excluded`
-  entry that has no cost, and doesn't make the exit code 1. If there are any, the summary ends with
-  their count, as in `, 2 excluded`.
-- An excluded line is a row of its own to the lines around it. So a broken row's quotes don't hide
-  it, and nor do those of a header that isn't well formed.
-- A line that begins with a TEXT but is longer than the window is `too_long`. It's still a row of
-  its own, if the TEXT fits in the window. Nothing is excluded from an input that has a CR and no
-  LF.
+- With `YY`, 29 February is accepted in every fourth year, including 00.
+- A pattern is refused if its recognizer would need more than 2,048 states or 16,384 nodes, or if
+  its groups are nested 64 deep.
+
+### Quotes in a broken row
+- A quoted field is never split. If it becomes part of a longer description, its quotes are kept as
+  text and what's between them costs nothing. But the row is a tie if, without those quotes, its
+  lines would have another repair, or one would be a row of its own other than by `--exclude`.
+- With `--no-quotes`, a row that has a quote isn't valid. Its description is quoted and the quote
+  doubled, at no cost. `"5.00"` isn't an amount then, and `"DE0002"` isn't a code.
+
+### Which lines make a row
+- **A row of its own** is a line that's never joined to the one above. If a quoted field would hide
+  one, in a broken row or a header that isn't well formed, its opening quote is text. There are four
+  kinds, and only what fits in the window is read to tell them:
+  1. A valid row begins there.
+  2. It begins with an `--exclude` TEXT, even if it's too long to be excluded.
+  3. It has enough fields for a row, and a fitting value in any column before the first text.
+     - Every separator on the line counts towards enough fields, even in quotes.
+     - A column's value begins after one field for each earlier column. A quoted field that closes
+       on that line is one field, except with `--no-quotes`.
+     - The value may be quoted, hold a separator that its type allows, or be empty if it's optional.
+       `cotton"` and `3"` aren't codes.
+  4. However few fields it has, it begins with a fitting value, quoted or not, and a separator for
+     every column before the first text. One of those values has to be a nonempty date, or a
+     nonempty code with a pattern.
 - Of two repairs that share a line, the cheaper is written, and both are set aside if they tie. A
   tie goes on through each later repair that shares a line with its last one and costs no more, and
   has one entry in the report. A repair that has a whole other one inside it doesn't count.
-- Every separator costs 1, be it a comma or a line break. Nothing is guessed from a space after a
-  comma, so two text columns side by side tie if either has one, unless their limits settle it.
-- Limits have no say in the header. In a broken row, even one whose repair costs 0, they apply to
-  each text value as it would be read back, except a whole value that came in its own quotes.
-- Which lines make a row, `no_fit`, `too_long`, and the choice or tie between repairs that share a
-  line are all decided without limits. Then, of all the splits of the row's lines:
+- A leftover line doesn't count against a repair. Of `A1,pipe,12` and then `long,5.00`, the first
+  line is written and the second is set aside. So a line break in a first or last text column isn't
+  repaired: the line with the typed values is written, with its part of the description.
+
+### What becomes of those lines
+- Nothing is guessed from a space after a comma, unless a limit says so.
+- The start of a row in a description is a sign of two rows whether its values are quoted or not.
+  Every split counts, even one that breaks a limit. So does a description in its own quotes, as it's
+  read back.
+- The lines get one entry in the report, with their cost, whatever the outcome. Of all their splits:
   1. The row is a `tie` if it shows signs of being two, if two splits put a code, date or amount at
      different places in the input, if any cuts a number, or if there's just one and it would be a
      `tie` without limits.
   2. Otherwise each that breaks a limit is dropped. If several are left, it's a `tie`.
-  3. If one is left, it's `repaired` at the usual cost. But if there were others, and it makes a
-     quoted field part of a longer description, it's a `tie`.
-  4. If none is left, all of the lines are set aside, with one `over_limit` entry that has the cost.
-     If there are any such lines, the summary adds `, 2 over a limit`, before any excluded ones.
-- For a limit, a space is just the byte 0x20, a lone CR isn't a line break, and CR LF is two
-  characters. If the separator is a space, `spaced` still wants a space or a line break after each.
-- A leftover line doesn't count against a repair. Of `A1,pipe,12` and then `long,5.00`, the first
-  line is written and the second is set aside.
-- A line break in a first or last text column isn't repaired. The line with the typed values is
-  written, with its part of the description, and the other lines are set aside.
-- A blank line is set aside, unless it's inside a description or is a valid row of one column.
-- A line that's longer than the window is set aside up to its next line break, even if it's valid
-  or the header. A repair of several lines that wouldn't fit is reported as `no_fit`.
+  3. If one is left, it's `repaired`. But if there were others, and it makes a quoted field part of
+     a longer description, it's a `tie`.
+  4. If none is left, it's `over_limit`. If there are any such lines, the summary adds
+     `, 2 over a limit`, before any excluded ones.
+- **A cut number.** With commas as separators, a repair may put a description that holds a comma
+  next to an amount, in either order. The input on each side of the comma between them is then read,
+  to the next comma or the row's edge. The repair cuts a number if neither side has an ASCII letter,
+  the left ends in a digit, and the right is just one or two digits or begins with exactly three.
+- Limits apply to each text value as it would be read back, even in a repair that costs 0. A space
+  is just the byte 0x20, only LF and CR LF are line breaks, and CR LF is two characters. If the
+  separator is a space, `spaced` still wants a space or a line break after each.
+
+### Files and memory
 - Memory is about 8 windows of input and as much of output, plus what the splits and the report's
   entries need. The entries need the most when every line is blank: about 15 MB with the default
   window. Input from a pipe is held until 8 windows, and at least 128 KiB, have come.
@@ -117,6 +113,3 @@ None.
   or /dev/null may be shared.
 - Unresolved lines are written one after another, so two that weren't neighbors may become so. Use
   the report to tell them apart before running that file through again.
-- A pattern is refused if its recognizer would need more than 2,048 states or 16,384 nodes, or if
-  its groups are nested 64 deep.
-- With `YY`, 29 February is accepted in every fourth year, including 00.
