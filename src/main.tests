@@ -259,6 +259,64 @@ fn with_declarations(scene: fn()) {
   scenarios.run(main, autostart: false, files: [("columns", samples.readme)], scene)
 }
 
+const readme_export = """
+  DE0001,2026-11-02,frozen cod,950.00
+  DE0002,2026-11-02,bolts, nuts
+  and 3" washers,120.50
+  DE0003,2026-11-03,shirts,1,234.50
+  DE0004,2026-11-31,tea,80.00
+
+  """
+
+test "README.md's first example runs as shown, and its report is a valid file" with scenarios {
+  with_declarations(() => {
+    entries = "2,3,repaired,2\n4,4,tie,1\n5,5,no_fit,\n"
+    expect mend_with("", readme_export) == Run {
+      exit_code: 1,
+      mended: "DE0001,2026-11-02,frozen cod,950.00\n"
+        + "DE0002,2026-11-02,\"bolts, nuts\nand 3\"\" washers\",120.50\n",
+      unresolved: "DE0003,2026-11-03,shirts,1,234.50\nDE0004,2026-11-31,tea,80.00\n",
+      entries,
+    }
+
+    write_file("report-columns", "first code\nlast code\noutcome text\ncost optional code\n")
+    result = run_command("-c report-columns -u left --header report")
+    expect result.exit_code == 0
+    expect result.stdout == "first_line,last_line,outcome,cost\n{entries}"
+  })
+}
+
+test "an export may have tabs, days first, decimal commas and CR LF" with scenarios {
+  with_tool("", () => {
+    write_file(
+      "columns",
+      "accepted date DD.MM.YYYY\ngoods text\nvalue amount point=, group=space places=2\n",
+    )
+    first = "29.02.2028\t\"cod\tdried, salted\"\t1 234,50\r\n"
+    unresolved = "29.02.2100\ttea\t80,00\r\n"
+    last = "29.02.2000\t\"bolts\r\n\r\nnuts\"\t-5,00"
+    expect mend_with("-s tab", (first + unresolved + last).replace("\"", "")) == Run {
+      exit_code: 1,
+      mended: first + last,
+      unresolved,
+      entries: "1,1,repaired,1\n2,2,no_fit,\n3,5,repaired,2\n",
+    }
+  })
+}
+
+test "a row may fill the window before its quotes are added, but not pass it" with scenarios {
+  with_declarations(() => {
+    input = "DE0001,2026-11-02,tea\ngreen,5.00\nDE0002,2026-11-02,tea\noolong,6.00\n"
+      + "DE0003,2026-11-02,green tea,7.00\nDE0004,2026-11-02,oolong tea,8.00\n"
+    expect mend_with("-w 33", input) == Run {
+      exit_code: 1,
+      mended: "DE0001,2026-11-02,\"tea\ngreen\",5.00\nDE0003,2026-11-02,green tea,7.00\n",
+      unresolved: "DE0002,2026-11-02,tea\noolong,6.00\nDE0004,2026-11-02,oolong tea,8.00\n",
+      entries: "1,2,repaired,1\n3,3,no_fit,\n4,4,no_fit,\n6,6,too_long,\n",
+    }
+  })
+}
+
 test "an unfinished row doesn't get an excluded total as its value" with scenarios {
   with_declarations(() => {
     unresolved = "DE0001,2026-11-02,cod,\nTOTAL,,,1030.00\n"
@@ -438,6 +496,21 @@ test "two rows that lost the line ending between them aren't made one" with scen
       mended: "DE0003,2026-11-02,\"{goods}\",5.00\n{valid}",
       unresolved,
       entries: "1,1,tie,3\n2,2,repaired,3\n",
+    }
+  })
+}
+
+test "under limits, a row's start counts in a bare description or a quoted one" with scenarios {
+  with_tool("", () => {
+    write_file("columns", samples.readme.replace("goods", "firm text separators=0\ngoods"))
+    unresolved = "DE0001,2026-11-02,Acme,cod,9.00DE0002,2026-11-02,Bolt AG,tea,5.00\n"
+      + "DE0003,2026-11-02,\"see DE0002,2026-11-02,Acme\",pipe 3\",6.00\n"
+    start = `DE0004,2026-11-02,"see DE0002,2026-11-02"`
+    expect mend_with("", "{unresolved}{start},pipe 3\",7.00\n") == Run {
+      exit_code: 1,
+      mended: "{start},\"pipe 3\"\"\",7.00\n",
+      unresolved,
+      entries: "1,1,tie,4\n2,2,tie,0\n3,3,repaired,0\n",
     }
   })
 }

@@ -96,6 +96,13 @@ test "two stray quotes don't hide a repair" {
   expect is_set_aside(two_texts, `A1,"a,DE,b",c,FR,d`)
 }
 
+test "a quoted field that could be several columns only ties if its quotes are kept as text" {
+  columns = "id code [A-Z][0-9]\ngoods text\norigin code [A-Z]\{2}\nowner text"
+  tied = "A1,\"bolts,DE,zinc\",loose,FR,Acme\n"
+  expect mend(columns, "{tied}A2,\"Best\", nuts,FR,Acme\nA3,\"bolts,DE,zinc\",FR,Acme, Ltd\n")
+    == ("A2,\"\"\"Best\"\", nuts\",FR,Acme\nA3,\"bolts,DE,zinc\",FR,\"Acme, Ltd\"\n", tied)
+}
+
 test "quotes around a line break are honored if they hide nothing, or enclose a whole field" {
   expect repaired(simple, "A1,\"Best\nnuts\", big,5") == "A1,\"\"\"Best\nnuts\"\", big\",5"
   expect repaired(two_texts, "A1,a,3\",DE,\"b\nc\"") == "A1,\"a,3\"\"\",DE,\"b\nc\""
@@ -191,6 +198,7 @@ test "of two repairs that share a line, only a cheaper one is written" {
   expect is_set_aside(numbers, "1,a\n2,3\nb,4\n")
   expect mend(numbers, "1,a\n2,3\nb,c,4\n") == ("1,\"a\n2\",3\n", "b,c,4\n")
   expect mend(numbers, "1,a,b\n2,3\nc,4\n") == ("2,\"3\nc\",4\n", "1,a,b\n")
+  expect mend(numbers, "1,cod,dried\n2,3\nsalted,4\n") == ("2,\"3\nsalted\",4\n", "1,cod,dried\n")
 }
 
 test "no row is written at the end of a run of ties" {
