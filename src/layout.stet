@@ -56,12 +56,6 @@ pub spec fn Layout.valid_size(self, bytes: [u8]) -> Int? {
   if row.size <= @window and all_fit(@columns, row.values) { row.size } else { none }
 }
 
-// The same for a header, which may always be quoted and has a title of any kind for each column.
-pub spec fn Layout.header_size(self, bytes: [u8]) -> Int? {
-  row = try first_row(bytes, @separator)
-  if row.size <= @window and row.values.size == @columns.size { row.size } else { none }
-}
-
 pub spec fn Layout.allows_quotes_in(self, input: [u8], from: Int, to: Int) -> Bool {
   @pairs_quotes or every at in from..to { input.get(at) != '"' }
 }
@@ -198,7 +192,9 @@ pub spec fn Layout.ends_piece(self, input: [u8], at: Int) -> Bool {
 }
 
 // The offset that a row or a line which begins at `start` can't go past.
-inline fn Layout.limit(self, input: [u8], start: Int) -> Int { min(start + @window, input.size) }
+pub inline fn Layout.limit(self, input: [u8], start: Int) -> Int {
+  min(start + @window, input.size)
+}
 
 // Returns where the row at `start` ends, if it needs no repair.
 pub fn Layout.valid_row_end(self, input: [u8], start: Int) -> Int? {
@@ -378,105 +374,6 @@ fn Layout.begins_with_bare_value(self, values: Recognizer, line: [u8]) -> Bool {
   values.accepts(state)
 }
 
-// Returns where the header ends, if it's well formed.
-pub fn Layout.header_end(self, input: [u8]) -> Int? {
-  claim result == @header_size(input)
-  claim if result is some(end) { 0 <= end <= min(@window, input.size) }
-
-  titles = Layout(
-    List.filled(@columns.size, Column.free_text(Limits {})),
-    @separator,
-    @window,
-    pairs_quotes: true,
-  )
-  titles.valid_row_end(input, 0)
-}
-
-// Returns where a line that isn't a valid row ends, or none if it's longer than the window.
-pub fn Layout.first_line_end(self, input: [u8]) -> Int? {
-  claim if result is some(end) { 0 <= end <= min(@window, input.size) }
-  claim if result is some(end) { @has_no_own_row(input, 1, end) }
-  claim if result is none { @is_too_long(input, 0) }
-
-  var at = 0
-  loop {
-    invariant @has_no_own_row(input, 1, at + 1)
-
-    piece = try @piece_of_line(input, 0, at)
-    if piece.ends_line { return piece.next }
-    at = piece.next
-  }
-}
-
-// The line goes on past the window, and no valid row begins in the part that's inside it.
-pub spec fn Layout.is_too_long(self, input: [u8], start: Int) -> Bool {
-  start + @window < input.size and @has_no_own_row(input, start + 1, start + @window + 1)
-}
-
-// Returns the piece at `at` of a line that isn't a valid row, or none if the line is longer than
-// the window. A line break in a quoted field doesn't end it.
-pub inline fn Layout.piece_of_line(self, input: [u8], line_start: Int, at: Int) -> Piece? {
-  proved require 0 <= line_start <= at <= min(line_start + @window, input.size)
-
-  claim if result is some(piece) {
-    piece.start == at
-      and @is_piece(input, piece)
-      and piece.next <= line_start + @window
-      and @has_no_own_row(input, at + 1, piece.next + if piece.ends_line { 0 } else { 1 })
-  } else {
-    line_start + @window < input.size and @has_no_own_row(input, at + 1, line_start + @window + 1)
-  }
-
-  limit = @limit(input, line_start)
-  piece = try @piece_of_broken_row(input, at, limit)
-  if piece.next > limit { none } else { piece }
-}
-
-// A broken row's quoted fields are honored, unless one would hide a line that begins a row. Its
-// opening quote is then taken for a stray one.
-inline fn Layout.piece_of_broken_row(self, input: [u8], start: Int, limit: Int) -> Piece? {
-  proved require 0 <= start <= limit <= input.size
-
-  claim if result is some(piece) { piece.start == start and @is_piece(input, piece) }
-  claim if result is some(piece) { @has_no_own_row(input, start + 1, piece.end + 1) }
-  claim if result is none {
-    every at in start..limit + 1 { not @ends_piece(input, at) }
-  }
-
-  // A quoted field that hides no row is never split.
-  claim if @pairs_quotes
-      and input.get(start) == '"'
-      and field_size(input[start..], @separator) is some(size) {
-    if start + size <= limit
-        and @ends_piece(input, start + size)
-        and @has_no_own_row(input, start + 1, start + size + 1) {
-      result is some(piece) and piece.form is :quoted and piece.end == start + size
-    }
-  }
-
-  if @quoted_piece(input, start, limit) is some(piece) and not @hides_row(input, piece) {
-    return piece
-  }
-
-  @bare_piece(input, start, limit)
-}
-
-fn Layout.hides_row(self, input: [u8], piece: Piece) -> Bool {
-  proved require @is_piece(input, piece)
-
-  claim result == not @has_no_own_row(input, piece.start + 1, piece.end + 1)
-
-  var at = piece.start
-  while input[at..piece.end].find('\n') is some(offset) {
-    invariant piece.start <= at <= piece.end and @has_no_own_row(input, piece.start + 1, at + 1)
-
-    at += offset + 1
-    if @begins_own_row(input, at) { return true }
-  }
-
-  false
-}
-
 // The piece without the quotes around it.
 pub spec fn Piece.inside(self, input: [u8]) -> [u8] {
   margin = if @form is :quoted { 1 } else { 0 }
@@ -489,7 +386,7 @@ pub inline fn Piece.value(self, input: [u8]) -> [u8] {
 }
 
 // Returns the quoted field at `start`, if it closes before `limit` and a separator follows it.
-inline fn Layout.quoted_piece(self, input: [u8], start: Int, limit: Int) -> Piece? {
+pub inline fn Layout.quoted_piece(self, input: [u8], start: Int, limit: Int) -> Piece? {
   proved require 0 <= start <= limit <= input.size
 
   claim if result is some(piece) {
@@ -521,7 +418,7 @@ inline fn Layout.quoted_piece(self, input: [u8], start: Int, limit: Int) -> Piec
 }
 
 // Returns the bytes up to the next separator, or none if there's no separator by `limit`.
-inline fn Layout.bare_piece(self, input: [u8], start: Int, limit: Int) -> Piece? {
+pub inline fn Layout.bare_piece(self, input: [u8], start: Int, limit: Int) -> Piece? {
   proved require 0 <= start <= limit <= input.size
 
   claim if result is some(piece) {

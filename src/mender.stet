@@ -1,6 +1,8 @@
 // Divides a stream of bytes between the mended rows and the unresolved ones. It uses no ports.
 part proofs/mender
 
+import ./broken_lines
+import ./header
 import ./layout { Layout, validity_is_local }
 import ./merged
 import ./output { Entry, Outcome, Output, Part, source }
@@ -157,13 +159,14 @@ fn Mender.take_next(edit self, input: [u8], needed: Int, edit output: Output) ->
   }
 
   // A well-formed header is copied whole, whatever its lines look like.
-  claim if old @stage is :header and @layout.header_size(input) is some(size) {
+  claim if old @stage is :header and header.well_formed_size(@layout, input) is some(size) {
     result == size and output.parts.last()?.fate == :copied
   }
 
   // Any other isn't copied if it has a lone CR with enough separators for a row on each side.
   claim if old @stage is :header and output.parts.last()?.fate == :copied {
-    @layout.header_size(input) == result or not merged.has_cr_between_rows(@layout, input[..result])
+    header.well_formed_size(@layout, input) == result
+      or not merged.has_cr_between_rows(@layout, input[..result])
   }
 
   claim @stage is not :start
@@ -182,10 +185,10 @@ fn Mender.take_next(edit self, input: [u8], needed: Int, edit output: Output) ->
     }
     :header => {
       @stage = :rows
-      header_end = @layout.header_end(input)
+      header_end = header.well_formed_end(@layout, input)
       if header_end is none and @has_only_cr(input) { return @take_unfit_lines(input, edit output) }
       end = header_end
-        else @layout.first_line_end(input)
+        else broken_lines.first_line_end(@layout, input)
         else return @take_long_line(input, edit output)
       if header_end is none and merged.finds_cr_between_rows(@layout, input[..end]) {
         return @take_unfit_lines(input[..end], edit output)

@@ -1,5 +1,6 @@
 // Decides what becomes of the first lines of some input that doesn't begin with a valid row or an
 // excluded line.
+import ./broken_lines
 import ./layout { Layout }
 import ./merged
 import ./numbers
@@ -38,7 +39,7 @@ pub spec fn Verdict.spares_valid_rows(self, layout: Layout, input: [u8]) -> Bool
     :tie_goes_on(end, rival) => 0 <= end <= min(layout.window, input.size)
       and layout.has_no_own_row(input, 1, end)
       and rival.spares_valid_rows(layout, input[end..])
-    :too_long => layout.is_too_long(input, 0)
+    :too_long => broken_lines.is_too_long(layout, input, 0)
   }
 }
 
@@ -357,7 +358,7 @@ fn read_line(layout: Layout, input: [u8], start: Int, edit splits: Splits) -> Li
       and layout.has_no_own_row(input, start + 1, line.end)
       and line.is_reached(layout, input, splits)
   } else {
-    layout.is_too_long(input, start)
+    broken_lines.is_too_long(layout, input, start)
   }
 
   splits.begin_row(start)
@@ -366,7 +367,7 @@ fn read_line(layout: Layout, input: [u8], start: Int, edit splits: Splits) -> Li
     invariant layout.has_no_own_row(input, start + 1, at + 1)
       and splits.are_current(layout, input, at)
 
-    piece = try layout.piece_of_line(input, start, at)
+    piece = try broken_lines.piece_of_line(layout, input, start, at)
     row = splits.advance(layout, input, piece)
     if piece.ends_line { return Line { end: piece.next, row } }
     at = piece.next

@@ -2,6 +2,7 @@
 // already said which lines those are, and knows nothing of limits.
 part proofs/sieve
 
+import ./broken_lines
 import ./layout { Layout, Piece }
 import ./limits { Limits, Tally }
 import ./merged
@@ -83,7 +84,8 @@ pub fn sift(layout: Layout, input: [u8], size: Int) -> Path {
       clear_ends.push(if is_text { merged.clear_end(layout, input, start.at, size) } else { size })
     }
 
-    piece = layout.piece_of_line(input, line_start, start.at) else panic("a row fits in the window")
+    piece = broken_lines.piece_of_line(layout, input, line_start, start.at)
+      else panic("a row fits in the window")
     end = start.up_to(piece.end, input, layout.separator)
     start = end.up_to(piece.next, input, layout.separator)
     cell = Cell { piece, end, next: start, row_size: size, earlier: proof_only(pieces) }
