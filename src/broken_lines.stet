@@ -1,17 +1,18 @@
 // Cuts a line that isn't a valid row into pieces. Its quotes can't all be trusted, so a pair of
 // them only makes one piece if it hides no row of its own.
 import ./layout { Layout, Piece }
+import ./own_row { has_no_own_row }
 import ./rfc4180 { field_size }
 
 // Returns where a line that isn't a valid row ends, or none if it's longer than the window.
 pub fn first_line_end(layout: Layout, input: [u8]) -> Int? {
   claim if result is some(end) { 0 <= end <= min(layout.window, input.size) }
-  claim if result is some(end) { layout.has_no_own_row(input, 1, end) }
+  claim if result is some(end) { has_no_own_row(layout, input, 1, end) }
   claim if result is none { is_too_long(layout, input, 0) }
 
   var at = 0
   loop {
-    invariant layout.has_no_own_row(input, 1, at + 1)
+    invariant has_no_own_row(layout, input, 1, at + 1)
 
     piece = try piece_of_line(layout, input, 0, at)
     if piece.ends_line { return piece.next }
@@ -22,7 +23,7 @@ pub fn first_line_end(layout: Layout, input: [u8]) -> Int? {
 // The line goes on past the window, and no valid row begins in the part that's inside it.
 pub spec fn is_too_long(layout: Layout, input: [u8], start: Int) -> Bool {
   start + layout.window < input.size
-    and layout.has_no_own_row(input, start + 1, start + layout.window + 1)
+    and has_no_own_row(layout, input, start + 1, start + layout.window + 1)
 }
 
 // Returns the piece at `at` of a line that isn't a valid row, or none if the line is longer than
@@ -34,10 +35,10 @@ pub inline fn piece_of_line(layout: Layout, input: [u8], line_start: Int, at: In
     piece.start == at
       and layout.is_piece(input, piece)
       and piece.next <= line_start + layout.window
-      and layout.has_no_own_row(input, at + 1, piece.next + if piece.ends_line { 0 } else { 1 })
+      and has_no_own_row(layout, input, at + 1, piece.next + if piece.ends_line { 0 } else { 1 })
   } else {
     line_start + layout.window < input.size
-      and layout.has_no_own_row(input, at + 1, line_start + layout.window + 1)
+      and has_no_own_row(layout, input, at + 1, line_start + layout.window + 1)
   }
 
   limit = layout.limit(input, line_start)
@@ -51,7 +52,7 @@ inline fn piece_of_broken_row(layout: Layout, input: [u8], start: Int, limit: In
   proved require 0 <= start <= limit <= input.size
 
   claim if result is some(piece) { piece.start == start and layout.is_piece(input, piece) }
-  claim if result is some(piece) { layout.has_no_own_row(input, start + 1, piece.end + 1) }
+  claim if result is some(piece) { has_no_own_row(layout, input, start + 1, piece.end + 1) }
   claim if result is none {
     every at in start..limit + 1 { not layout.ends_piece(input, at) }
   }
@@ -62,7 +63,7 @@ inline fn piece_of_broken_row(layout: Layout, input: [u8], start: Int, limit: In
       and field_size(input[start..], layout.separator) is some(size) {
     if start + size <= limit
         and layout.ends_piece(input, start + size)
-        and layout.has_no_own_row(input, start + 1, start + size + 1) {
+        and has_no_own_row(layout, input, start + 1, start + size + 1) {
       result is some(piece) and piece.form is :quoted and piece.end == start + size
     }
   }
@@ -78,15 +79,15 @@ inline fn piece_of_broken_row(layout: Layout, input: [u8], start: Int, limit: In
 fn hides_row(layout: Layout, input: [u8], piece: Piece) -> Bool {
   proved require layout.is_piece(input, piece)
 
-  claim result == not layout.has_no_own_row(input, piece.start + 1, piece.end + 1)
+  claim result == not has_no_own_row(layout, input, piece.start + 1, piece.end + 1)
 
   var at = piece.start
   while input[at..piece.end].find('\n') is some(offset) {
     invariant piece.start <= at <= piece.end
-      and layout.has_no_own_row(input, piece.start + 1, at + 1)
+      and has_no_own_row(layout, input, piece.start + 1, at + 1)
 
     at += offset + 1
-    if layout.begins_own_row(input, at) { return true }
+    if own_row.finds_own_row(layout, input, at) { return true }
   }
 
   false

@@ -2,10 +2,12 @@
 part proofs/mender
 
 import ./broken_lines
+import ./exclusions
 import ./header
 import ./layout { Layout, validity_is_local }
 import ./merged
 import ./output { Entry, Outcome, Output, Part, source }
+import ./own_row
 import ./quoting { Span }
 import ./rules
 import ./search { Candidate }
@@ -201,7 +203,7 @@ fn Mender.take_next(edit self, input: [u8], needed: Int, edit output: Output) ->
     :rows => {
       end = @count_valid_rows(input, needed)
       if end == 0 and @has_only_cr(input) { return @take_unfit_lines(input, edit output) }
-      if end == 0 and @layout.matches_exclusion(input) {
+      if end == 0 and exclusions.finds_excluded_start(@layout, input) {
         return @take_excluded_line(input, edit output)
       }
 
@@ -241,7 +243,7 @@ fn Mender.count_valid_rows(edit self, input: [u8], needed: Int) -> Int {
 
 fn Mender.take_broken_lines(edit self, input: [u8], edit output: Output) -> Int {
   proved require input.size > 0 and @stage is :rows and @layout.valid_size(input) is none
-  proved require @has_tied_row(input) and not @layout.has_excluded_start(input)
+  proved require @has_tied_row(input) and not exclusions.has_excluded_start(@layout, input)
 
   claim adds_part(old output.parts, output.parts, input, result)
   claim @carries_tie((old self).tied_size(), output.parts)

@@ -1,8 +1,10 @@
 // What may become of each part of the input, which is what `Mender.feed` is proved to keep to.
+import ./exclusions
 import ./layout { Layout }
 import ./merged
 import ./numbers { cuts_number }
 import ./output { Part, source }
+import ./own_row { has_no_own_row }
 import ./quoting { Span }
 import ./readings { Way }
 
@@ -28,16 +30,16 @@ pub spec fn is_allowed(layout: Layout, rest: [u8], begins_row: Bool, part: Part)
     // Where no row begins, it's the header or the byte-order mark.
     :copied => not begins_row or are_valid_rows(layout, rest, size)
     :repaired(spans) => spares_valid_rows(layout, rest, begins_row, size)
-      and not layout.has_excluded_start(rest)
+      and not exclusions.has_excluded_start(layout, rest)
       and is_only_repair(layout, rest, size, spans)
       and not merged.has_cr_between_rows(layout, part.bytes)
       and every span in spans { not cuts_number(layout, part.bytes, span) }
     // These take in no excluded line, unless the lines seem to end in CR alone.
     :tied(_) | :set_aside => spares_valid_rows(layout, rest, begins_row, size)
-      and if begins_row and layout.excluded_size(rest) is not none {
+      and if begins_row and exclusions.excluded_size(layout, rest) is not none {
         rest.has('\r') and not rest.has('\n')
       }
-    :excluded => layout.excluded_size(rest) == size
+    :excluded => exclusions.excluded_size(layout, rest) == size
   }
 }
 
@@ -62,7 +64,7 @@ pub spec fn ties_in(part: Part, size: Int) -> Bool {
 // Whether no valid row begins in the first `size` bytes, at their first line or at any other. Nor
 // may any of the others begin as a row does.
 pub spec fn spares_valid_rows(layout: Layout, bytes: [u8], begins_row: Bool, size: Int) -> Bool {
-  (not begins_row or layout.valid_size(bytes) is none) and layout.has_no_own_row(bytes, 1, size)
+  (not begins_row or layout.valid_size(bytes) is none) and has_no_own_row(layout, bytes, 1, size)
 }
 
 // Whether quoting these spans repairs the first `size` bytes within the limits, no other repair is

@@ -1,9 +1,11 @@
 // Decides what becomes of the first lines of some input that doesn't begin with a valid row or an
 // excluded line.
 import ./broken_lines
+import ./exclusions
 import ./layout { Layout }
 import ./merged
 import ./numbers
+import ./own_row { has_no_own_row }
 import ./quoting { Span }
 import ./readings { Step }
 import ./sieve
@@ -27,17 +29,17 @@ pub data Candidate { size: Int, cost: Int }
 pub spec fn Candidate.spares_valid_rows(self, layout: Layout, input: [u8]) -> Bool {
   0 < @size <= min(layout.window, input.size)
     and layout.valid_size(input) is none
-    and not layout.has_excluded_start(input)
-    and layout.has_no_own_row(input, 1, @size)
+    and not exclusions.has_excluded_start(layout, input)
+    and has_no_own_row(layout, input, 1, @size)
 }
 
 // The lines that were decided have no valid row inside them, and are at most two windows long.
 pub spec fn Verdict.spares_valid_rows(self, layout: Layout, input: [u8]) -> Bool {
   match self {
     :repair(_, end) | :tie(_, end) | :over_limit(_, end) | :no_fit(end) =>
-      0 <= end <= min(2 * layout.window, input.size) and layout.has_no_own_row(input, 1, end)
+      0 <= end <= min(2 * layout.window, input.size) and has_no_own_row(layout, input, 1, end)
     :tie_goes_on(end, rival) => 0 <= end <= min(layout.window, input.size)
-      and layout.has_no_own_row(input, 1, end)
+      and has_no_own_row(layout, input, 1, end)
       and rival.spares_valid_rows(layout, input[end..])
     :too_long => broken_lines.is_too_long(layout, input, 0)
   }
@@ -72,7 +74,7 @@ pub fn decide(
 ) -> Verdict {
   proved require input.size > 0
     and layout.valid_size(input) is none
-    and not layout.has_excluded_start(input)
+    and not exclusions.has_excluded_start(layout, input)
     and splits.is_for(layout.columns)
 
   claim splits.is_for(layout.columns)
@@ -121,7 +123,7 @@ pub fn decide(
   var line = first
   loop {
     invariant first.end <= line.end <= min(2 * layout.window, input.size)
-    invariant layout.has_no_own_row(input, 1, line.end) and line.is_reached(layout, input, splits)
+    invariant has_no_own_row(layout, input, 1, line.end) and line.is_reached(layout, input, splits)
     invariant is_best(line.row, layout, input, splits.pieces)
 
     if line.row is some(row) {
@@ -227,10 +229,10 @@ fn weigh_rivals(
   proved require 0 < from <= min(layout.window, input.size)
     and row.size <= min(layout.window, input.size)
   proved require if first_line_end is some(end) { 0 <= end <= row.size }
-  proved require layout.has_no_own_row(input, 1, max(row.size, from))
+  proved require has_no_own_row(layout, input, 1, max(row.size, from))
   proved require splits.are_current(layout, input, from) and splits.miss_nothing(layout, input)
   proved require is_line_start(input, from) and layout.valid_size(input) is none
-  proved require not layout.has_excluded_start(input)
+  proved require not exclusions.has_excluded_start(layout, input)
 
   claim splits.extends(old splits)
   claim if result is some(verdict) {
@@ -253,7 +255,7 @@ fn weigh_rivals(
       or splits.live.any(split => 0 < split.row_start < row.size and split.cost <= row.cost) {
     invariant from <= at <= input.size
       and is_line_start(input, at)
-      and layout.has_no_own_row(input, 1, at)
+      and has_no_own_row(layout, input, 1, at)
 
     // Until a tie is noted, each rival so far has cost more.
     invariant tie is not none
@@ -300,7 +302,7 @@ fn quotes_hide_repair(layout: Layout, lines: [u8], fields: [Span]) -> Bool {
 
   // None of these lines is excluded, even if the byte in a quote's place makes it look so.
   if not layout.exclusions.is_empty()
-      and plain.split('\n').any(line => layout.matches_exclusion(line)) {
+      and plain.split('\n').any(line => exclusions.finds_excluded_start(layout, line)) {
     return not has_one_repair(Layout(layout.columns, layout.separator, layout.window), plain)
   }
 
@@ -334,11 +336,11 @@ fn read_continuation(layout: Layout, input: [u8], start: Int, edit splits: Split
 
   claim if result is some(line) {
     start < line.end <= min(start + layout.window, input.size)
-      and layout.has_no_own_row(input, start, line.end)
+      and has_no_own_row(layout, input, start, line.end)
       and line.is_reached(layout, input, splits)
   }
 
-  if start == input.size or layout.begins_own_row(input, start) { return none }
+  if start == input.size or own_row.finds_own_row(layout, input, start) { return none }
   read_line(layout, input, start, edit splits)
 }
 
@@ -355,7 +357,7 @@ fn read_line(layout: Layout, input: [u8], start: Int, edit splits: Splits) -> Li
 
   claim if result is some(line) {
     start < line.end <= min(start + layout.window, input.size)
-      and layout.has_no_own_row(input, start + 1, line.end)
+      and has_no_own_row(layout, input, start + 1, line.end)
       and line.is_reached(layout, input, splits)
   } else {
     broken_lines.is_too_long(layout, input, start)
@@ -364,7 +366,7 @@ fn read_line(layout: Layout, input: [u8], start: Int, edit splits: Splits) -> Li
   splits.begin_row(start)
   var at = start
   loop {
-    invariant layout.has_no_own_row(input, start + 1, at + 1)
+    invariant has_no_own_row(layout, input, start + 1, at + 1)
       and splits.are_current(layout, input, at)
 
     piece = try broken_lines.piece_of_line(layout, input, start, at)

@@ -8,7 +8,7 @@ spec fn quote_end(input: [u8], at: Int) -> Int? {
   at + (try rfc4180.size_to_closing_quote(input[at..]))
 }
 
-proof fn passes_text(input: [u8], from: Int, to: Int) {
+pub proof fn passes_text(input: [u8], from: Int, to: Int) {
   require 0 <= from <= to <= input.size and every at in from..to { input[at] != '"' }
   claim quote_end(input, from) == quote_end(input, to)
   decreases to - from
@@ -20,20 +20,6 @@ proof fn reads_quote(input: [u8], at: Int) {
   require 0 <= at < input.size and input[at] == '"'
   claim quote_end(input, at)
     == if input.get(at + 1) == '"' { quote_end(input, at + 2) } else { some(at + 1) }
-}
-
-// A value that fits has no quote, so the first one after it closes its field.
-proof fn quoted_value_is_field(layout: Layout, values: Recognizer, line: [u8]) {
-  claim every size in 2..line.size + 1 {
-    if line[0] == '"'
-        and line[size - 1] == '"'
-        and layout.may_end_field(line, size)
-        and values.recognizes(line[1..size - 1]) {
-      field_size(line, layout.separator) == size
-    }
-  } by {
-    passes_text(line, 1, size - 1)
-  }
 }
 
 // ## Valid rows

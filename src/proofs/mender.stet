@@ -8,7 +8,8 @@ pub proof fn resumes_with_more(mender: Mender, rest: [u8], input: [u8]) {
   if mender.tied_row is some(row) {
     validity_is_local(mender.layout, rest, input[rest.size..])
     prove every at in 1..row.size {
-      mender.layout.is_own_row(input[at..]) == mender.layout.is_own_row(rest[at..])
+      own_row.is_own_row(mender.layout, input[at..])
+        == own_row.is_own_row(mender.layout, rest[at..])
     } by {
       validity_is_local(mender.layout, rest[at..], input[rest.size..])
     }
