@@ -3,6 +3,7 @@
 part proofs/merged
 
 import ./layout { Layout, Piece }
+import ./lead { Lead }
 import ./quoting { Span }
 import ./recognizer { State }
 import ./rfc4180
@@ -48,47 +49,36 @@ pub fn finds_cr_between_rows(layout: Layout, row: [u8]) -> Bool {
 
 // ## Nothing between them
 
-// Whether a description has, anywhere, a fitting value and a separator for each column before the
-// first text. Those values have to include a date and a code with a pattern.
+// Whether a description has, anywhere, a lead with both a date and a code with a pattern. lead.stet
+// says how this differs from the rule for the start of a line.
 pub spec fn holds_row_start(layout: Layout, description: [u8]) -> Bool {
   opaque
 
   claim if result { description.has(layout.separator) }
 
-  any from in 0..description.size { completes(layout, Progress {}, description[from..]) }
+  any from in 0..description.size { completes_row_start(layout, Lead {}, description[from..]) }
 }
 
-// How many of those values have been read, and what they include. An empty one counts as neither.
-data Progress { column: Int = 0, has_date: Bool = false, has_pattern: Bool = false }
-
-spec fn completes(layout: Layout, progress: Progress, bytes: [u8]) -> Bool {
+// Whether the bytes begin with the rest of such a lead.
+spec fn completes_row_start(layout: Layout, lead: Lead, bytes: [u8]) -> Bool {
   decreases 2 * bytes.size + 1
 
-  if layout.columns.get(progress.column) is not some(:typed(_, _)) {
-    return progress.has_date and progress.has_pattern
+  if layout.columns.get(lead.column) is not some(:typed(_, _)) {
+    return lead.has_date and lead.has_pattern
   }
 
-  any size in 0..bytes.size { completes_after(layout, progress, bytes, size) }
+  any size in 0..bytes.size { completes_after(layout, lead, bytes, size) }
 }
 
 // The same, if the next field has this size.
-spec fn completes_after(layout: Layout, progress: Progress, bytes: [u8], size: Int) -> Bool {
+spec fn completes_after(layout: Layout, lead: Lead, bytes: [u8], size: Int) -> Bool {
   decreases 2 * bytes.size
 
-  some(:typed(values, _)) = layout.columns.get(progress.column) else return false
+  some(:typed(values, _)) = layout.columns.get(lead.column) else return false
   if bytes.get(size) != layout.separator { return false }
   value = layout.unquoted(bytes[..size])
   values.recognizes(value)
-    and completes(layout, progress.next(layout, value.size > 0), bytes[size + 1..])
-}
-
-spec fn Progress.next(self, layout: Layout, is_filled: Bool) -> Progress {
-  some(:typed(_, kind)) = layout.columns.get(@column) else return self
-  Progress {
-    column: @column + 1,
-    has_date: @has_date or (is_filled and kind is :date),
-    has_pattern: @has_pattern or (is_filled and kind is :patterned_code),
-  }
+    and completes_row_start(layout, lead.next(layout, value.size > 0), bytes[size + 1..])
 }
 
 // Whether no description inside `from..to` would hold the start of a row.
@@ -166,8 +156,8 @@ pub fn clear_end(layout: Layout, input: [u8], from: Int, to: Int) -> Int {
 
   // The first value may begin at any byte, but the others only after a separator. So it's much
   // quicker to rule those out first.
-  if scan(layout, input, from, to, Progress {}.after(first_kind, true)) == to { return to }
-  scan(layout, input, from, to, Progress {})
+  if scan(layout, input, from, to, Lead {}.after(first_kind, true)) == to { return to }
+  scan(layout, input, from, to, Lead {})
 }
 
 // Whether a column of this kind comes before the first text.
@@ -186,8 +176,8 @@ fn leads_with(layout: Layout, wanted: Kind) -> Bool {
 
 // Returns where the first separator is that completes a row's start from `first`, or else `to`.
 // All the ways are followed in one pass, as starting over at each byte could take a window's work.
-fn scan(layout: Layout, input: [u8], from: Int, to: Int, first: Progress) -> Int {
-  proved require not first.is_complete(layout)
+fn scan(layout: Layout, input: [u8], from: Int, to: Int, first: Lead) -> Int {
+  proved require not is_row_start(layout, first)
 
   claim result <= to
   claim every begin in from..result + 1 {
@@ -210,10 +200,10 @@ fn scan(layout: Layout, input: [u8], from: Int, to: Int, first: Progress) -> Int
     if at == to { break }
 
     next.live.clear()
-    if next.carry(layout, input, start, at, Attempt { progress: first }) { return at }
+    if next.carry(layout, input, start, at, Attempt { lead: first }) { return at }
     for index, attempt in attempts {
       invariant every end: Int {
-        if Attempt { progress: first }.finishes(layout, input, start, end)
+        if Attempt { lead: first }.finishes(layout, input, start, end)
             or any_finishes(attempts[..index], layout, input, start, end) {
           any_finishes(next.live, layout, input, at + 1, end)
         }
@@ -245,7 +235,7 @@ inline fn Attempts.carry(
   at: Int,
   before: Attempt,
 ) -> Bool {
-  proved require are_incomplete(@live, layout) and not before.progress.is_complete(layout)
+  proved require are_incomplete(@live, layout) and not is_row_start(layout, before.lead)
   proved require start <= at
     and every between in start..at { input.get(between) != layout.separator }
 
@@ -258,7 +248,7 @@ inline fn Attempts.carry(
 
   var attempt = before
   for offset, byte in input[start..at] {
-    invariant attempt.progress == before.progress
+    invariant attempt.lead == before.lead
     invariant every end: Int {
       if before.finishes(layout, input, start, end) {
         attempt.finishes(layout, input, start + offset, end)
@@ -269,9 +259,9 @@ inline fn Attempts.carry(
   }
 
   if attempt.continued(layout, input[at]) is some(longer) { @keep(longer, at) }
-  if input[at] == layout.separator and attempt.ended(layout) is some(progress) {
-    if progress.is_complete(layout) { return true }
-    @keep(Attempt { progress }, at)
+  if input[at] == layout.separator and attempt.ended(layout) is some(lead) {
+    if is_row_start(layout, lead) { return true }
+    @keep(Attempt { lead }, at)
   }
 
   false
@@ -283,25 +273,17 @@ inline fn Attempts.keep(edit self, attempt: Attempt, at: Int) {
   if not (may_repeat and @live.has(attempt)) { @live.push(attempt) }
 }
 
-inline fn Progress.after(self, kind: Kind, is_filled: Bool) -> Progress {
-  Progress {
-    column: @column + 1,
-    has_date: @has_date or (is_filled and kind is :date),
-    has_pattern: @has_pattern or (is_filled and kind is :patterned_code),
-  }
-}
-
-inline fn Progress.is_complete(self, layout: Layout) -> Bool {
-  @has_date and @has_pattern and layout.columns.get(@column) is not some(:typed(_, _))
+inline fn is_row_start(layout: Layout, lead: Lead) -> Bool {
+  lead.has_date and lead.has_pattern and layout.columns.get(lead.column) is not some(:typed(_, _))
 }
 
 // One way to read the latest bytes as the start of a row, which is partway through a value.
-data Attempt { progress: Progress, state: State = recognizer.start, quotes: Quotes = :without }
+data Attempt { lead: Lead, state: State = recognizer.start, quotes: Quotes = :without }
 type Quotes = without | open | closed
 
 // The attempt with this byte as part of its field.
 inline fn Attempt.continued(self, layout: Layout, byte: u8) -> Attempt? {
-  some(:typed(values, _)) = layout.columns.get(@progress.column) else return none
+  some(:typed(values, _)) = layout.columns.get(@lead.column) else return none
   if @quotes is :closed { return none }
   if byte == '"' and layout.pairs_quotes {
     if @quotes is :open { return Attempt { ..self, quotes: :closed } }
@@ -313,8 +295,8 @@ inline fn Attempt.continued(self, layout: Layout, byte: u8) -> Attempt? {
 }
 
 // How far the attempt has got if its field ends here.
-inline fn Attempt.ended(self, layout: Layout) -> Progress? {
-  some(:typed(values, kind)) = layout.columns.get(@progress.column) else return none
+inline fn Attempt.ended(self, layout: Layout) -> Lead? {
+  some(:typed(values, kind)) = layout.columns.get(@lead.column) else return none
   if @quotes is :open or not values.accepts(@state) { return none }
-  @progress.after(kind, @state != recognizer.start)
+  @lead.after(kind, @state != recognizer.start)
 }

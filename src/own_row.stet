@@ -6,6 +6,7 @@ part proofs/own_row
 
 import ./exclusions
 import ./layout { Layout, passes_text }
+import ./lead { Lead }
 import ./recognizer { Recognizer, State }
 import ./rfc4180 { field_size }
 
@@ -143,37 +144,39 @@ fn begins_with_bare_value(layout: Layout, values: Recognizer, line: [u8]) -> Boo
   values.accepts(state)
 }
 
-// ## Every value before the first text fits
+// ## A distinctive lead
 //
-// This rule catches a row with too few fields, such as one that goes on in the next line.
+// This rule catches a row with too few fields, such as one that goes on in the next line. lead.stet
+// says what a lead is, and how this differs from the rule for one inside a description.
 
 spec fn has_distinctive_lead(layout: Layout, bytes: [u8]) -> Bool {
-  completes_distinctive_lead(layout, Lead {}, bytes)
+  Attempt {}.finishes(layout, bytes)
 }
 
-// How far a line has got through the columns before the first text.
-data Lead { column: Int = 0, state: State = recognizer.start, is_distinctive: Bool = false }
+// A word or a number in a description is unlikely to pass for either of these.
+spec fn is_distinctive(lead: Lead) -> Bool { lead.has_date or lead.has_pattern }
 
-// Whether the bytes go on with a fitting value and a separator for each of those columns, and one
-// of the values is distinctive and not empty.
-spec fn completes_distinctive_lead(layout: Layout, lead: Lead, bytes: [u8]) -> Bool {
+// One way to read the pieces so far as a lead, which may be partway through a value.
+data Attempt { lead: Lead = Lead {}, state: State = recognizer.start }
+
+// Whether the bytes begin with the rest of a distinctive lead.
+spec fn Attempt.finishes(self, layout: Layout, bytes: [u8]) -> Bool {
   decreases bytes.size
 
-  some(:typed(values, kind)) = layout.columns.get(lead.column) else return lead.is_distinctive
+  some(:typed(values, _)) = layout.columns.get(@lead.column) else return is_distinctive(@lead)
   size = field_size(bytes, layout.separator) else return false
   is_quoted = bytes.first() == '"'
   if bytes.get(size) != layout.separator { return false }
-  if is_quoted and not (layout.pairs_quotes and lead.state == recognizer.start) { return false }
+  if is_quoted and not (layout.pairs_quotes and @state == recognizer.start) { return false }
 
   // The separator either ends the value or is part of it.
-  state = values.state_after(lead.state, if is_quoted { bytes[1..size - 1] } else { bytes[..size] })
-  is_distinctive = lead.is_distinctive or (kind.is_distinctive and state != recognizer.start)
-  ended = Lead { column: lead.column + 1, is_distinctive }
-  continued = Lead { ..lead, state: values.state_after(state, [layout.separator]) }
-  (values.is_final(state) and completes_distinctive_lead(layout, ended, bytes[size + 1..]))
+  state = values.state_after(@state, if is_quoted { bytes[1..size - 1] } else { bytes[..size] })
+  ended = Attempt { lead: @lead.next(layout, state != recognizer.start) }
+  continued = Attempt { ..self, state: values.state_after(state, [layout.separator]) }
+  (values.is_final(state) and ended.finishes(layout, bytes[size + 1..]))
     or (not is_quoted
       and continued.state != recognizer.dead
-      and completes_distinctive_lead(layout, continued, bytes[size + 1..]))
+      and continued.finishes(layout, bytes[size + 1..]))
 }
 
 // A value may hold separators, so this follows all the ways to read them at once.
@@ -187,50 +190,38 @@ fn finds_distinctive_lead(layout: Layout, bytes: [u8]) -> Bool {
     if values.step(recognizer.start, byte) == recognizer.dead { return false }
   }
 
-  var leads: List<Lead> = [Lead {}], at = 0
-  while not leads.is_empty() {
-    invariant 0 <= at <= bytes.size
-    invariant every lead in leads {
-      layout.columns.get(lead.column) is some(:typed(_, _)) or not lead.is_distinctive
-    }
-
-    invariant has_distinctive_lead(layout, bytes)
-      == any lead in leads { completes_distinctive_lead(layout, lead, bytes[at..]) }
+  var attempts: List<Attempt> = [Attempt {}], at = 0
+  while not attempts.is_empty() {
+    invariant 0 <= at <= bytes.size and are_incomplete(attempts, layout)
+    invariant has_distinctive_lead(layout, bytes) == any_finishes(attempts, layout, bytes[at..])
 
     piece = layout.piece_of_valid_row(bytes, at, bytes.size) else return false
     if piece.ends_line { return false }
 
-    var next = List<Lead>()
-    for index, lead in leads {
-      invariant every later in next {
-        layout.columns.get(later.column) is some(:typed(_, _)) or not later.is_distinctive
-      }
+    var next = List<Attempt>()
+    for index, attempt in attempts {
+      invariant are_incomplete(next, layout)
+      invariant any_finishes(attempts[..index], layout, bytes[at..])
+        == any_finishes(next, layout, bytes[piece.next..])
 
-      invariant (any done in leads[..index] {
-        completes_distinctive_lead(layout, done, bytes[at..])
-      })
-        == any later in next {
-          completes_distinctive_lead(layout, later, bytes[piece.next..])
-        }
+      some(:typed(values, kind)) = layout.columns.get(attempt.lead.column) else continue
+      if piece.form is :quoted and attempt.state != recognizer.start { continue }
 
-      some(:typed(values, kind)) = layout.columns.get(lead.column) else continue
-      if piece.form is :quoted and lead.state != recognizer.start { continue }
-
-      state = values.run(lead.state, piece.value(bytes))
+      state = values.run(attempt.state, piece.value(bytes))
       if values.accepts(state) {
-        is_distinctive = lead.is_distinctive or (kind.is_distinctive and state != recognizer.start)
-        if layout.columns.get(lead.column + 1) is some(:typed(_, _)) {
-          next.push_unique(Lead { column: lead.column + 1, is_distinctive })
-        } else if is_distinctive {
+        lead = attempt.lead.after(kind, state != recognizer.start)
+        if layout.columns.get(lead.column) is some(:typed(_, _)) {
+          next.push_unique(Attempt { lead })
+        } else if lead.has_date or lead.has_pattern {
           return true
         }
       }
 
-      continued = Lead { ..lead, state: values.step(state, layout.separator) }
+      continued = Attempt { ..attempt, state: values.step(state, layout.separator) }
       if piece.form is :plain and continued.state != recognizer.dead { next.push_unique(continued) }
     }
 
-    leads = next
+    attempts = next
     at = piece.next
   }
 

@@ -9,14 +9,7 @@ import ./limits { Limits }
 import ./pattern { Unusable }
 import ./recognizer { Recognizer }
 
-// A value is distinctive if a word or a number in a description is unlikely to pass for it.
-pub table Kind   | is_distinctive: Bool {
-  plain_code     | false
-  patterned_code | true
-  date           | true
-  amount         | false
-}
-
+pub type Kind = plain_code | patterned_code | date | amount
 pub type Column = free_text(Limits) | typed(Recognizer, Kind)
 pub type Columns = List<Column> where it.size > 0
 

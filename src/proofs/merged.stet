@@ -2,18 +2,18 @@ part of merged
 
 // Whether the bytes `at..end`, or the first of them, complete the attempt.
 spec fn Attempt.finishes(self, layout: Layout, input: [u8], at: Int, end: Int) -> Bool {
-  claim if result and not @progress.is_complete(layout) {
+  claim if result and not is_row_start(layout, @lead) {
     any later in at..end { input.get(later) == layout.separator }
   }
 
   decreases end - at
 
   some(:typed(values, _)) =
-    layout.columns.get(@progress.column) else return @progress.has_date and @progress.has_pattern
+    layout.columns.get(@lead.column) else return @lead.has_date and @lead.has_pattern
   if at >= end { return false }
   byte = input.get(at) else return false
   if byte == layout.separator and @quotes is not :open and values.is_final(@state) {
-    ended = Attempt { progress: @progress.next(layout, @state != recognizer.start) }
+    ended = Attempt { lead: @lead.next(layout, @state != recognizer.start) }
     if ended.finishes(layout, input, at + 1, end) { return true }
   }
 
@@ -32,13 +32,13 @@ spec fn any_finishes(attempts: [Attempt], layout: Layout, input: [u8], at: Int, 
 }
 
 spec fn are_incomplete(attempts: [Attempt], layout: Layout) -> Bool {
-  every attempt in attempts { not attempt.progress.is_complete(layout) }
+  every attempt in attempts { not is_row_start(layout, attempt.lead) }
 }
 
 // Whether `scan` begins an attempt at `at`, and the bytes up to `end` complete it.
-spec fn is_found(layout: Layout, input: [u8], first: Progress, at: Int, end: Int) -> Bool {
+spec fn is_found(layout: Layout, input: [u8], first: Lead, at: Int, end: Int) -> Bool {
   (first.column == 0 or input.get(at - 1) == layout.separator)
-    and Attempt { progress: first }.finishes(layout, input, at, end)
+    and Attempt { lead: first }.finishes(layout, input, at, end)
 }
 
 // Whether a column of this kind comes at or after `column`, and before the next text.
@@ -60,7 +60,7 @@ proof fn reads_value(
   end: Int,
 ) {
   require 0 <= from <= to <= end <= input.size
-  require layout.columns.get(attempt.progress.column) is some(:typed(own, _)) and own == values
+  require layout.columns.get(attempt.lead.column) is some(:typed(own, _)) and own == values
   require attempt.state == recognizer.start and attempt.quotes is not :closed
 
   spec state = values.state_after(recognizer.start, input[from..to])
@@ -77,31 +77,23 @@ proof fn reads_value(
 }
 
 // An attempt finds any way to complete a row's start, even if it takes more to have been seen.
-proof fn misses_nothing(
-  layout: Layout,
-  input: [u8],
-  progress: Progress,
-  assumed: Progress,
-  at: Int,
-  end: Int,
-) {
-  require 0 <= at <= end <= input.size and assumed.column == progress.column
-  require (assumed.has_date or not progress.has_date)
-    and (assumed.has_pattern or not progress.has_pattern)
-  require completes(layout, progress, input[at..end])
-  claim Attempt { progress: assumed }.finishes(layout, input, at, end)
-  claim progress.has_date or has_kind_from(layout, progress.column, :date)
-  claim progress.has_pattern or has_kind_from(layout, progress.column, :patterned_code)
+proof fn misses_nothing(layout: Layout, input: [u8], lead: Lead, assumed: Lead, at: Int, end: Int) {
+  require 0 <= at <= end <= input.size and assumed.column == lead.column
+  require (assumed.has_date or not lead.has_date) and (assumed.has_pattern or not lead.has_pattern)
+  require completes_row_start(layout, lead, input[at..end])
+  claim Attempt { lead: assumed }.finishes(layout, input, at, end)
+  claim lead.has_date or has_kind_from(layout, lead.column, :date)
+  claim lead.has_pattern or has_kind_from(layout, lead.column, :patterned_code)
   decreases end - at
 
-  if layout.columns.get(progress.column) is some(:typed(values, _)) {
-    stop = at + field_size(layout, progress, input[at..end])
+  if layout.columns.get(lead.column) is some(:typed(values, _)) {
+    stop = at + field_size(layout, lead, input[at..end])
     value = layout.unquoted(input[at..stop])
     is_filled = value.size > 0
     misses_nothing(
       layout,
       input,
-      progress.next(layout, is_filled),
+      lead.next(layout, is_filled),
       assumed.next(layout, is_filled),
       stop + 1,
       end,
@@ -111,43 +103,40 @@ proof fn misses_nothing(
         layout,
         input,
         values,
-        Attempt { progress: assumed, quotes: :open },
+        Attempt { lead: assumed, quotes: :open },
         at + 1,
         stop - 1,
         end,
       )
     } else {
-      reads_value(layout, input, values, Attempt { progress: assumed }, at, stop, end)
+      reads_value(layout, input, values, Attempt { lead: assumed }, at, stop, end)
     }
   }
 }
 
 // The size of a field with which the bytes go on to complete a row's start.
-spec fn field_size(layout: Layout, progress: Progress, bytes: [u8]) -> Int {
-  range_list(0, bytes.size).first_where(size => completes_after(layout, progress, bytes, size))
-    else 0
+spec fn field_size(layout: Layout, lead: Lead, bytes: [u8]) -> Int {
+  range_list(0, bytes.size).first_where(size => completes_after(layout, lead, bytes, size)) else 0
 }
 
 // What `clear_end` finds of a row's start: its kinds of column, its later values, and all of it.
 proof fn finds_each_part(layout: Layout, input: [u8], from: Int, end: Int) {
   require 0 <= from <= end <= input.size and holds_row_start(layout, input[from..end])
   claim has_kind_from(layout, 0, :date) and has_kind_from(layout, 0, :patterned_code)
-  claim any at in from + 1..end + 1 {
-    is_found(layout, input, Progress {}.next(layout, true), at, end)
-  }
+  claim any at in from + 1..end + 1 { is_found(layout, input, Lead {}.next(layout, true), at, end) }
 
-  claim any at in from..end { is_found(layout, input, Progress {}, at, end) }
+  claim any at in from..end { is_found(layout, input, Lead {}, at, end) }
 
   description = input[from..end]
   at = from
     + (range_list(0, description.size)
-        .first_where(offset => completes(layout, Progress {}, description[offset..]))
+        .first_where(offset => completes_row_start(layout, Lead {}, description[offset..]))
       else 0)
   prove description[at - from..] == input[at..end]
-  misses_nothing(layout, input, Progress {}, Progress {}, at, end)
+  misses_nothing(layout, input, Lead {}, Lead {}, at, end)
 
-  stop = at + field_size(layout, Progress {}, input[at..end])
-  second = Progress {}.next(layout, layout.unquoted(input[at..stop]).size > 0)
-  misses_nothing(layout, input, second, Progress {}.next(layout, true), stop + 1, end)
-  prove is_found(layout, input, Progress {}.next(layout, true), stop + 1, end)
+  stop = at + field_size(layout, Lead {}, input[at..end])
+  second = Lead {}.next(layout, layout.unquoted(input[at..stop]).size > 0)
+  misses_nothing(layout, input, second, Lead {}.next(layout, true), stop + 1, end)
+  prove is_found(layout, input, Lead {}.next(layout, true), stop + 1, end)
 }

@@ -13,3 +13,14 @@ proof fn quoted_value_is_field(layout: Layout, values: Recognizer, line: [u8]) {
     passes_text(line, 1, size - 1)
   }
 }
+
+spec fn any_finishes(attempts: [Attempt], layout: Layout, bytes: [u8]) -> Bool {
+  any attempt in attempts { attempt.finishes(layout, bytes) }
+}
+
+spec fn are_incomplete(attempts: [Attempt], layout: Layout) -> Bool {
+  every attempt in attempts {
+    layout.columns.get(attempt.lead.column) is some(:typed(_, _))
+      or not is_distinctive(attempt.lead)
+  }
+}
