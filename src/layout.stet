@@ -14,8 +14,9 @@ pub type Separator = u8 where it == '\t' or (' ' <= it <= '~' and it != '"')
 // The most bytes that a row may have, with its line ending.
 pub type Window = Int where 1 <= it <= 1 << 30
 
-// What an excluded line begins with.
-pub type Exclusion = List<u8> where not it.is_empty() and not it.has('\r') and not it.has('\n')
+// What an excluded line begins with. It comes from the command line, which can't have a zero byte.
+pub type Exclusion = List<u8>
+  where not it.is_empty() and not it.has('\r') and not it.has('\n') and not it.has(0)
 
 pub type Layout {
   pub readonly columns: Columns,

@@ -284,8 +284,9 @@ fn weigh_rivals(
   tie
 }
 
-// Any byte outside ASCII is text, and fits no typed column.
-const text_byte: u8 = 0x80
+// This stands for a quote that's taken as text. Like a quote, it fits no typed column. It's in no
+// exclusion either, so it can't make a line seem to be excluded.
+const text_byte: u8 = 0
 
 // The search never splits what's between a pair of quotes. But if the row keeps them as text, they
 // may be two stray ones, so it has to be the only repair of its lines without them too.
@@ -298,12 +299,6 @@ fn quotes_hide_repair(layout: Layout, lines: [u8], fields: [Span]) -> Bool {
     for edit byte in plain[field.start..field.end] {
       if byte == '"' { byte = text_byte }
     }
-  }
-
-  // None of these lines is excluded, even if the byte in a quote's place makes it look so.
-  if not layout.exclusions.is_empty()
-      and plain.split('\n').any(line => exclusions.finds_excluded_start(layout, line)) {
-    return not has_one_repair(Layout(layout.columns, layout.separator, layout.window), plain)
   }
 
   not has_one_repair(layout, plain)
