@@ -44,7 +44,7 @@ test refusal {
 expect refusal("a\{{Int.max_value()}}") == `write a count as {3} or {1,3}`
 expect refusal("(".repeat(100)) == "the pattern is nested too deeply"
 
-// The search relies on this, when it puts that byte in a quote's place.
+// judge.stet relies on this, when it puts that byte in a quote's place.
 test "no pattern accepts a zero byte" {
   expect refusal(each("\u{0}", "\\\u{0}", "[\u{0}-~]"))
     == "a pattern can only have printable ASCII, and no double quote"

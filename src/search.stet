@@ -1,14 +1,15 @@
 // Decides what becomes of the first lines of some input that doesn't begin with a valid row or an
-// excluded line.
+// excluded line. It finds which lines make a row, and weighs that row against any that share a line
+// with it. Limits have no say in either. judge.stet then says whether the row is repaired.
 import ./broken_lines
 import ./exclusions
+import ./judge
 import ./layout { Layout }
 import ./merged
 import ./numbers
 import ./own_row { has_no_own_row }
 import ./quoting { Span }
 import ./readings { Step }
-import ./sieve
 import ./splits { Split, Splits, is_best, untied_is_only_row }
 
 // Each `end` is where the lines that were decided end.
@@ -62,11 +63,8 @@ type Line { end: Int, row: Split? }
 pub fn lookahead(layout: Layout) -> Int { 4 * layout.window + 2 }
 
 // For a repair, `fields` is replaced with those that need quotes. `splits` is only passed in so
-// that its memory is reused.
-//
-// A row may begin at each line, and all of them are followed in one pass. Starting over at each
-// line would take a window's work for every line of a file that doesn't fit its columns.
-pub fn decide(
+// that its memory is reused. It's inline because a call is a large part of a short line's cost.
+pub inline fn decide(
   layout: Layout,
   input: [u8],
   edit splits: Splits,
@@ -120,6 +118,46 @@ pub fn decide(
 
   splits.clear()
   first = read_line(layout, input, 0, edit splits) else return :too_long
+  (row, end) = match find_row(layout, input, first, edit splits) {
+    :row(split, size) => (split, size)
+    :no_row(size) => return :no_fit(size)
+  }
+
+  // The row outdoes every other way to split these lines, so any other would have tied it.
+  proof untied_is_only_row(splits, layout, input, row, end)
+  candidate = Candidate { size: end, cost: row.cost }
+  if weigh_rivals(layout, input, candidate, end, first.end, edit splits) is some(verdict) {
+    return verdict
+  }
+
+  splits.list_quoted(row, edit fields)
+  judge.give_verdict(layout, input, row, end, edit fields)
+}
+
+// The first `size` bytes either make a row, or are lines at which none begins.
+type Found = row(Split, size: Int) | no_row(size: Int)
+
+// Reads on to the end of the shortest row that begins with the line `first`.
+//
+// A row may begin at each line, and all of them are followed in one pass. Starting over at each
+// line would take a window's work for every line of a file that doesn't fit its columns.
+fn find_row(layout: Layout, input: [u8], first: Line, edit splits: Splits) -> Found {
+  proved require 0 < first.end <= min(layout.window, input.size)
+  proved require has_no_own_row(layout, input, 1, first.end)
+    and first.is_reached(layout, input, splits)
+  proved require is_best(first.row, layout, input, splits.pieces)
+
+  claim splits.is_for(layout.columns)
+  claim match result {
+    :row(row, size) => row.row_start == 0
+      and first.end <= size <= input.size
+      and has_no_own_row(layout, input, 1, size)
+      and Line { end: size, row }.is_reached(layout, input, splits)
+      and is_best(row, layout, input, splits.pieces)
+    :no_row(size) =>
+      0 <= size <= min(2 * layout.window, input.size) and has_no_own_row(layout, input, 1, size)
+  }
+
   var line = first
   loop {
     invariant first.end <= line.end <= min(2 * layout.window, input.size)
@@ -128,74 +166,13 @@ pub fn decide(
 
     if line.row is some(row) {
       // Any row that began earlier would have this one inside it, and so cost more.
-      if row.row_start > 0 { return :no_fit(row.row_start) }
-
-      // The row outdoes every other way to split these lines, so any other would have tied it.
-      proof untied_is_only_row(splits, layout, input, row, line.end)
-      candidate = Candidate { size: line.end, cost: row.cost }
-      if weigh_rivals(layout, input, candidate, line.end, first.end, edit splits) is some(verdict) {
-        return verdict
-      }
-
-      lines = input[..line.end]
-      if merged.finds_cr_between_rows(layout, lines) { return :tie(row.cost, line.end) }
-
-      splits.list_quoted(row, edit fields)
-      is_unsure = if row.is_tied {
-        not layout.has_limits
-      } else {
-        numbers.cuts_any(layout, lines, fields)
-          or row.quotes_row_start
-          or merged.finds_row_start(layout, input, fields)
-          or quotes_hide_repair(layout, lines, fields)
-      }
-
-      if is_unsure { return :tie(row.cost, line.end) }
-      if layout.has_limits {
-        return apply_limits(layout, input, row, line.end, edit fields)
-      }
-
-      proof readings.keeps_no_limits(layout, input, row.steps)
-      return :repair(Repair { cost: row.cost, steps: row.steps }, line.end)
+      return if row.row_start == 0 { :row(row, line.end) } else { :no_row(row.row_start) }
     }
 
     oldest = splits.live.min_by(split => split.row_start)?.row_start else line.end
-    if oldest > 0 { return :no_fit(oldest) }
-    line = read_continuation(layout, input, line.end, edit splits) else return :no_fit(line.end)
+    if oldest > 0 { return :no_row(oldest) }
+    line = read_continuation(layout, input, line.end, edit splits) else return :no_row(line.end)
   }
-}
-
-// Gives the verdict on a row whose lines are settled, and end at `end`.
-fn apply_limits(
-  layout: Layout,
-  input: [u8],
-  row: Split,
-  end: Int,
-  edit fields: List<Span>,
-) -> Verdict {
-  proved require end <= min(layout.window, input.size)
-
-  claim match result {
-    :repair(repair, size) => size == end
-      and readings.is_repair(layout, input, repair.steps, end, fields)
-      and repair.cost == repair.steps.size - layout.columns.size
-      and readings.is_only_row_left(layout, input, repair.steps)
-      and readings.holds_no_row_start(layout, input, readings.pieces_of(repair.steps))
-      and not readings.has_cut(layout, input[..end], fields)
-    :tie(cost, size) => cost == row.cost and size == end
-    :over_limit(cost, size) => size == end and readings.has_no_row_left(layout, input, end, cost)
-    else => false
-  }
-
-  path = sieve.sift(layout, input, end)
-  if path.risk.is_doubtful { return :tie(row.cost, end) }
-  if not path.keeps_limits { return :over_limit(path.cost, end) }
-  if path.rival is not none or (row.is_tied and path.joins_quoted_field) {
-    return :tie(row.cost, end)
-  }
-
-  fields = path.quoted
-  :repair(Repair { cost: path.cost, steps: path.steps }, end)
 }
 
 // Gives the verdict that comes after `:tie_goes_on`. The row's lines are read again, but only to
@@ -284,28 +261,8 @@ fn weigh_rivals(
   tie
 }
 
-// This stands for a quote that's taken as text. Like a quote, it fits no typed column. It's in no
-// exclusion either, so it can't make a line seem to be excluded.
-const text_byte: u8 = 0
-
-// The search never splits what's between a pair of quotes. But if the row keeps them as text, they
-// may be two stray ones, so it has to be the only repair of its lines without them too.
-fn quotes_hide_repair(layout: Layout, lines: [u8], fields: [Span]) -> Bool {
-  if not layout.pairs_quotes or not lines.has('"') { return false }
-  if not fields.any(field => lines[field.start..field.end].has('"')) { return false }
-
-  var plain = copy lines
-  for field in fields {
-    for edit byte in plain[field.start..field.end] {
-      if byte == '"' { byte = text_byte }
-    }
-  }
-
-  not has_one_repair(layout, plain)
-}
-
 // Whether the lines make a row in just one way, and no fewer of them make one.
-fn has_one_repair(layout: Layout, lines: [u8]) -> Bool {
+pub fn has_one_repair(layout: Layout, lines: [u8]) -> Bool {
   require lines.size > 0
 
   var splits = Splits(layout.columns)
