@@ -16,7 +16,10 @@ import ./splits { Splits }
 const byte_order_mark = "\u{feff}"
 
 // What the next byte belongs to.
-type Stage = start | header | rows | long_line
+type Stage = start | header | rows | tie(OpenTie) | long_line
+
+// A tie that began at `first_line`, and goes on with the row that comes next.
+data OpenTie { first_line: Int, next_row: Candidate }
 
 pub type Mender {
   layout: Layout,
@@ -25,13 +28,9 @@ pub type Mender {
   has_header: Bool,
   stage: Stage = :start,
   line: Int = 1,
-  tie_start: Int? = none,       // the first line of a tie that the next row is part of
-  tied_row: Candidate? = none,  // that row
-  counts: List<Int>,            // by Outcome: rows if they're written, and otherwise lines
+  counts: List<Int>,  // by Outcome: rows if they're written, and otherwise lines
 }
   claim @splits.is_for(@layout.columns)
-  claim (@tie_start is none) == (@tied_row is none)
-  claim @tied_row is none or @stage is :rows
 
 pub fn Mender.new(take layout: Layout, has_header: Bool = false) -> Mender {
   splits = Splits(layout.columns)
@@ -48,22 +47,24 @@ pub spec fn Mender.first_row(self, input: [u8]) -> Int? {
     } else {
       0
     }
-    :rows => 0
+    :rows | :tie(_) => 0
     else => none
   }
 }
 
 // How many of the undecided bytes an open tie has to take in.
-pub spec fn Mender.tied_size(self) -> Int { @tied_row?.size else 0 }
+pub spec fn Mender.tied_size(self) -> Int {
+  if @stage is :tie(tie) { tie.next_row.size } else { 0 }
+}
 
 // Whether the input begins with the row that an open tie goes on with.
 spec fn Mender.has_tied_row(self, input: [u8]) -> Bool {
-  if @tied_row is some(row) { row.spares_valid_rows(@layout, input) }
+  if @stage is :tie(tie) { tie.next_row.spares_valid_rows(@layout, input) }
 }
 
 // Whether `feed` may be given this input. What it last left will do, with anything after it.
 pub spec fn Mender.can_resume(self, input: [u8]) -> Bool {
-  @tied_row is none or (@has_tied_row(input) and input.size > 2 * @layout.window)
+  @stage is not :tie(_) or (@has_tied_row(input) and input.size > 2 * @layout.window)
 }
 
 // How many bytes one decision can depend on.
@@ -100,7 +101,7 @@ pub fn Mender.feed(edit self, input: [u8], is_last: Bool, edit output: Output) -
   claim if @stage is :start {
     old @stage is :start and result == 0
   } else if rules.may_begin_row(input, first_row, result) {
-    @stage is :rows
+    @stage is :rows | :tie(_)
   }
 
   claim is_last or every at in 0..result {
@@ -119,7 +120,7 @@ pub fn Mender.feed(edit self, input: [u8], is_last: Bool, edit output: Output) -
     invariant if @stage is :start {
       old @stage is :start and at == 0
     } else {
-      (if rules.may_begin_row(input, first_row, at) { @stage is :rows })
+      (if rules.may_begin_row(input, first_row, at) { @stage is :rows | :tie(_) })
         and if first_row is some(first) { first <= at }
     }
 
@@ -154,7 +155,7 @@ fn Mender.take_next(edit self, input: [u8], needed: Int, edit output: Output) ->
 
   claim adds_part(old output.parts, output.parts, input, result)
   claim @carries_tie((old self).tied_size(), output.parts)
-  claim @tied_row is none or (@has_tied_row(input[result..]) and result <= @layout.window)
+  claim @stage is not :tie(_) or (@has_tied_row(input[result..]) and result <= @layout.window)
   claim identical(@layout, old @layout) and @has_header == old @has_header
   claim if output.parts.last() is some(part) {
     rules.is_allowed(@layout, input, (old self).first_row(input) == 0, part)
@@ -173,56 +174,71 @@ fn Mender.take_next(edit self, input: [u8], needed: Int, edit output: Output) ->
 
   claim @stage is not :start
   claim if (old self).first_row(input) is some(first) { first <= result }
-  claim if rules.may_begin_row(input, (old self).first_row(input), result) { @stage is :rows }
+  claim if rules.may_begin_row(input, (old self).first_row(input), result) {
+    @stage is :rows | :tie(_)
+  }
+
   claim every at in 1..result {
     if input[at - 1] == '\n' { at <= input.size - needed + 2 * @layout.window }
   }
 
   match @stage {
-    :start => {
-      @stage = if @has_header { :header } else { :rows }
-      end = if input.starts_with(byte_order_mark) { byte_order_mark.size } else { 0 }
-      output.add_copy(input[..end])
-      end
-    }
-    :header => {
-      @stage = :rows
-      header_end = header.well_formed_end(@layout, input)
-      if header_end is none and @has_only_cr(input) { return @take_unfit_lines(input, edit output) }
-      end = header_end
-        else broken_lines.first_line_end(@layout, input)
-        else return @take_long_line(input, edit output)
-      if header_end is none and merged.finds_cr_between_rows(@layout, input[..end]) {
-        return @take_unfit_lines(input[..end], edit output)
-      }
-
-      output.add_copy(input[..end])
-      end
-    }
-    :rows if @tied_row is not none => @take_broken_lines(input, edit output)
-    :rows => {
-      end = @count_valid_rows(input, needed)
-      if end == 0 and @has_only_cr(input) { return @take_unfit_lines(input, edit output) }
-      if end == 0 and exclusions.finds_excluded_start(@layout, input) {
-        return @take_excluded_line(input, edit output)
-      }
-
-      if end == 0 { return @take_broken_lines(input, edit output) }
-      output.add_copy(input[..end])
-      end
-    }
+    :start => @take_byte_order_mark(input, edit output)
+    :header => @take_header(input, edit output)
+    :rows => @take_rows(input, needed, edit output)
+    :tie(_) => @take_broken_lines(input, edit output)
     :long_line => @set_long_line_aside(input, 0, edit output)
   }
 }
 
+fn Mender.take_byte_order_mark(edit self, input: [u8], edit output: Output) -> Int {
+  @stage = if @has_header { :header } else { :rows }
+  end = if input.starts_with(byte_order_mark) { byte_order_mark.size } else { 0 }
+  take_copy(input[..end], edit output)
+}
+
+fn Mender.take_header(edit self, input: [u8], edit output: Output) -> Int {
+  @stage = :rows
+  if header.well_formed_end(@layout, input) is some(end) {
+    return take_copy(input[..end], edit output)
+  }
+
+  if @is_cr_only_file(input) { return @take_unfit_lines(input, edit output) }
+
+  end = broken_lines.first_line_end(@layout, input) else return @take_long_line(input, edit output)
+  line = input[..end]
+
+  // A file that has an LF may still have only a CR between its header and its first row.
+  if merged.finds_cr_between_rows(@layout, line) { return @take_unfit_lines(line, edit output) }
+  take_copy(line, edit output)
+}
+
+inline fn Mender.take_rows(edit self, input: [u8], needed: Int, edit output: Output) -> Int {
+  proved require 1 <= needed <= input.size and @stage is :rows
+
+  end = @pass_valid_rows(input, needed)
+  if end > 0 { return take_copy(input[..end], edit output) }
+  if @is_cr_only_file(input) { return @take_unfit_lines(input, edit output) }
+  if exclusions.finds_excluded_start(@layout, input) {
+    return @take_excluded_line(input, edit output)
+  }
+
+  @take_broken_lines(input, edit output)
+}
+
+fn take_copy(bytes: [u8], edit output: Output) -> Int {
+  output.add_copy(bytes)
+  bytes.size
+}
+
 // Whether this is the whole file, and its lines seem to end in CR alone. Nothing as short as a
 // window is decided until the file has ended.
-fn Mender.has_only_cr(self, input: [u8]) -> Bool {
+fn Mender.is_cr_only_file(self, input: [u8]) -> Bool {
   @line == 1 and input.size <= @layout.window and input.has('\r') and not input.has('\n')
 }
 
-// Returns where the valid rows at the start of the input end.
-fn Mender.count_valid_rows(edit self, input: [u8], needed: Int) -> Int {
+// Returns where the valid rows at the start of the input end, and adds them to the counts.
+fn Mender.pass_valid_rows(edit self, input: [u8], needed: Int) -> Int {
   proved require 1 <= needed <= input.size
 
   claim 0 <= result <= min(input.size - needed + @layout.window, input.size)
@@ -242,15 +258,16 @@ fn Mender.count_valid_rows(edit self, input: [u8], needed: Int) -> Int {
 }
 
 fn Mender.take_broken_lines(edit self, input: [u8], edit output: Output) -> Int {
-  proved require input.size > 0 and @stage is :rows and @layout.valid_size(input) is none
+  proved require input.size > 0 and @stage is :rows | :tie(_) and @layout.valid_size(input) is none
   proved require @has_tied_row(input) and not exclusions.has_excluded_start(@layout, input)
 
   claim adds_part(old output.parts, output.parts, input, result)
   claim @carries_tie((old self).tied_size(), output.parts)
-  claim @tied_row is none or (@has_tied_row(input[result..]) and result <= @layout.window)
+  claim @stage is not :tie(_) or (@has_tied_row(input[result..]) and result <= @layout.window)
   claim identical(@layout, old @layout) and @has_header == old @has_header
   claim if output.parts.last() is some(part) { rules.is_allowed(@layout, input, true, part) }
-  claim @stage is :rows or (@stage is :long_line and result > 0 and input[result - 1] != '\n')
+  claim @stage is :rows | :tie(_)
+    or (@stage is :long_line and result > 0 and input[result - 1] != '\n')
   claim every at in 1..result {
     if input[at - 1] == '\n' { at <= 2 * @layout.window }
   }
@@ -262,10 +279,10 @@ fn Mender.take_broken_lines(edit self, input: [u8], edit output: Output) -> Int 
 
   claim every search.decide(_, _, _, _) returned verdict { @has_followed(verdict, result) }
   claim every search.follow_tie(_, _, _, _) returned verdict { @has_followed(verdict, result) }
-  claim if old @tie_start is not none { output.parts.last()?.fate is some(:tied(_)) }
+  claim if old @stage is :tie(_) { output.parts.last()?.fate is some(:tied(_)) }
 
-  decided = if @tied_row is some(row) {
-    search.follow_tie(@layout, input, row, edit @splits)
+  decided = if @stage is :tie(tie) {
+    search.follow_tie(@layout, input, tie.next_row, edit @splits)
   } else {
     search.decide(@layout, input, edit @splits, edit @fields)
   }
@@ -278,15 +295,13 @@ fn Mender.take_broken_lines(edit self, input: [u8], edit output: Output) -> Int 
     }
     :tie(cost, end) => {
       output.add_tie(input[..end], 0)
-      first_line = @tie_start.take() else @line
-      @tied_row = none
-      @record(:tie, first_line, @last_line_of(input[..end]), cost, edit output)
+      @record(:tie, @first_tied_line(), @last_line_of(input[..end]), cost, edit output)
+      @stage = :rows
       end
     }
     :tie_goes_on(end, rival) => {
       output.add_tie(input[..end], rival.size)
-      @tie_start = @tie_start else @line
-      @tied_row = rival
+      @stage = :tie(OpenTie { first_line: @first_tied_line(), next_row: rival })
       end
     }
     :over_limit(cost, end) => {
@@ -299,13 +314,20 @@ fn Mender.take_broken_lines(edit self, input: [u8], edit output: Output) -> Int 
   }
 }
 
+// Where a tie that takes in the current line begins.
+fn Mender.first_tied_line(self) -> Int {
+  if @stage is :tie(tie) { tie.first_line } else { @line }
+}
+
 // For a tie, whether its lines were taken, and any row that it goes on with was noted.
 spec fn Mender.has_followed(self, verdict: search.Verdict, taken: Int) -> Bool {
   (if verdict is :tie(_, end) { taken == end })
-    and if verdict is :tie_goes_on(end, rival) { taken == end and @tied_row == rival }
+    and if verdict is :tie_goes_on(end, rival) {
+      taken == end and @stage is :tie(tie) and tie.next_row == rival
+    }
 }
 
-fn Mender.take_unfit_lines(edit self, lines: [u8], edit output: Output) -> Int {
+inline fn Mender.take_unfit_lines(edit self, lines: [u8], edit output: Output) -> Int {
   output.set_aside(lines)
 
   // Nothing says which of these lines belong together, so each has its own entry.
@@ -317,8 +339,6 @@ fn Mender.take_unfit_lines(edit self, lines: [u8], edit output: Output) -> Int {
 
 // The line isn't a row, so its quotes can't carry it past a line break.
 fn Mender.take_excluded_line(edit self, input: [u8], edit output: Output) -> Int {
-  proved require @tied_row is none
-
   end = if input.find('\n') is some(at) { at + 1 } else { input.size }
   if end > @layout.window { return @take_long_line(input, edit output) }
   output.exclude(input[..end])
@@ -327,8 +347,6 @@ fn Mender.take_excluded_line(edit self, input: [u8], edit output: Output) -> Int
 }
 
 fn Mender.take_long_line(edit self, input: [u8], edit output: Output) -> Int {
-  proved require @tied_row is none
-
   end = @set_long_line_aside(input, @layout.window, edit output)
   @record(:too_long, @line, @last_line_of(input[..end]), none, edit output)
   end
@@ -336,8 +354,6 @@ fn Mender.take_long_line(edit self, input: [u8], edit output: Output) -> Int {
 
 // The line ends at the first line break at or after `from`, which may not have been read yet.
 fn Mender.set_long_line_aside(edit self, input: [u8], from: Int, edit output: Output) -> Int {
-  proved require @tied_row is none
-
   line_break = input[from..].find('\n')
   @stage = if line_break is none { :long_line } else { :rows }
   end = if line_break is some(offset) { from + offset + 1 } else { input.size }
