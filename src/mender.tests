@@ -1,6 +1,6 @@
 import csv
 import random
-import ./layout { Exclusion }
+import ./harness { mend, mend_in_steps }
 import ./model { Rules }
 import ./samples { readme }
 import ./schema
@@ -10,20 +10,13 @@ const two_texts = "id code [A-Z][0-9]\ngoods text\norigin code [A-Z]+\nowner tex
 
 const loose = "id code\ngoods text\nvalue amount"
 
-// Returns the mended rows and the unresolved ones.
-fn mend(columns: Str, input: Str, window: Int = 100) -> (Text, Text) {
-  var mender = Mender(Layout(schema.parse(columns), ',', window)), output = Output()
-  expect mender.feed(input, true, edit output) == input.size
-  (output.mended.utf8_lossy(), output.unresolved.utf8_lossy())
-}
-
 fn repaired(columns: Str, input: Str) -> Text {
-  (mended, unresolved) = mend(columns, input)
+  (mended, unresolved) = mend(columns, input).files()
   expect unresolved == ""
   mended
 }
 
-fn is_set_aside(columns: Str, input: Str) -> Bool { mend(columns, input) == ("", input) }
+fn is_set_aside(columns: Str, input: Str) -> Bool { mend(columns, input).files() == ("", input) }
 
 test "separators inside a description are quoted" {
   expect repaired(simple, "A1,nuts, bolts,5.00\r\n") == "A1,\"nuts, bolts\",5.00\r\n"
@@ -85,7 +78,7 @@ test "a valid row is left alone, even if it could be read another way" {
 }
 
 test "a stray quote doesn't hide a valid row" {
-  expect mend(simple, "A1,\"a\nA2,b,5\nc\",d,6\n") == ("A2,b,5\n", "A1,\"a\nc\",d,6\n")
+  expect mend(simple, "A1,\"a\nA2,b,5\nc\",d,6\n").files() == ("A2,b,5\n", "A1,\"a\nc\",d,6\n")
 }
 
 test "two stray quotes don't hide a repair" {
@@ -100,6 +93,7 @@ test "a quoted field that could be several columns only ties if its quotes are k
   columns = "id code [A-Z][0-9]\ngoods text\norigin code [A-Z]\{2}\nowner text"
   tied = "A1,\"bolts,DE,zinc\",loose,FR,Acme\n"
   expect mend(columns, "{tied}A2,\"Best\", nuts,FR,Acme\nA3,\"bolts,DE,zinc\",FR,Acme, Ltd\n")
+      .files()
     == ("A2,\"\"\"Best\"\", nuts\",FR,Acme\nA3,\"bolts,DE,zinc\",FR,\"Acme, Ltd\"\n", tied)
 }
 
@@ -110,10 +104,8 @@ test "quotes around a line break are honored if they hide nothing, or enclose a 
 
 // The byte is € in Windows-1252.
 test "a quote that's kept as text doesn't match an exclusion of 0x80" {
-  layout = Layout(schema.parse(simple), ',', 100, exclusions: [[0x80]])
-  var mender = Mender(layout), output = Output()
-  _ = mender.feed("A1,nuts\n\"Best\" brand,5\n", true, edit output)
-  expect output.mended.utf8_lossy() == "A1,\"nuts\n\"\"Best\"\" brand\",5\n"
+  expect mend(simple, "A1,nuts\n\"Best\" brand,5\n", exclusions: [[0x80]]).mended
+    == "A1,\"nuts\n\"\"Best\"\" brand\",5\n"
 }
 
 test "line breaks inside a description are quoted" {
@@ -131,9 +123,9 @@ test "a loose code doesn't make a description's last line the start of a row" {
 }
 
 test "a row that was cut short doesn't take the next row's amount" {
-  expect mend(simple, "A1,a\nA2,b,5\nc,6\n") == ("A2,b,5\n", "A1,a\nc,6\n")
-  expect mend(simple, "A1,a\nA2,b,c,5\n") == ("A2,\"b,c\",5\n", "A1,a\n")
-  expect mend(simple, "A1,a\nA2,b\nc,5\n") == ("A2,\"b\nc\",5\n", "A1,a\n")
+  expect mend(simple, "A1,a\nA2,b,5\nc,6\n").files() == ("A2,b,5\n", "A1,a\nc,6\n")
+  expect mend(simple, "A1,a\nA2,b,c,5\n").files() == ("A2,\"b,c\",5\n", "A1,a\n")
+  expect mend(simple, "A1,a\nA2,b\nc,5\n").files() == ("A2,\"b\nc\",5\n", "A1,a\n")
 }
 
 test "two rows that each have a bad value aren't joined" {
@@ -151,7 +143,7 @@ test "a line that begins as a row does isn't joined, however few fields it has" 
 test "nor is it hidden by a broken row's quotes" {
   columns = readme + "\nnote text"
   first = "DE0001,2026-11-02,\"cod\n"
-  expect mend(columns, first + "DE0002,2026-11-02,pipe\n3\",9.00,a,b")
+  expect mend(columns, first + "DE0002,2026-11-02,pipe\n3\",9.00,a,b").files()
     == ("DE0002,2026-11-02,\"pipe\n3\"\"\",9.00,\"a,b\"", first)
 }
 
@@ -196,9 +188,10 @@ test "quotes that are kept as text don't hide a value that would make their line
 test "of two repairs that share a line, only a cheaper one is written" {
   numbers = "id amount\ngoods text\nvalue amount"
   expect is_set_aside(numbers, "1,a\n2,3\nb,4\n")
-  expect mend(numbers, "1,a\n2,3\nb,c,4\n") == ("1,\"a\n2\",3\n", "b,c,4\n")
-  expect mend(numbers, "1,a,b\n2,3\nc,4\n") == ("2,\"3\nc\",4\n", "1,a,b\n")
-  expect mend(numbers, "1,cod,dried\n2,3\nsalted,4\n") == ("2,\"3\nsalted\",4\n", "1,cod,dried\n")
+  expect mend(numbers, "1,a\n2,3\nb,c,4\n").files() == ("1,\"a\n2\",3\n", "b,c,4\n")
+  expect mend(numbers, "1,a,b\n2,3\nc,4\n").files() == ("2,\"3\nc\",4\n", "1,a,b\n")
+  expect mend(numbers, "1,cod,dried\n2,3\nsalted,4\n").files()
+    == ("2,\"3\nsalted\",4\n", "1,cod,dried\n")
 }
 
 test "no row is written at the end of a run of ties" {
@@ -206,57 +199,13 @@ test "no row is written at the end of a run of ties" {
 }
 
 test "a line break in the first or last column isn't repaired" {
-  expect mend("id amount\ngoods text", "1,a\nb\n") == ("1,a\n", "b\n")
-  expect mend("goods text\nvalue amount", "a\nb,c,1\n") == ("\"b,c\",1\n", "a\n")
+  expect mend("id amount\ngoods text", "1,a\nb\n").files() == ("1,a\n", "b\n")
+  expect mend("goods text\nvalue amount", "a\nb,c,1\n").files() == ("\"b,c\",1\n", "a\n")
 }
 
 test "a repair has to fit in the window" {
-  expect mend(simple, "A1,a\nb,5\n", window: 9) == ("A1,\"a\nb\",5\n", "")
-  expect mend(simple, "A1,a\nb,5\n", window: 8) == ("", "A1,a\nb,5\n")
-}
-
-// Offers the mender `step` more bytes in each call.
-fn mend_in_steps(rules: Rules, input: Str, step: Int) -> model.Outcome {
-  columns = schema.parse(samples.columns(rules))
-  exclusions = rules.exclude.map(text => Exclusion.of(text.bytes) else panic("it can begin a line"))
-  layout = Layout(
-    columns,
-    rules.separator,
-    rules.window,
-    pairs_quotes: not rules.no_quotes,
-    exclusions: exclusions,
-  )
-  var mender = Mender(layout, rules.has_header), output = Output(), at = 0, read = 0
-  var mended = List<u8>(), unresolved = List<u8>(), entries = List<Entry>()
-  loop {
-    is_last = read == input.size
-    read = min(read + step, input.size)
-    at += mender.feed(input.bytes[at..read], is_last, edit output)
-    expect read - at < mender.lookahead()
-
-    mended.extend(output.mended)
-    unresolved.extend(output.unresolved)
-    entries.extend(output.entries)
-    if is_last { break }
-  }
-
-  expect at == input.size
-  expect mender.count(:repaired) == entries.count(entry => entry.outcome is :repaired)
-  excluded = entries.count(entry => entry.outcome is :excluded)
-  expect mender.count(:excluded) == excluded
-  has_unended_line = unresolved.last() is some(last) and last != '\n'
-  unresolved_lines = unresolved.count(byte => byte == '\n') + Int(has_unended_line)
-  expect mender.has_problems() == (unresolved_lines > excluded)
-  model.Outcome {
-    mended: mended.utf8_lossy(),
-    unresolved: unresolved.utf8_lossy(),
-    report: entries.map(entry => model.Note {
-      first_line: entry.first_line,
-      last_line: entry.last_line,
-      outcome: entry.outcome.name,
-      cost: entry.cost,
-    }),
-  }
+  expect mend(simple, "A1,a\nb,5\n", window: 9).files() == ("A1,\"a\nb\",5\n", "")
+  expect mend(simple, "A1,a\nb,5\n", window: 8).files() == ("", "A1,a\nb,5\n")
 }
 
 test "the mender agrees with the model, however its input arrives" (seed: u32) {
@@ -560,7 +509,7 @@ test "an export that lost its quotes reads back as what was declared" (
   })
 
   columns = "id code [A-Z][0-9]\ngoods text\nvalue amount places=2"
-  (mended, unresolved) = mend(columns, without_quotes(rows), 1 << 20)
+  (mended, unresolved) = mend(columns, without_quotes(rows), 1 << 20).files()
   expect unresolved == without_quotes(rows.filter(may_be_in_thousands))
   expect csv.rows(mended, ',') == rows.filter(row => not may_be_in_thousands(row))
 }

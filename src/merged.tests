@@ -1,20 +1,15 @@
-import ./mender { Mender }
-import ./output { Output }
-import ./schema
+import ./harness { mend }
 
-// The report's outcomes. The columns before the row's value have a ; after each but the last.
-fn outcome(columns: Str, fields: Str, pairs_quotes: Bool = true) -> Text {
-  source = "{columns.replace(";", "\n")}\nvalue amount places=2"
-  var mender = Mender(Layout(schema.parse(source), ',', 200, pairs_quotes)), output = Output()
-  _ = mender.feed("{fields},5.00\n", true, edit output)
-  output.entries.map(entry => entry.outcome.name).join(" ")
+// What the report says of a row that has these fields before its value.
+fn reported(columns: Str, fields: Str, pairs_quotes: Bool = true) -> Text {
+  mend("{columns}; value amount places=2", "{fields},5.00\n", pairs_quotes: pairs_quotes).reported()
 }
 
 const leading = "id code [A-Z][0-9]; day date"
 
 // The same, for what follows a code and a date.
 fn dated(columns: Str, fields: Str) -> Text {
-  outcome("{leading}; {columns}", "A1,2026-11-02,{fields}")
+  reported("{leading}; {columns}", "A1,2026-11-02,{fields}")
 }
 
 test "a description holds a row's start if it has each value, and the separator after each" {
@@ -69,11 +64,11 @@ test "the values may be empty or hold separators, but need a date and a code wit
     ("id code [A-Z][0-9]", "A1", "repaired"),
     ("day date; due date", "2026-11-02,2026-11-02", "repaired"),
   )
-  expect outcome("{columns}; goods text", "{start},cod,9.00{start},tea") == expected
+  expect reported("{columns}; goods text", "{start},cod,9.00{start},tea") == expected
 }
 
 test "where quotes don't pair, a code in quotes is no part of a row's start" {
   (code, expected) = each(("B2", "tie"), (`"B2"`, "repaired"))
   fields = "A1,2026-11-02,cod,9.00{code},2026-11-02,tea"
-  expect outcome("{leading}; goods text", fields, pairs_quotes: false) == expected
+  expect reported("{leading}; goods text", fields, pairs_quotes: false) == expected
 }

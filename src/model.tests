@@ -19,6 +19,11 @@ pub type Limit = max(Int) | lines(Int) | separators(Int) | spaced | trimmed
 // What the three files should hold, apart from the report's heading.
 pub data Outcome { mended: Text = "", unresolved: Text = "", report: List<Note> = [] }
 
+pub fn Outcome.files(self) -> (Text, Text) { (@mended, @unresolved) }
+
+// The report's outcomes, with spaces between them.
+pub fn Outcome.reported(self) -> Text { @report.map(entry => entry.outcome).join(" ") }
+
 pub data Note { first_line: Int, last_line: Int, outcome: Text, cost: Int? = none }
 
 pub fn Note.shares_line(self, other: Note) -> Bool {
