@@ -13,6 +13,11 @@ pub fn kinds(edit rng: Rng) -> List<Kind> {
   )
 }
 
+// The typed columns among these, and then a text and an amount.
+pub fn typed_first(kinds: [Kind]) -> List<Kind> {
+  kinds.filter(kind => kind is not :text) + [:text, :amount]
+}
+
 // Some of the separators are also an amount's group mark or its sign.
 pub fn rules(edit rng: Rng, kinds: [Kind]) -> Rules {
   marks: [(u8, u8)] = [(',', ','), (',', ','), (' ', ' '), (';', ','), ('\t', ' '), ('-', ',')]
@@ -25,6 +30,11 @@ pub fn rules(edit rng: Rng, kinds: [Kind]) -> Rules {
     has_header: rng.below(3) == 0,
     no_quotes: rng.below(4) == 0,
   }
+}
+
+// The same, with no header, and with a window that's large enough for the rows.
+pub fn roomy_rules(edit rng: Rng, kinds: [Kind], window: Int = 100) -> Rules {
+  Rules { ..rules(edit rng, kinds), window, has_header: false }
 }
 
 // The description of the columns, as a user would write it.
@@ -265,4 +275,12 @@ pub fn doubtful_row(edit rng: Rng, rules: Rules) -> Text {
     + pick(edit rng, rules, ["x\n", "x\n", "\"x|1\n"])
     + second
     + pick(edit rng, rules, ["x|1\n", "1\n"])
+}
+
+pub const short_rules = Rules { kinds: [:amount, :text, :amount], window: 100 }
+
+// Under those rules, none of these lines is a row, but each can be part of several.
+pub fn short_lines(edit rng: Rng) -> Text {
+  lines = ["1,1\n", "1,1\n", "1,1\n", "1,x\n", "x,1\n", "x\n"]
+  List.filled_by(rng.below(14), _ => lines[rng.below(lines.size)]).join("")
 }
