@@ -42,7 +42,7 @@ test "an amount in an undeclared form isn't cut in two" {
   expect is_set_aside(loose, "A1,bolts,12,50" + each("", "\n", "\r\n"))
 }
 
-test "nor is an amount that comes before a description" {
+test "an amount that comes before a description isn't cut in two" {
   columns = "id code\nvalue amount\ngoods text\norigin code [A-Z]\{2}"
   expect is_set_aside(columns, "A1,12,50,bolts,DE\n")
   expect repaired(columns, "A2,12,50 bolts, zinc,DE") == `A2,12,"50 bolts, zinc",DE`
@@ -139,7 +139,7 @@ test "a line that begins as a row does isn't joined, however few fields it has" 
   expect is_set_aside(readme, "DE0001,2026-11-02,cod,n/a\n" + second)
 }
 
-test "nor is it hidden by a broken row's quotes" {
+test "a line that begins as a row does isn't hidden by a broken row's quotes" {
   columns = readme + "\nnote text"
   first = "DE0001,2026-11-02,\"cod\n"
   expect mend(columns, first + "DE0002,2026-11-02,pipe\n3\",9.00,a,b").files()

@@ -64,7 +64,7 @@ test "limits never choose an amount" {
     == "tie"
 }
 
-test "nor a code, even an empty one" {
+test "limits never choose a code, even an empty one" {
   expect written_or_reason("firm text max=1; origin code [A-Z]+; goods text", "a,DE,FR,b") == "tie"
   expect written_or_reason("firm text max=1; origin optional code [A-Z]; goods text", "a,,,b")
     == "tie"
