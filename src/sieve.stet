@@ -31,13 +31,19 @@ pub data Path {
 // is kept apart, as it may turn out to be empty or in its own quotes.
 pub data Slot { column: Int = 0, state: State = recognizer.start, has_piece: Bool = false }
 
-// What's true of any of the splits that a path stands for, whatever limits they break.
+// What's true of any of the splits that a path stands for, whatever limits they break. All but
+// `is_doubtful` is about the field that they're reading, which may begin at another place in each.
 pub data Risk {
-  is_doubtful: Bool = false,  // Two have different places, or one has cut a number or merged rows.
-  has_comma: Bool = false,  // in its field so far
-  follows_number: Bool = false,  // The comma between that field and an amount may be in a number.
-  clear_end: Int = 0,  // If it has a piece, and goes past here, it holds the start of a row.
-  first_start: ProofOnly<Int> = proof_only(0),  // the earliest that it begins
+  // Two put a typed value in different places, or one has a description that cuts a number or holds
+  // the start of a row.
+  is_doubtful: Bool = false,
+  has_comma: Bool = false,       // The field has a comma so far.
+  follows_number: Bool = false,  // The comma between an amount and the field may be in a number.
+
+  // A description that goes past this offset holds the start of a row, in the split where it began
+  // first. This is only set once the field has a piece.
+  clear_end: Int = 0,
+  first_start: ProofOnly<Int> = proof_only(0),  // the earliest offset at which the field begins
 }
 
 // Whether the path is a split of the first `size` bytes, and says enough of all the others.
@@ -69,9 +75,14 @@ pub fn sift(layout: Layout, input: [u8], size: Int) -> Path {
 
   spec scene = Scene { layout, input, size }
   spec var pieces = List<Piece>()
-  var paths: List<Path> = [Path {}], start = Tally(), line_start = 0, clear_ends = List<Int>()
+  var paths: List<Path> = [Path {}], start = Tally(), line_start = 0
+
+  // Some split has reached each column before `next_column`, and each of those has its
+  // `Risk.clear_end` here.
+  var next_column = 0, clear_ends = List<Int>()
   loop {
     invariant are_sound(paths, scene, pieces) and covers_every_way(paths, scene, pieces)
+    invariant clear_ends.size == next_column
     invariant every column, end in clear_ends { scene.is_clear(column, start.at, end) }
 
     // The first row that's found is the shortest.
@@ -79,9 +90,10 @@ pub fn sift(layout: Layout, input: [u8], size: Int) -> Path {
 
     // The first split to reach a description can go on to end it wherever any other does. So one
     // look from there does for all of them.
-    if paths.any(path => path.slot.column == clear_ends.size) {
-      is_text = layout.columns[clear_ends.size] is :free_text(_)
+    if paths.any(path => path.slot.column == next_column) {
+      is_text = layout.columns[next_column] is :free_text(_)
       clear_ends.push(if is_text { merged.clear_end(layout, input, start.at, size) } else { size })
+      next_column += 1
     }
 
     piece = broken_lines.piece_of_line(layout, input, line_start, start.at)
@@ -121,7 +133,7 @@ fn advance(
   claim have_own_slots(result) and are_sound(result, scene, pieces)
   claim covers_every_way(result, scene, pieces)
 
-  progress: ProofOnly<Progress> = proof_only(Progress { scene, pieces })
+  prefix: ProofOnly<Prefix> = proof_only(Prefix { scene, pieces })
   var next = List<Path>()
   for index, path in take paths {
     // No split is lost: each that an earlier path stood for is covered, whichever step it takes.
@@ -129,12 +141,12 @@ fn advance(
 
     (can_end, state) = read_piece(layout, input, cell.piece, path.slot.column, path.slot.state)
     if can_end and cell.piece.ends_line == (path.slot.column == layout.columns.size - 1) {
-      keep(edit next, path.ended(layout, input, cell), progress)
+      keep(edit next, path.ended(layout, input, cell), prefix)
     }
 
     if state != recognizer.dead {
       clear_end = clear_ends[path.slot.column]
-      keep(edit next, path.continued(layout, input, cell, state, clear_end), progress)
+      keep(edit next, path.continued(layout, input, cell, state, clear_end), prefix)
     }
   }
 
@@ -166,7 +178,6 @@ fn Path.continued(
 
   piece = cell.piece
   proof traces_step(scene, @steps, Step { piece, ends_field: false })
-  has_comma = @risk.has_comma or input[..cell.row_size][piece.start..piece.next].has(',')
   begins_badly = layout.columns[@slot.column].limits().is_trimmed and input.get(@start.at) == ' '
   Path {
     ..self,
@@ -174,11 +185,7 @@ fn Path.continued(
     cost: @cost + 1,
     joins_quoted_field: @joins_quoted_field or piece.form is :quoted,
     keeps_limits: @keeps_limits and not begins_badly,
-    risk: Risk {
-      ..@risk,
-      has_comma,
-      clear_end: if @slot.has_piece { @risk.clear_end } else { clear_end },
-    },
+    risk: @risk.continued(input[..cell.row_size], @slot, piece, clear_end),
     steps: proof_only(@steps + [Step { piece, ends_field: false }]),
   }
 }
@@ -209,14 +216,6 @@ fn Path.ended(self, layout: Layout, input: [u8], cell: Cell) -> Path {
   has_own_quotes = piece.form is :quoted and not @slot.has_piece
   limits = if has_own_quotes { Limits {} } else { layout.columns[column].limits() }
   has_rival = @rival is some(rival) and limits.are_kept(input, layout.separator, rival, cell.end)
-  risk = @risk.after_field(layout, input[..cell.row_size], column, piece)
-  holds_row_start = is_text
-    and if @slot.has_piece {
-      piece.end > @risk.clear_end
-    } else {
-      merged.quotes_row_start(layout, input, piece)
-    }
-
   Path {
     slot: Slot { column: column + 1 },
     start: cell.next,
@@ -226,33 +225,56 @@ fn Path.ended(self, layout: Layout, input: [u8], cell: Cell) -> Path {
     joins_quoted_field: @joins_quoted_field or (piece.form is :quoted and not has_own_quotes),
     keeps_limits: @keeps_limits and limits.are_kept(input, layout.separator, @start, cell.end),
     rival: if has_rival { cell.next } else { none },
-    risk: Risk { ..risk, is_doubtful: risk.is_doubtful or holds_row_start },
+    risk: @risk.ended(layout, input, @slot, cell),
     steps: proof_only(@steps + [Step { piece, ends_field: true }]),
   }
 }
 
-fn Risk.after_field(self, layout: Layout, row: [u8], column: Int, last: Piece) -> Risk {
-  cuts_number = layout.columns[column] is :free_text(_)
-    and (@has_comma or row[last.start..last.end].has(','))
-    and (@follows_number or numbers.joins_amount(layout, row, column + 1, last.end))
+// The risk with the piece, and the separator after it, as part of the slot's field.
+inline fn Risk.continued(self, row: [u8], slot: Slot, piece: Piece, clear_end: Int) -> Risk {
   Risk {
-    is_doubtful: @is_doubtful or cuts_number,
-    follows_number: not last.ends_line and numbers.joins_amount(layout, row, column, last.end),
+    ..self,
+    has_comma: @has_comma or row[piece.start..piece.next].has(','),
+    clear_end: if slot.has_piece { @clear_end } else { clear_end },
+  }
+}
+
+// The risk once the slot's field has ended with the cell's piece. Both of the checks that the sieve
+// makes of a description are here.
+inline fn Risk.ended(self, layout: Layout, input: [u8], slot: Slot, cell: Cell) -> Risk {
+  proved require layout.is_piece(input, cell.piece)
+
+  row = input[..cell.row_size]
+  last = cell.piece
+  is_text = layout.columns[slot.column] is :free_text(_)
+  cuts_number = is_text
+    and (@has_comma or row[last.start..last.end].has(','))
+    and (@follows_number or numbers.joins_amount(layout, row, slot.column + 1, last.end))
+  holds_row_start = is_text
+    and if slot.has_piece {
+      last.end > @clear_end
+    } else {
+      merged.quotes_row_start(layout, input, last)
+    }
+
+  Risk {
+    is_doubtful: @is_doubtful or cuts_number or holds_row_start,
+    follows_number: not last.ends_line and numbers.joins_amount(layout, row, slot.column, last.end),
     first_start: proof_only(last.next),
   }
 }
 
-fn keep(edit paths: List<Path>, take path: Path, progress: ProofOnly<Progress>) {
-  proved require have_own_slots(paths) and are_sound(paths, progress.scene, progress.pieces)
-  proved require path.is_sound(progress.scene, progress.pieces)
+fn keep(edit paths: List<Path>, take path: Path, prefix: ProofOnly<Prefix>) {
+  proved require have_own_slots(paths) and are_sound(paths, prefix.scene, prefix.pieces)
+  proved require path.is_sound(prefix.scene, prefix.pieces)
 
-  claim have_own_slots(paths) and are_sound(paths, progress.scene, progress.pieces)
+  claim have_own_slots(paths) and are_sound(paths, prefix.scene, prefix.pieces)
   claim every other: Trace {
     if covers(old paths, other) or path.stands_for(other) { covers(paths, other) }
   }
 
   if paths.find_last_where(other => other.slot == path.slot) is some(index) {
-    paths[index].absorb(path, progress)
+    paths[index].absorb(path, prefix)
   } else {
     paths.push(path)
   }
@@ -260,12 +282,12 @@ fn keep(edit paths: List<Path>, take path: Path, progress: ProofOnly<Progress>) 
 
 // A description that keeps its limits still does if it begins later, so long as it begins well. So
 // the latest start tells whether any split is left, and the next latest whether several are.
-fn Path.absorb(edit self, take other: Path, progress: ProofOnly<Progress>) {
+fn Path.absorb(edit self, take other: Path, prefix: ProofOnly<Prefix>) {
   proved require @slot == other.slot
-    and @is_sound(progress.scene, progress.pieces)
-    and other.is_sound(progress.scene, progress.pieces)
+    and @is_sound(prefix.scene, prefix.pieces)
+    and other.is_sound(prefix.scene, prefix.pieces)
 
-  claim @slot == old @slot and @is_sound(progress.scene, progress.pieces)
+  claim @slot == old @slot and @is_sound(prefix.scene, prefix.pieces)
   claim every way: Trace {
     if (old self).stands_for(way) or (old other).stands_for(way) { @stands_for(way) }
   }

@@ -272,8 +272,8 @@ spec fn covers_every_way(paths: [Path], scene: Scene, pieces: [Piece]) -> Bool {
   }
 }
 
-// What the paths that are being kept have to be sound for.
-spec data Progress { scene: Scene, pieces: List<Piece> }
+// The row's pieces so far, which the paths that are being kept have to be sound for.
+spec data Prefix { scene: Scene, pieces: List<Piece> }
 
 // Whether the paths cover both steps over the piece, from each way that `path` stood for.
 spec fn is_carried(path: Path, scene: Scene, piece: Piece, paths: [Path]) -> Bool {
