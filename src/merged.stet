@@ -156,8 +156,9 @@ pub fn clear_end(layout: Layout, input: [u8], from: Int, to: Int) -> Int {
 
   // The first value may begin at any byte, but the others only after a separator. So it's much
   // quicker to rule those out first.
-  if scan(layout, input, from, to, Lead {}.after(first_kind, true)) == to { return to }
-  scan(layout, input, from, to, Lead {})
+  first_value = Lead {}.after(first_kind, true)
+  if scan(layout, input, from, to, first_value, :after_separator) == to { return to }
+  scan(layout, input, from, to, Lead {}, :at_any_byte)
 }
 
 // Whether a column of this kind comes before the first text.
@@ -174,14 +175,19 @@ fn leads_with(layout: Layout, wanted: Kind) -> Bool {
   false
 }
 
-// Returns where the first separator is that completes a row's start from `first`, or else `to`.
+// Where a scan begins its attempts.
+type Begins = at_any_byte | after_separator
+
+// Returns where the first separator is that completes a row's start, or else `to`. Each attempt
+// begins as if the values in `first` had been read.
+//
 // All the ways are followed in one pass, as starting over at each byte could take a window's work.
-fn scan(layout: Layout, input: [u8], from: Int, to: Int, first: Lead) -> Int {
+fn scan(layout: Layout, input: [u8], from: Int, to: Int, first: Lead, begins: Begins) -> Int {
   proved require not is_row_start(layout, first)
 
   claim result <= to
   claim every begin in from..result + 1 {
-    every end in begin..result + 1 { not is_found(layout, input, first, begin, end) }
+    every end in begin..result + 1 { not is_found(layout, input, first, begins, begin, end) }
   }
 
   var attempts = List<Attempt>(), next = Attempts {}, start = from
@@ -189,14 +195,18 @@ fn scan(layout: Layout, input: [u8], from: Int, to: Int, first: Lead) -> Int {
     invariant from <= start and are_incomplete(attempts, layout)
     invariant every begin in from..start {
       every end: Int {
-        if is_found(layout, input, first, begin, end) {
+        if is_found(layout, input, first, begins, begin, end) {
           any_finishes(attempts, layout, input, start, end)
         }
       }
     }
 
     // No attempt can begin or end between `start` and `at`.
-    at = start + if first.column == 0 { 0 } else { input[start..to].find_or_end(layout.separator) }
+    at = start + match begins {
+      :at_any_byte => 0
+      :after_separator => input[start..to].find_or_end(layout.separator)
+    }
+
     if at == to { break }
 
     next.live.clear()

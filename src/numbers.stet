@@ -44,11 +44,10 @@ spec fn ends_side(row: [u8], at: Int) -> Bool {
 pub fn cuts_any(layout: Layout, row: [u8], fields: [Span]) -> Bool {
   claim result == any field in fields { cuts_number(layout, row, field) }
 
-  if layout.separator != ',' { return false }
   for field in fields {
     if layout.columns[field.column] is not :free_text(_) { continue }
-    is_cut = (is_amount(layout, field.column - 1) and joins_digits(row, field.start - 1))
-      or (is_amount(layout, field.column + 1) and joins_digits(row, field.end))
+    is_cut = joins_amount(layout, row, field.column - 1, field.start - 1)
+      or joins_amount(layout, row, field.column + 1, field.end)
     if is_cut and row[field.start..field.end].has(',') { return true }
   }
 
@@ -59,11 +58,9 @@ pub fn cuts_any(layout: Layout, row: [u8], fields: [Span]) -> Bool {
 pub fn joins_amount(layout: Layout, row: [u8], column: Int, separator_at: Int) -> Bool {
   claim result == is_in_amount(layout, row, column, separator_at)
 
-  layout.separator == ',' and is_amount(layout, column) and joins_digits(row, separator_at)
-}
-
-fn is_amount(layout: Layout, column: Int) -> Bool {
-  layout.columns.get(column) is some(:typed(_, :amount))
+  layout.separator == ','
+    and layout.columns.get(column) is some(:typed(_, :amount))
+    and joins_digits(row, separator_at)
 }
 
 const digits = ascii_set("0123456789")

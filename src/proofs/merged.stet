@@ -36,8 +36,15 @@ spec fn are_incomplete(attempts: [Attempt], layout: Layout) -> Bool {
 }
 
 // Whether `scan` begins an attempt at `at`, and the bytes up to `end` complete it.
-spec fn is_found(layout: Layout, input: [u8], first: Lead, at: Int, end: Int) -> Bool {
-  (first.column == 0 or input.get(at - 1) == layout.separator)
+spec fn is_found(
+  layout: Layout,
+  input: [u8],
+  first: Lead,
+  begins: Begins,
+  at: Int,
+  end: Int,
+) -> Bool {
+  (begins is :at_any_byte or input.get(at - 1) == layout.separator)
     and Attempt { lead: first }.finishes(layout, input, at, end)
 }
 
@@ -123,9 +130,11 @@ spec fn field_size(layout: Layout, lead: Lead, bytes: [u8]) -> Int {
 proof fn finds_each_part(layout: Layout, input: [u8], from: Int, end: Int) {
   require 0 <= from <= end <= input.size and holds_row_start(layout, input[from..end])
   claim has_kind_from(layout, 0, :date) and has_kind_from(layout, 0, :patterned_code)
-  claim any at in from + 1..end + 1 { is_found(layout, input, Lead {}.next(layout, true), at, end) }
+  claim any at in from + 1..end + 1 {
+    is_found(layout, input, Lead {}.next(layout, true), :after_separator, at, end)
+  }
 
-  claim any at in from..end { is_found(layout, input, Lead {}, at, end) }
+  claim any at in from..end { is_found(layout, input, Lead {}, :at_any_byte, at, end) }
 
   description = input[from..end]
   at = from
@@ -138,5 +147,5 @@ proof fn finds_each_part(layout: Layout, input: [u8], from: Int, end: Int) {
   stop = at + field_size(layout, Lead {}, input[at..end])
   second = Lead {}.next(layout, layout.unquoted(input[at..stop]).size > 0)
   misses_nothing(layout, input, second, Lead {}.next(layout, true), stop + 1, end)
-  prove is_found(layout, input, Lead {}.next(layout, true), stop + 1, end)
+  prove is_found(layout, input, Lead {}.next(layout, true), :after_separator, stop + 1, end)
 }
