@@ -135,6 +135,7 @@ fn advance(
 
   prefix: ProofOnly<Prefix> = proof_only(Prefix { scene, pieces })
   var next = List<Path>()
+  next.reserve(2 * paths.size)
   for index, path in take paths {
     // No split is lost: each that an earlier path stood for is covered, whichever step it takes.
     invariant every done in (old paths)[..index] { is_carried(done, scene, cell.piece, next) }
@@ -178,6 +179,7 @@ fn Path.continued(
 
   piece = cell.piece
   proof traces_step(scene, @steps, Step { piece, ends_field: false })
+  risk = @risk.continued(input[..cell.row_size], @slot, piece, clear_end)
   begins_badly = layout.columns[@slot.column].limits().is_trimmed and input.get(@start.at) == ' '
   Path {
     ..self,
@@ -185,7 +187,7 @@ fn Path.continued(
     cost: @cost + 1,
     joins_quoted_field: @joins_quoted_field or piece.form is :quoted,
     keeps_limits: @keeps_limits and not begins_badly,
-    risk: @risk.continued(input[..cell.row_size], @slot, piece, clear_end),
+    risk,
     steps: proof_only(@steps + [Step { piece, ends_field: false }]),
   }
 }
@@ -216,6 +218,7 @@ fn Path.ended(self, layout: Layout, input: [u8], cell: Cell) -> Path {
   has_own_quotes = piece.form is :quoted and not @slot.has_piece
   limits = if has_own_quotes { Limits {} } else { layout.columns[column].limits() }
   has_rival = @rival is some(rival) and limits.are_kept(input, layout.separator, rival, cell.end)
+  risk = @risk.ended(layout, input, @slot, cell)
   Path {
     slot: Slot { column: column + 1 },
     start: cell.next,
@@ -225,7 +228,7 @@ fn Path.ended(self, layout: Layout, input: [u8], cell: Cell) -> Path {
     joins_quoted_field: @joins_quoted_field or (piece.form is :quoted and not has_own_quotes),
     keeps_limits: @keeps_limits and limits.are_kept(input, layout.separator, @start, cell.end),
     rival: if has_rival { cell.next } else { none },
-    risk: @risk.ended(layout, input, @slot, cell),
+    risk,
     steps: proof_only(@steps + [Step { piece, ends_field: true }]),
   }
 }
