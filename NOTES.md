@@ -28,9 +28,11 @@ None.
 - A row is valid if it's quoted as in RFC 4180, has a fitting value for each column, and fits in the
   window. Rows are read from the top, so a line inside a valid row's quotes is part of that row.
 - Lines end with LF or CR LF, and keep their endings. A last line needn't have one.
-- Bytes outside ASCII are text. A byte-order mark is always copied, and isn't part of the first line.
+- Bytes outside ASCII are text. A byte-order mark is always copied, and isn't part of the first
+  line.
 - A header is well formed if it's quoted as in RFC 4180, has a title for each column and fits in the
-  window. It's then copied whole, even with `--no-quotes`. Any other ends as a broken row's line does.
+  window. It's then copied whole, even with `--no-quotes`. Any other ends as a broken row's line
+  does.
 - A blank line is set aside, unless it's inside a description or is a valid row of one column.
 - A line that's longer than the window is set aside up to its next line break, even if it's valid
   or the header. A repair of several lines that wouldn't fit is reported as `no_fit`.
@@ -46,7 +48,8 @@ None.
 
 ### Codes, dates and amounts
 - Spaces around one aren't trimmed, so such a value doesn't fit.
-- One may hold a separator that its type allows, at the usual cost, but never a line break or a quote.
+- One may hold a separator that its type allows, at the usual cost, but never a line break or a
+  quote.
 - An amount is only known by its declared form. `places=2` sets `bolts,12,50` aside.
 - With `YY`, 29 February is accepted in every fourth year, including 00.
 - A pattern is refused if its recognizer would need more than 2,048 states or 16,384 nodes, or if

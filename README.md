@@ -1,12 +1,17 @@
 # rowmend
 
-Repairs delimited files whose descriptions have bare separators and line breaks. You say what each
-column holds, and rowmend works out where each field really ends. It writes properly quoted rows,
-and sets aside the ones that it can't decide, with their original bytes.
+rowmend repairs CSV files and other delimited exports whose descriptions weren't quoted. In a
+customs export, a bare comma or line break in `bolts, nuts` pushes the declaration's value into the
+wrong column.
+
+You say whether each column holds a code, a date, an amount or free text, and rowmend works out
+where each field really ends. It copies the valid rows, and repairs the broken ones by adding
+quotes. A row that it can't decide is set aside with its original bytes, for a person to look at.
+The export may be of any size, since rowmend only holds a little of it at a time.
 
 ## Running it
 
-Build it with `stet build -o rowmend`. Then:
+Build it with `stet build -o rowmend`. Then describe the columns, and run it on an export:
 
 ```sh
 cat > columns.txt <<'END'
@@ -56,7 +61,7 @@ first_line,last_line,outcome,cost
 | `--no-quotes` | For exports that never quote. Each quote in a row is then text, and pairs with nothing |
 | `--exclude TEXT` | Sets aside each line that begins with TEXT, unless it's part of a valid row. It may be given several times |
 | `-s`, `--separator CHAR` | A punctuation mark, a space, or `tab`. The default is a comma |
-| `-w`, `--window BYTES` | The most that a row may have, with its line ending. The default is 65536 |
+| `-w`, `--window BYTES` | The *window*, which is the most bytes that a row may have, with its line ending. The default is 65536 |
 
 It exits with 0 if every row was written, 1 if any was set aside, and 2 if it couldn't do the job.
 Excluded lines don't count. A summary goes to standard error.
@@ -153,12 +158,18 @@ pattern.
 
 ## How a row is decided
 
-A valid row is copied. Otherwise each separator or line break that's taken as part of a value costs
-1, and the cheapest split that fits every column is written. If two tie, the row is set aside.
-So is a row whose repair would cut a number such as `$1,234.50` in two, and a file whose lines end
-in CR alone. A line is never joined to the one above if it begins as a row does, with a date or a
-code that has a pattern, or if it has enough fields for a row and a fitting value in any column
-before the first text. [NOTES.md](NOTES.md) has the exact rules.
+A valid row is copied. For any other, rowmend looks at each *split*, which is a way to divide the
+row into values that fit the columns. Each separator or line break that's taken as part of a value
+costs 1, and the cheapest split is written. If two tie, the row is set aside. So is a row whose
+repair would cut a number such as `$1,234.50` in two, and a file whose lines end in CR alone.
+
+A line is never joined to the one above if it looks like a row in either of these ways:
+
+- It has enough fields for a row, and a fitting value in any column before the first text.
+- It begins with a fitting value and a separator for every column before the first text, and one of
+  those values is a nonempty date or a nonempty code with a pattern.
+
+No line looks like a row if the first column is text. [NOTES.md](NOTES.md) has the exact rules.
 
 A broken row is also set aside, as a `tie`, if it shows either sign of being two:
 
@@ -169,7 +180,7 @@ A broken row is also set aside, as a `tie`, if it shows either sign of being two
   values must include both a nonempty date and a nonempty code with a pattern. **Other layouts get
   no such check,** so there a lost line ending can still merge two rows.
 
-### What can still go wrong
+## What can still go wrong
 
 These can write a wrong amount or leave a declaration out, and still exit with 0:
 
@@ -180,8 +191,9 @@ These can write a wrong amount or leave a declaration out, and still exit with 0
 - **An extra field becomes the amount.** `cod,950.00,19.00` gets 19.00, and the last comma of
   `cod,950.00,` empties an optional amount.
 - **A damaged row is joined to an unfinished one,** if none of its lines looks like a row. After
-  `DE0001,2026-11-02,cod,n/a`, that happens to `DE0002,950.00`, and to a row with both a bad date
-  and a line break. If the first column is text, a bad date is enough.
+  `DE0001,2026-11-02,cod,n/a`, that happens to `DE0002,950.00`, and to
+  `"DE0002,2026-11-31,tea,80.00`, which has a stray quote and a bad date. It also happens to a row
+  with both a bad date and a line break. If the first column is text, a bad date is enough.
 - **Two stray quotes make one field** of the rows between them, without `--no-quotes`.
 - **A file that's cut short passes for a whole one,** as when it ends with `"bolts M8,12.50`.
 - **`--exclude` takes out a broken row** that begins with its TEXT, such as `TOTAL Quartz oil, 5 l`,
@@ -195,100 +207,126 @@ These exit with 1, but part of a row is written, perhaps with a wrong amount:
 - A description's first or last line happens to make a row by itself.
 - A quoted description is longer than the window, and its first line ends as a row does.
 
-### Speed
+## Speed
 
 On one core, an 850 MB export with 5% of its rows broken took 1 to 2 seconds, or about 3 when it was
 piped in and saved to disk. A 1 GB export with every row broken took about 6. Each used under 3 MB
-of memory. With limits, a broken row takes about four times as long, and one that fills the window
-with separators, under five limited descriptions, takes 0.05 seconds. A description that has all of
-a row's start but the first value is read byte by byte, which takes about a millisecond if it fills
-the window, or more if that value's pattern has a count such as `{1,35}`.
+of memory.
 
-## What's proved and what's tested
+With limits, a broken row takes about four times as long, or 13 times with 54 columns. One that
+fills the window with separators, under five limited descriptions, takes 0.05 seconds. A description
+that has all of a row's start but the first value is read byte by byte, which takes about a
+millisecond if it fills the window, or more if that value's pattern has a count such as `{1,35}`.
 
-A *split* is one way to divide a row's lines into values that fit the columns. A *batch* is the part
-of the input that's in memory at one time.
+## What's proved and what's only tested
 
-**Proved,** for any input, columns, separator and window:
+`stet prove` checks the proofs, which hold for any input, columns, separator and window. They're
+about the code that decides each row, and they don't rule out a crash or a hang. `stet test
+--scripts` runs the tests, which try examples and generated files.
 
-- **Valid rows are left alone.** Reading from the top, a row that's quoted as in RFC 4180, fits its
-  columns and fits in the window is copied byte for byte, whatever limits it breaks. It's never made
-  part of a repair or set aside. A header isn't judged as a row.
-- **A header is copied whole,** if it's quoted as in RFC 4180, has a title for each column and fits
-  in the window. That `--header` makes the first line a header is only tested.
-- **A row that has two possible repairs gets neither.** When a repair is written, the same lines
-  have no other split that keeps the limits, and no cheaper row begins where it does. Finding a
-  repair that shares just some of those lines is only tested.
-- **A repair keeps every limit,** in each text value but one that came whole in its own quotes.
-- **Limits never choose a code, date or amount.** When a repair is written, each split that was
-  dropped has those at the same places in the input, and cuts no number.
-- **A row is only over a limit if each of its splits breaks one.**
-- **A `tie` sets aside all of its row's lines,** even if a batch ends among them.
-- **No repair cuts a number such as `$1,234.50` or `12,50` in two,** between an amount and a
-  description that holds a comma. That's only with commas as separators, and not for every number:
-  `EUR 1,234.50`, `12,50 €` and `12,5000` can still be cut. NOTES.md has the exact rule.
-- **A line that begins as a row does is never joined to the one above by a repair,** even between
-  quotes. It needs a fitting value and a separator for every column before the first text, and one
-  of them has to be a nonempty date or a nonempty code with a pattern.
-- **Nor is a line with enough fields for a row,** and a fitting value in any column before the first
-  text. Neither rule covers any line if the first column is text.
-- **No row is repaired that shows either sign of being two.** That covers the descriptions in each
-  of its splits, even one that breaks a limit. Nor is a header copied with such a CR, unless it's
-  well formed.
-- **No repair begins at an excluded line or takes one in,** even between quotes.
-- **A line is excluded just when it begins with an `--exclude` TEXT,** fits in the window, and isn't
-  part of a valid row or the header. It's set aside whole and by itself. Whether a last line with a
-  CR and no LF gets excluded is only tested.
-- **With `--no-quotes`, no quote pairs with another** in a row, and no row that has one is valid.
-- **A repair only adds quotes,** so no digit is changed, lost, added or moved. An RFC 4180 reader
-  finds one row in it, with a fitting value for each column, and gets each value back as it was,
-  with its own quotes, separators and line breaks.
-- **Nothing is lost or written twice.** Each byte goes, in order, to the mended rows or to the
-  unresolved ones, and they hold nothing else but a repair's quotes.
-- **What's carried forward is bounded.** The columns alone limit how many splits are followed at
-  once, and less than 4 windows and 2 bytes of input are left undecided after a batch.
+### Your data isn't lost or changed
 
-In these rules, a split never divides what's between a pair of quotes. `Layout.piece_of_broken_row`
-is proved to take a quoted field for such a pair, if it closes within the window and hides no row of
-its own. That every field is read through it is only tested.
+It's proved that:
 
-The main claims are on `Mender.feed`, and the header's on `Mender.take_next`, in src/mender.stet.
-The ones on a tied row and a row that's over a limit are on `decide`, in src/search.stet. Their
-terms are in src/rules.stet, src/readings.stet, src/limits.stet, src/numbers.stet, src/merged.stet,
-src/layout.stet, src/output.stet and src/rfc4180.stet.
+- Each byte goes, once and in order, to the mended rows or to the unresolved ones.
+- A valid row is copied byte for byte, and is never set aside or made part of a repair. A row is
+  valid if it's quoted as standard CSV (RFC 4180), fits its columns and fits in the window.
+- A repair only adds quotes, so no digit changes. A standard reader finds one row in it, and gets
+  back a fitting value for each column, just as it was.
+- A header is copied whole if it's properly quoted, has a title for each column and fits in the
+  window.
 
-**Where the proofs stop.** They're about each batch that the mender is given, and calls that return,
-so they don't rule out a panic or a hang. The rest is **only tested:**
+Reading the input and saving the files are only tested, and so is the check that no output replaces
+an input.
 
-- That a row with one cheapest repair does get it. The proofs would let it be set aside.
-- Finding a rival, which is a repair that begins at one of a row's later lines. It's proved that a
-  row isn't written if a rival that was found costs the same or less, and that a rival which joins
-  a tie is set aside whole.
-- That a pair of quotes which is kept as text hides no other repair, and that limits settle no tie
-  with a split that keeps a pair as text.
-- That a file has the same rows' lines with limits as without, and that a row which is repaired
-  without them is written identically or set aside. The proofs never compare two runs.
-- That the lines around an excluded one get the same outcomes as they would around a valid row, and
-  reading each TEXT from the command line.
-- That a row which shows a sign of being two is reported as a `tie`, and such a header as `no_fit`.
-- That with `--no-quotes`, any other text in a quote's place would give the same fields.
-- What else is done with an input that has a CR and no LF, a header that isn't well formed, the
-  byte-order mark and the rest of a line that's too long.
-- That a batch's end doesn't change a repair or a tie. It's proved that it doesn't change which rows
-  are valid.
-- What each column type accepts. In the proofs, a value fits if its column's recognizer says so, and
-  the columns' limits, and which of them are amounts, dates or codes with a pattern, are taken as
-  given.
-- Reading the input, passing on each batch and saving the files, and the report and the exit code.
-  test/places.py checks that no output shares its file or pipe with an input or another output.
-- Memory. test/memory.py checks that the built program's peak stays under a limit and stops growing,
-  on valid, broken and hostile input.
+### A doubtful row isn't repaired
 
-The mended rows, the unresolved ones and the report are compared with a slow model that tries every
-split (src/model.tests), with several separators, headers and byte-order marks, with and without
-`--no-quotes`, `--exclude` and limits, and in batches of many sizes. Repairs are also read back by
-two other CSV readers.
+It's proved that no repair is written if:
 
-**Checked at run time:** that a recognizer's table is well formed and accepts no quote, once when
-it's built, that the fields to be quoted are in order and inside their row, and that a row which is
-read again for its limits ends where it did before.
+- The same lines have another split that keeps the limits, or a cheaper row begins at the same
+  place.
+- It would cut a number such as `$1,234.50` or `12,50` between an amount and a description that
+  holds a comma. That's only with commas as separators, and some numbers can still be cut, as listed
+  above.
+- It would take in a later line that looks like a row, even between quotes.
+- The row shows either sign of being two, in any of its splits. A header with such a CR isn't copied
+  either, unless it's well formed.
+
+It's also proved that a tie sets aside all of its row's lines.
+
+These are only tested:
+
+- A row with one cheapest repair does get it. The proofs would let it be set aside.
+- A repair that begins at one of a row's later lines is found. Once it's found, it's proved to keep
+  the row from being written, if it costs the same or less.
+- Two stray quotes in a broken row hide no other repair. The proofs only count the splits that leave
+  quoted text in one piece.
+- A quoted field in a broken row stays in one piece. The function that reads a field is proved to
+  keep it whole, if it closes within the window and hides no row or excluded line, but nothing
+  proves that every field is read that way.
+
+### The options do what they say
+
+It's proved that:
+
+- A repair keeps every limit on its text, except in a value that came whole in its own quotes.
+- Limits never choose a code, a date or an amount. Each split that they rule out has those in the
+  same places as the repair that's written, and cuts no number.
+- A row is only judged to be over a limit if each of its splits breaks one.
+- A line is excluded just when it begins with an `--exclude` TEXT, fits in the window, and isn't
+  part of a valid row or the header. It's set aside by itself, and no repair takes it in. Whether a
+  last line with a CR and no LF gets excluded is only tested.
+- With `--no-quotes`, no quote in a row pairs with another, and no row that has one is valid.
+
+The proofs never compare two runs, so these are only tested:
+
+- Limits don't change which lines make a row. A row that's repaired without them is, with them,
+  written in the same way or set aside. They settle no tie with a split that makes a quoted field
+  part of a longer description.
+- The lines around an excluded one get the same outcomes as they would around a valid row.
+- With `--no-quotes`, any other text in a quote's place would give the same fields.
+
+Reading the command line and the description of the columns is only tested too. That includes what
+each type accepts, such as which dates exist, and that `--header` makes the first line a header.
+
+### Memory doesn't grow with the file
+
+The input is read a part at a time. It's proved that less than 4 windows and 2 bytes are left
+undecided after each part, that the columns alone limit how many splits are followed at once, and
+that where a part ends doesn't change which rows are valid.
+
+It's only tested that where a part ends changes no repair or tie, and that the program's real memory
+stays under a limit and stops growing.
+
+### The rest is tested
+
+The report, the summary and the exit code are only tested, including which reason a line is given.
+So is anything not said above about a byte-order mark, a header that isn't well formed, a line
+that's too long, or an input that has a CR and no LF.
+
+The tests compare the mended rows, the unresolved ones and the report with a slow model that tries
+every split, under many columns and options. Two other CSV readers also read the repairs back.
+
+The proofs rely on three things that the program checks as it runs, stopping if one fails: that each
+column's type was compiled into a well-formed table that accepts no quote, that the fields to be
+quoted lie in order inside their row, and that a row which is read again for its limits ends where
+it did before.
+
+## Finding your way in the code
+
+| In src/ | What it does |
+|-|-|
+| main, output, report | Read the options, and write the three files |
+| schema, pattern, recognizer, limits | Turn the description of the columns into recognizers and limits |
+| mender | Takes the input in order. The main claims are on `Mender.feed`, and the header's on `Mender.take_next` |
+| layout, header, exclusions | Recognize valid rows, the header and excluded lines |
+| own_row, lead, broken_lines | Tell which lines can't be joined, and cut a broken line into pieces |
+| search, splits | Find a broken row's lines and its cheapest split. The claims about ties are on `decide` |
+| judge, numbers, merged, sieve | Say whether that row is repaired, tied or over a limit |
+| quoting | Writes a repair |
+| rules, readings, rfc4180, proofs/ | Define the claims' terms, and hold the lemmas |
+
+Hand-worked cases are in each module's .tests file. agreement.tests compares the program with the
+slow model in model.tests, and properties.tests checks what must hold even if the model is wrong.
+They get their input from samples.tests, and run it through harness.tests. The scripts in test/ run
+the built program.
