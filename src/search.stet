@@ -161,8 +161,10 @@ fn find_row(layout: Layout, input: [u8], first: Line, edit splits: Splits) -> Fo
   var line = first
   loop {
     invariant first.end <= line.end <= min(2 * layout.window, input.size)
-    invariant has_no_own_row(layout, input, 1, line.end) and line.is_reached(layout, input, splits)
     invariant is_best(line.row, layout, input, splits.pieces)
+
+    // The splits have been carried over every line so far, and none after the first is its own row.
+    invariant has_no_own_row(layout, input, 1, line.end) and line.is_reached(layout, input, splits)
 
     if line.row is some(row) {
       // Any row that began earlier would have this one inside it, and so cost more.

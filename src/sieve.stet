@@ -83,6 +83,8 @@ pub fn sift(layout: Layout, input: [u8], size: Int) -> Path {
   loop {
     invariant are_sound(paths, scene, pieces) and covers_every_way(paths, scene, pieces)
     invariant clear_ends.size == next_column
+
+    // No description that begins from here on holds a row's start before its column's clear end.
     invariant every column, end in clear_ends { scene.is_clear(column, start.at, end) }
 
     // The first row that's found is the shortest.
